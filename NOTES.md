@@ -1,0 +1,13 @@
+# Notes
+
+## Open questions
+- **Which path does a clash report, if neither declared node has a path to both constants?** Say that `a.f` and `a.g` are one node with no constant, `b.f` is 1 and `b.g` is 2. Then `a = b` clashes, though no one path gives two different constants. So a clash's path is the chain of fields that forced the clashing merge, which is where both constants would have ended up, and the clash also names the two nodes that hold them. The path may depend on merges that the refusal undid, so `follow` can't always retrace it.
+- **Do equal constants, or equal fields, make two nodes the same?** The spec allows only merges that the declarations force, so they don't. Two companies can share a head office.
+
+## Rules that must always hold
+1. **No consequence is missed.** If two nodes are the same, so is whatever their matching fields point at, even around loops. A group has at most one target group for each field.
+2. **Nothing is merged without cause.** Only the merges that the declarations force are made, whatever their order.
+3. **Nothing that I said is lost.** A group has every field and the constant of each of its members, and no others.
+4. **Two different constants are never equated,** and a declaration is refused only if it would equate two.
+5. **A refused call changes nothing,** and a clash tells me the path of fields that leads to it.
+6. **I'm told of every further merge,** once each, and of none that didn't happen.
