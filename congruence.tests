@@ -1,4 +1,4 @@
-type Records = Groups<Text>
+type Records = Groups<Text, Text>
 
 fn with_nodes(keys: [Str]) -> Records {
   var groups = Records.new()
@@ -39,5 +39,64 @@ test "a key has to be new to be added, and known to be used" {
   expect groups.same("z", "a") fails UnknownKey { key: "z" }
   expect groups.leader("z") fails UnknownKey { key: "z" }
   expect groups.members("z") fails UnknownKey { key: "z" }
+  expect groups == before
+}
+
+test "two records of one company have one head office, in one city" {
+  var groups = with_nodes(["Leeds", "LDS"])
+  groups.add("1 Mill St", fields: [("city", "Leeds")])
+  groups.add("Mill Street", fields: [("city", "LDS")])
+  groups.add("Acme", fields: [("office", "1 Mill St")])
+  groups.add("ACME Ltd", fields: [("office", "Mill Street")])
+  expect groups.equate("Acme", "ACME Ltd") == [
+    Merge { left: "1 Mill St", right: "Mill Street", field: "office" },
+    Merge { left: "Leeds", right: "LDS", field: "city", cause: 0 },
+  ]
+  expect groups.follow("ACME Ltd", ["office", "city"]) == "Leeds"
+  expect groups.equate("Acme", "ACME Ltd").is_empty()
+}
+
+test "sharing a head office doesn't make two companies the same" {
+  var groups = with_nodes(["x", "y"])
+  groups.add("a", fields: [("office", "x")])
+  groups.add("b", fields: [("office", "y")])
+  expect groups.equate("x", "y").is_empty()
+  expect not groups.same("a", "b")
+}
+
+test "a group has the fields of all its members" {
+  var groups = with_nodes(["x", "y", "z"])
+  groups.add("a", fields: [("office", "x")])
+  groups.add("b", fields: [("owner", "y")])
+  groups.add("c", fields: [("owner", "z")])
+  expect groups.equate("a", "b").is_empty()
+  expect groups.fields("a") == Map.of_pairs([("office", "x"), ("owner", "y")])
+  expect groups.equate("c", "a") == [Merge { left: "z", right: "y", field: "owner" }]
+}
+
+test "a path may be empty, or lead nowhere" {
+  var groups = with_nodes(["x"])
+  groups.add("a", fields: [("office", "x")])
+  expect groups.follow("a", []) == "a"
+  expect groups.follow("a", ["office", "office"]) is none
+  expect groups.follow("a", ["never used"]) is none
+  expect groups.follow("z", []) fails UnknownKey { key: "z" }
+  expect groups.fields("z") fails UnknownKey { key: "z" }
+}
+
+test "a node that points at itself swallows a chain" {
+  var groups = with_nodes(["c"])
+  groups.add("b", fields: [("next", "c")])
+  groups.add("a", fields: [("next", "b")])
+  groups.add("loop", fields: [("next", "loop")])
+  expect groups.equate("loop", "a").size == 2
+  expect groups.group_count() == 1
+}
+
+test "a node with a bad field isn't added" {
+  var groups = with_nodes(["x", "y"])
+  before = copy groups
+  expect groups.add("a", fields: [("f", "x"), ("g", "z")]) fails UnknownKey { key: "z" }
+  expect groups.add("a", fields: [("f", "x"), ("f", "y")]) fails DuplicateField { field: "f" }
   expect groups == before
 }
