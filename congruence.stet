@@ -32,6 +32,7 @@ pub fn Groups.new() -> Groups<K, F> {
 }
 
 // Adds a node in a group of its own. Each field points at an earlier node, or at the new one.
+// Use `link` to point at a later one.
 pub fn Groups.add(edit self, take key: K, fields: [(F, K)] = [])
     fails DuplicateKey<K> | DuplicateField<F> | UnknownKey<K> {
   if @keys.has(key) { fail DuplicateKey { key } }
@@ -47,6 +48,16 @@ pub fn Groups.add(edit self, take key: K, fields: [(F, K)] = [])
 // Declares that two nodes are the same. Returns the further merges that this caused, nearest first.
 pub fn Groups.equate(edit self, a: K, b: K) -> ignorable List<Merge<K, F>> fails UnknownKey<K> {
   merges = @forest.equate(Pair { left: @node(a), right: @node(b) })
+  merges.map(pair => @named_merge(pair))
+}
+
+// Declares that a node's field points at a target. If the node's group already has that field, it
+// isn't overwritten: the old target and the new one must be the same, so they're merged. Returns
+// the merges that this caused, nearest first.
+pub fn Groups.link(edit self, key: K, field: F, target: K) -> ignorable List<Merge<K, F>>
+    fails UnknownKey<K> {
+  (node, target_node) = (@node(key), @node(target))
+  merges = @forest.link(node, Field(intern(edit @field_names, field)), target_node)
   merges.map(pair => @named_merge(pair))
 }
 

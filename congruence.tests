@@ -100,3 +100,39 @@ test "a node with a bad field isn't added" {
   expect groups.add("a", fields: [("f", "x"), ("f", "y")]) fails DuplicateField { field: "f" }
   expect groups == before
 }
+
+test "linking a field again merges its targets" {
+  var groups = with_nodes(["a", "x", "y", "p", "q"])
+  expect groups.link("x", "city", "p").is_empty() and groups.link("y", "city", "q").is_empty()
+  expect groups.link("a", "office", "x").is_empty() and groups.link("a", "office", "x").is_empty()
+  expect groups.link("a", "office", "y") == [
+    Merge { left: "x", right: "y", field: "office" },
+    Merge { left: "p", right: "q", field: "city", cause: 0 },
+  ]
+}
+
+test "a link to or from an unknown node changes nothing" {
+  var groups = with_nodes(["a"])
+  before = copy groups
+  expect groups.link("a", "f", "z") fails UnknownKey { key: "z" }
+  expect groups.link("z", "f", "a") fails UnknownKey { key: "z" }
+  expect groups == before
+}
+
+fn add_loop(edit groups: Records, name: Str, length: Size) {
+  for at in 0..length { groups.add("{name}{at}") }
+  for at in 0..length {
+    groups.link("{name}{at}", "next", "{name}{(at + 1) % length}")
+  }
+}
+
+test "two loops fold into one, whose length divides both of theirs" {
+  (first, second) = (each(1..=9), each(1..=9))
+  var groups = Records.new()
+  add_loop(edit groups, "a", first)
+  add_loop(edit groups, "b", second)
+  length = first.gcd(second)
+  expect groups.equate("a0", "b0").size == first + second - length - 1
+  expect groups.group_count() == length
+  expect groups.follow("b0", List.filled(length, Text("next"))) == "a0"
+}

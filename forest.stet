@@ -93,6 +93,18 @@ pub fn Forest.equate(edit self, declared: Pair) -> List<Pair> {
   merges
 }
 
+// Points a group's field at a node. If it already has a target, the two targets are equated.
+pub fn Forest.link(edit self, node: Node, field: Field, target: Node) -> List<Pair> {
+  root = @root(node)
+  if @groups[root].targets.get(field) is some(known) {
+    return @equate(Pair { left: known, right: target, field })
+  }
+
+  @groups[root].targets[field] = target
+  @groups[root].weight += 1
+  []
+}
+
 // Adds the two targets of each field that both groups have. It only visits the smaller table.
 fn pair_targets(
   lefts: Map<Field, Node>,
