@@ -3,13 +3,15 @@
 
 pub module
 
-import ./forest { Field, Forest, Node, Pair }
+import ./forest { Field, Forest, Node, Pair, Value }
 
-// Nodes with keys of type K and fields named by F, in groups that are known to be the same.
-pub type Groups<K: Key + Copy + Owned, F: Key + Copy + Owned> {
-  // The forest knows each key and each field name by its position here.
+// Nodes with keys of type K, fields named by F and constants of type V, in groups that are known
+// to be the same.
+pub type Groups<K: Key + Copy + Owned, F: Key + Copy + Owned, V: Key + Copy + Owned> {
+  // The forest knows each key, field name and value by its position here.
   keys: Set<K>,
   field_names: Set<F>,
+  values: Set<V>,
   forest: Forest,
 }
 
@@ -17,6 +19,19 @@ pub type Groups<K: Key + Copy + Owned, F: Key + Copy + Owned> {
 // `field` had come to point at both. `cause` is the position of the earlier merge in the same list
 // that brought that about, or none if the declaration itself did.
 pub data Merge<K: Owned, F: Owned> { left: K, right: K, field: F, cause: Size? = none }
+
+// A constant, and the node that was given it.
+pub data Constant<K: Owned, V: Owned> { key: K, value: V }
+
+// A declaration was refused, because it would have put two different constants in one group. Had it
+// been accepted, `path` would have led to that group from the declaration's first key. If it takes
+// other merges to bring the constants together, `follow` may not find them there, but their keys
+// say where they are.
+pub data Clash<K: Owned, F: Owned, V: Owned> {
+  path: List<F>,
+  left: Constant<K, V>,
+  right: Constant<K, V>,
+}
 
 // No node has this key.
 pub data UnknownKey<K: Owned> { key: K }
@@ -27,13 +42,13 @@ pub data DuplicateKey<K: Owned> { key: K }
 // A new node lists this field twice.
 pub data DuplicateField<F: Owned> { field: F }
 
-pub fn Groups.new() -> Groups<K, F> {
-  Groups { keys: Set(), field_names: Set(), forest: Forest.new() }
+pub fn Groups.new() -> Groups<K, F, V> {
+  Groups { keys: Set(), field_names: Set(), values: Set(), forest: Forest.new() }
 }
 
 // Adds a node in a group of its own. Each field points at an earlier node, or at the new one.
 // Use `link` to point at a later one.
-pub fn Groups.add(edit self, take key: K, fields: [(F, K)] = [])
+pub fn Groups.add(edit self, take key: K, constant: V? = none, fields: [(F, K)] = [])
     fails DuplicateKey<K> | DuplicateField<F> | UnknownKey<K> {
   if @keys.has(key) { fail DuplicateKey { key } }
   if first_repeat(fields) is some(field) { fail DuplicateField { field } }
@@ -42,12 +57,14 @@ pub fn Groups.add(edit self, take key: K, fields: [(F, K)] = [])
   var targets = Map<Field, Node>()
   for at, (name, _) in fields { targets[Field(intern(edit @field_names, name))] = nodes[at] }
   @keys.put(key)
-  _ = @forest.add(targets)
+  _ = @forest.add(constant.map(value => Value(intern(edit @values, value))), targets)
 }
 
 // Declares that two nodes are the same. Returns the further merges that this caused, nearest first.
-pub fn Groups.equate(edit self, a: K, b: K) -> ignorable List<Merge<K, F>> fails UnknownKey<K> {
-  merges = @forest.equate(Pair { left: @node(a), right: @node(b) })
+pub fn Groups.equate(edit self, a: K, b: K) -> ignorable List<Merge<K, F>>
+    fails Clash<K, F, V> | UnknownKey<K> {
+  declared = Pair { left: @node(a), right: @node(b) }
+  merges = @forest.equate(declared) catch clash { fail @named_clash(clash) }
   merges.map(pair => @named_merge(pair))
 }
 
@@ -55,9 +72,12 @@ pub fn Groups.equate(edit self, a: K, b: K) -> ignorable List<Merge<K, F>> fails
 // isn't overwritten: the old target and the new one must be the same, so they're merged. Returns
 // the merges that this caused, nearest first.
 pub fn Groups.link(edit self, key: K, field: F, target: K) -> ignorable List<Merge<K, F>>
-    fails UnknownKey<K> {
+    fails Clash<K, F, V> | UnknownKey<K> {
   (node, target_node) = (@node(key), @node(target))
-  merges = @forest.link(node, Field(intern(edit @field_names, field)), target_node)
+
+  // A field with a new name can't clash, so a refusal never leaves a name behind.
+  number = Field(intern(edit @field_names, field))
+  merges = @forest.link(node, number, target_node) catch clash { fail @named_clash(clash) }
   merges.map(pair => @named_merge(pair))
 }
 
@@ -84,6 +104,11 @@ pub fn Groups.follow(self, key: K, path: [F]) -> K? fails UnknownKey<K> {
   }
 
   @leader_key(node)
+}
+
+// Returns the constant of a node's group, if any member has one.
+pub fn Groups.constant(self, key: K) -> V? fails UnknownKey<K> {
+  @value((try @forest.constant(@node(key))).value)
 }
 
 // Returns the fields of a node's group, each with the leader of its target.
@@ -121,6 +146,20 @@ fn Groups.key(self, node: Node) -> K { @keys.key_at(node) }
 fn Groups.leader_key(self, node: Node) -> K { @key(@forest.oldest(node)) }
 
 fn Groups.field_name(self, field: Field) -> F { @field_names.key_at(field) }
+
+fn Groups.value(self, value: Value) -> V { @values.key_at(value) }
+
+fn Groups.named_constant(self, constant: forest.Constant) -> Constant<K, V> {
+  Constant { key: @key(constant.holder), value: @value(constant.value) }
+}
+
+fn Groups.named_clash(self, clash: forest.Clash) -> Clash<K, F, V> {
+  Clash {
+    path: clash.path.map(field => @field_name(field)),
+    left: @named_constant(clash.left),
+    right: @named_constant(clash.right),
+  }
+}
 
 fn Groups.named_merge(self, pair: Pair) -> Merge<K, F> {
   field = pair.field else panic("the forest only lists merges that a field caused")

@@ -1,4 +1,4 @@
-type Records = Groups<Text, Text>
+type Records = Groups<Text, Text, Int>
 
 fn with_nodes(keys: [Str]) -> Records {
   var groups = Records.new()
@@ -135,4 +135,77 @@ test "two loops fold into one, whose length divides both of theirs" {
   expect groups.equate("a0", "b0").size == first + second - length - 1
   expect groups.group_count() == length
   expect groups.follow("b0", List.filled(length, Text("next"))) == "a0"
+}
+
+test "a constant spreads to its whole group, and equal constants don't merge groups" {
+  var groups = with_nodes(["blank"])
+  groups.add("one", 1)
+  groups.add("uno", 1)
+  expect groups.constant("blank") is none
+  groups.equate("blank", "one")
+  expect groups.constant("blank") == 1 and not groups.same("one", "uno")
+  groups.equate("uno", "blank")
+  expect groups.group_count() == 1 and groups.constant("uno") == 1
+  expect groups.constant("z") fails UnknownKey { key: "z" }
+}
+
+fn clash(path: List<Text>, left: (Str, Int), right: (Str, Int)) -> Clash<Text, Text, Int> {
+  Clash {
+    path,
+    left: Constant { key: left.0, value: left.1 },
+    right: Constant { key: right.0, value: right.1 },
+  }
+}
+
+// Returns the clash that a declaration is refused with, and checks that it changed nothing.
+fn refusal(
+  groups: Records,
+  declare: fn(edit Records) fails Clash<Text, Text, Int> | UnknownKey<Text>,
+) -> Clash<Text, Text, Int>? {
+  var after = copy groups
+  declare(edit after) catch Clash(found) {
+    expect after == groups
+    return found
+  }
+
+  none
+}
+
+test "a clash gives its path, and undoes the merges on the way" {
+  var groups = with_nodes(["ann", "bo"])
+  groups.add("Leeds", 113)
+  groups.add("York", 1904)
+  groups.add("x", fields: [("city", "Leeds")])
+  groups.add("y", fields: [("city", "York"), ("landlord", "bo")])
+  groups.add("a", 7, [("owner", "ann"), ("office", "x")])
+  groups.add("b", fields: [("owner", "bo"), ("office", "y"), ("parent", "a")])
+  expect refusal(groups, (edit g) => { g.equate("Leeds", "York") })
+    == clash([], ("Leeds", 113), ("York", 1904))
+  expect refusal(groups, (edit g) => { g.equate("a", "b") })
+    == clash(["office", "city"], ("Leeds", 113), ("York", 1904))
+  expect refusal(groups, (edit g) => { g.equate("b", "a") })
+    == clash(["office", "city"], ("York", 1904), ("Leeds", 113))
+  expect refusal(groups, (edit g) => { g.link("a", "office", "y") })
+    == clash(["office", "city"], ("Leeds", 113), ("York", 1904))
+}
+
+test "a clash is found even if no one path leads to both constants" {
+  var groups = with_nodes(["x"])
+  groups.add("one", 1)
+  groups.add("two", 2)
+  groups.add("a", fields: [("f", "x"), ("g", "x")])
+  groups.add("b", fields: [("f", "one"), ("g", "two")])
+  expect refusal(groups, (edit g) => { g.equate("a", "b") }) == clash(["g"], ("one", 1), ("two", 2))
+}
+
+test "a clash is found on the second lap of a loop" {
+  var groups = Records.new()
+  add_loop(edit groups, "a", 2)
+  groups.add("b4", 2)
+  groups.add("b3", fields: [("next", "b4")])
+  groups.add("b2", fields: [("next", "b3")])
+  groups.add("b1", fields: [("next", "b2")])
+  groups.add("b0", 1, [("next", "b1")])
+  expect refusal(groups, (edit g) => { g.equate("a0", "b0") })
+    == clash(["next", "next", "next", "next"], ("b0", 1), ("b4", 2))
 }
