@@ -81,6 +81,17 @@ pub fn Groups.link(edit self, key: K, field: F, target: K) -> ignorable List<Mer
   merges.map(pair => @named_merge(pair))
 }
 
+// Declares a node's constant. It's refused if the node's group has a different one.
+pub fn Groups.set_constant(edit self, key: K, take value: V) fails Clash<K, F, V> | UnknownKey<K> {
+  node = @node(key)
+  if @forest.constant(node) is some(known) {
+    if @values.key_at(known.value) == value { return }
+    fail Clash<K, F, V> { path: [], left: @named_constant(known), right: Constant { key, value } }
+  }
+
+  @forest.set_constant(node, Value(intern(edit @values, value)))
+}
+
 pub fn Groups.has(self, key: K) -> Bool { @keys.has(key) }
 
 pub fn Groups.node_count(self) -> Size { @keys.size }

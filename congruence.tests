@@ -209,3 +209,13 @@ test "a clash is found on the second lap of a loop" {
   expect refusal(groups, (edit g) => { g.equate("a0", "b0") })
     == clash(["next", "next", "next", "next"], ("b0", 1), ("b4", 2))
 }
+
+test "a constant can be declared later, but not changed" {
+  var groups = with_nodes(["a", "b"])
+  groups.equate("a", "b")
+  groups.set_constant("b", 1)
+  groups.set_constant("a", 1)
+  expect groups.constant("a") == 1
+  expect refusal(groups, (edit g) => g.set_constant("a", 2)) == clash([], ("b", 1), ("a", 2))
+  expect groups.set_constant("z", 1) fails UnknownKey { key: "z" }
+}

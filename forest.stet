@@ -131,6 +131,13 @@ pub fn Forest.link(edit self, node: Node, field: Field, target: Node) -> List<Pa
   []
 }
 
+// Gives a constant to a group that has none.
+pub fn Forest.set_constant(edit self, node: Node, value: Value) {
+  require @constant(node) is none
+
+  @groups[@root(node)].constant = Constant { holder: node, value }
+}
+
 // Returns the fields that led from the declaration to a pair.
 fn path_to(pair: Pair, merges: [Pair]) -> List<Field> {
   var path = List<Field>(), step = pair
