@@ -1,0 +1,208 @@
+// Compares the package with a plain model, which keeps only what was declared and works out the
+// groups from scratch each time.
+import congruence { Clash, Groups, Merge }
+import random
+
+type Name = f | g | h
+type Subject = Groups<Size, Name, u8>
+
+// Nodes are numbered from 0.
+type Declaration = equal(Size, Size) | link(Size, Name, Size) | constant(Size, u8)
+
+type Model { size: Size = 0, declarations: List<Declaration> = [] }
+
+fn Model.plus(self, declaration: Declaration) -> Model {
+  Model { ..self, declarations: @declarations + [declaration] }
+}
+
+fn Model.links(self) -> List<(Size, Name, Size)> {
+  @declarations.filter_map(it => if it is :link(node, name, to) { (node, name, to) } else { none })
+}
+
+// Labels each node with the lowest number in its group.
+fn Model.labels(self) -> List<Size> {
+  var labels = List<Size>.filled_by(@size, node => node)
+  for declaration in @declarations {
+    if declaration is :equal(a, b) { _ = relabel(edit labels, a, b) }
+  }
+
+  links = @links()
+  loop {
+    var has_changed = false
+    for (a, a_name, a_target) in links {
+      for (b, b_name, b_target) in links {
+        if labels[a] == labels[b]
+            and a_name == b_name
+            and relabel(edit labels, a_target, b_target) {
+          has_changed = true
+        }
+      }
+    }
+
+    if not has_changed { return labels }
+  }
+}
+
+// Puts two nodes in one group, and returns false if they already were.
+fn relabel(edit labels: List<Size>, a: Size, b: Size) -> Bool {
+  (low, high) = (min(labels[a], labels[b]), max(labels[a], labels[b]))
+  for edit label in labels {
+    if label == high { label = low }
+  }
+
+  low != high
+}
+
+fn Model.constants(self, labels: [Size], node: Size) -> Set<u8> {
+  var values = Set<u8>()
+  for declaration in @declarations {
+    if declaration is :constant(holder, value) and labels[holder] == labels[node] {
+      values.add(value)
+    }
+  }
+
+  values
+}
+
+// The labels of all that one field of a node's group points at.
+fn Model.targets(self, labels: [Size], node: Size, name: Name) -> List<Size> {
+  @links().filter(link => labels[link.0] == labels[node] and link.1 == name).map(it => labels[it.2])
+}
+
+fn Model.follow(self, labels: [Size], start: Size, path: [Name]) -> Size? {
+  var node = labels[start]
+  for name in path { node = try @targets(labels, node, name).first() }
+  node
+}
+
+fn Model.is_contradictory(self) -> Bool {
+  labels = @labels()
+  labels.any(node => @constants(labels, node).size > 1)
+}
+
+fn expect_same_answers(groups: Subject, model: Model) {
+  labels = model.labels()
+  nodes = List<Size>.filled_by(model.size, node => node)
+  leaders = nodes.filter(node => labels[node] == node)
+  expect groups.node_count() == model.size
+  expect groups.leaders() == leaders and groups.group_count() == leaders.size
+  for node in nodes {
+    expect groups.leader(node) == labels[node]
+    expect groups.members(node) == nodes.filter(other => labels[other] == labels[node])
+    expect nodes.all(other => groups.same(node, other) == (labels[other] == labels[node]))
+    expect groups.constant(node) == model.constants(labels, node).keys().first()
+    fields = groups.fields(node)
+    for name in Name.all {
+      expect fields.get(name) == model.follow(labels, node, [name])
+      expect groups.follow(node, [name, :f]) == model.follow(labels, node, [name, :f])
+    }
+  }
+}
+
+// Replays the listed merges. Each has to join two groups for the reason that it gives, and together
+// they have to account for the whole change.
+fn expect_right_merges(before: Model, declaration: Declaration, merges: [Merge<Size, Name>]) {
+  after = before.plus(declaration)
+  var labels = before.labels()
+  if declaration is :equal(a, b) { _ = relabel(edit labels, a, b) }
+  for at, merge in merges {
+    expect merge.cause is not some(cause) or cause < at
+    owner = if merge.cause is some(cause) { merges[cause].left } else { first_node(declaration) }
+    targets = after.targets(labels, owner, merge.field)
+    expect targets.has(labels[merge.left]) and targets.has(labels[merge.right])
+    expect relabel(edit labels, merge.left, merge.right)
+  }
+
+  expect labels == after.labels()
+}
+
+fn expect_right_clash(before: Model, declaration: Declaration, clash: Clash<Size, Name, u8>) {
+  after = before.plus(declaration)
+  labels = after.labels()
+  expect clash.left.value != clash.right.value
+  for side in [clash.left, clash.right] {
+    expect after.declarations.has(:constant(side.key, side.value))
+    expect after.follow(labels, first_node(declaration), clash.path) == labels[side.key]
+  }
+}
+
+fn first_node(declaration: Declaration) -> Size {
+  match declaration {
+    :equal(node, _) | :link(node, _, _) | :constant(node, _) => node
+  }
+}
+
+fn declare(edit groups: Subject, declaration: Declaration) -> List<Merge<Size, Name>> {
+  match declaration {
+    :equal(a, b) => groups.equate(a, b)
+    :link(node, name, target) => groups.link(node, name, target)
+    :constant(node, value) => {
+      groups.set_constant(node, value)
+      []
+    }
+  }
+}
+
+fn declare_in_both(edit groups: Subject, edit model: Model, declaration: Declaration) {
+  merges = declare(edit groups, declaration) catch Clash(clash) {
+    expect model.plus(declaration).is_contradictory()
+    expect_right_clash(model, declaration, clash)
+    return
+  }
+
+  expect_right_merges(model, declaration, merges)
+  model = model.plus(declaration)
+  expect not model.is_contradictory()
+}
+
+fn add_to_both(edit groups: Subject, edit model: Model, edit rng: random.Rng) {
+  node = model.size
+  model.size += 1
+  constant: u8? = if rng.below(4) == 0 { u8(rng.below(3)) } else { none }
+  if constant is some(value) { model.declarations.push(:constant(node, value)) }
+
+  var fields = List<(Name, Size)>()
+  for name in Name.all {
+    if rng.below(2) == 0 { fields.push((name, rng.below(model.size))) }
+  }
+
+  for (name, target) in fields { model.declarations.push(:link(node, name, target)) }
+  groups.add(node, constant, fields)
+}
+
+fn random_declaration(edit rng: random.Rng, size: Size) -> Declaration {
+  (a, b) = (rng.below(size), rng.below(size))
+  match rng.below(8) {
+    0 => :constant(a, u8(rng.below(3)))
+    1..=4 => :link(a, Name.all[rng.below(Name.all.size)], b)
+    else => :equal(a, b)
+  }
+}
+
+// Most nodes come first, so that one declaration has room to cause a long run of merges.
+fn random_history(edit rng: random.Rng) -> (Subject, Model) {
+  var groups = Subject.new(), model = Model {}
+  for _ in 0..=rng.below(20) { add_to_both(edit groups, edit model, edit rng) }
+  for _ in 0..rng.below(20) {
+    if rng.below(4) == 0 { add_to_both(edit groups, edit model, edit rng) }
+    declare_in_both(edit groups, edit model, random_declaration(edit rng, model.size))
+    expect_same_answers(groups, model)
+  }
+
+  (groups, model)
+}
+
+test "every answer, list of merges and clash agrees with the model" (seed: u64) {
+  var rng = random.new(seed)
+  _ = random_history(edit rng)
+}
+
+test "the declarations that were accepted give the same answers in any order" (seed: u64) {
+  var rng = random.new(seed)
+  (_, model) = random_history(edit rng)
+  var declarations = copy model.declarations, groups = Subject.new()
+  rng.shuffle(edit declarations)
+  for node in 0..model.size { groups.add(node) }
+  for declaration in declarations { _ = declare(edit groups, declaration) }
+  expect_same_answers(groups, model)
+}
