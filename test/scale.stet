@@ -1,0 +1,116 @@
+// Runs the shapes that would show up a quadratic step or a deep recursion, at a million nodes each.
+import congruence { Clash, Groups }
+import random
+
+const size = 1_000_000
+
+type Numbered = Groups<Int, Int, Int>
+
+fn verify(is_right: Bool) {
+  if not is_right { panic("a wrong answer") }
+}
+
+// Adds the nodes first..first + length, each of which points at the one before.
+fn add_chain(edit groups: Numbered, first: Int, length: Int, constant: Int?) {
+  groups.add(first, constant)
+  for node in first + 1..first + length { groups.add(node, fields: [(0, node - 1)]) }
+}
+
+// The loops' lengths have no common factor, so every node ends up in one group.
+fn fold_two_loops() {
+  half = size / 2
+  var groups = Numbered.new()
+  add_chain(edit groups, 0, half, none)
+  add_chain(edit groups, half, half + 1, none)
+  groups.link(0, 0, half - 1)
+  groups.link(half, 0, size)
+  verify(groups.equate(0, half).size == size - 1)
+  verify(groups.members(size).size == size + 1)
+  verify(groups.follow(size, List.filled(size, 0)) == 0)
+}
+
+fn clash_at_the_far_end() {
+  half = size / 2
+  var groups = Numbered.new()
+  add_chain(edit groups, 0, half, 1)
+  add_chain(edit groups, half, half, 2)
+  groups.equate(half - 1, size - 1) catch Clash(clash) {
+    verify(clash.path.size == half - 1 and groups.leaders().size == size)
+    return
+  }
+
+  panic("the clash was missed")
+}
+
+// One group gains a member and a field with each declaration, from either side in turn.
+fn grow_one_group() {
+  var groups = Numbered.new()
+  for node in 0..size {
+    groups.add(node, fields: [(node, node)])
+    if node % 2 == 0 { groups.equate(0, node) } else { groups.equate(node, 0) }
+  }
+
+  verify(groups.fields(size - 1).size == size)
+}
+
+// Groups of equal size are merged, which makes the deepest trees and copies the most fields.
+fn merge_in_rounds() {
+  var groups = Numbered.new(), width = 1
+  for node in 0..size { groups.add(node, fields: [(node, node)]) }
+  while width < size {
+    var node = 0
+    while node + width < size {
+      groups.equate(node, node + width)
+      node += 2 * width
+    }
+
+    width *= 2
+  }
+
+  for node in 0..size { verify(groups.follow(node, [node]) == 0) }
+}
+
+// Each of a million small declarations is refused, and mustn't pay for the large group's size.
+fn clash_with_a_large_group() {
+  var groups = Numbered.new(), refusals = 0
+  groups.add(-1, 1)
+  groups.add(-2, 2)
+  groups.add(-3)
+  for field in 0..size { groups.link(-3, field, -1) }
+  for node in 0..size {
+    groups.add(node, fields: [(node, -2)])
+    _ = groups.equate(node, -3) catch Clash(_) { refusals += 1 }
+  }
+
+  verify(refusals == size and groups.group_count() == size + 3)
+}
+
+// Two copies of one random graph, with names as keys.
+fn merge_duplicate_records() {
+  half = size / 2
+  var groups = Groups<Text, Text, Int>.new(), rng = random.new(1), merged = 0
+  for at in 0..half {
+    (owner, office) = (rng.below(at + 1), rng.below(at + 1))
+    for source in ["a", "b"] {
+      groups.add("{source}{at}", at, [("owner", "{source}{owner}"), ("office", "{source}{office}")])
+    }
+  }
+
+  for at in reverse 0..half { merged += groups.equate("a{at}", "b{at}").size }
+  verify(merged > 0 and groups.group_count() == half)
+}
+
+fn timed<E>(name: Str, run: fn() fails E) {
+  start = Clock.monotonic()
+  run() catch _ { panic("a call was refused") }
+  Console.print("{name}: {(Clock.monotonic() - start).ms()} ms")
+}
+
+fn main() {
+  timed("fold two loops", fold_two_loops)
+  timed("clash at the far end", clash_at_the_far_end)
+  timed("grow one group", grow_one_group)
+  timed("merge in rounds", merge_in_rounds)
+  timed("clash with a large group", clash_with_a_large_group)
+  timed("merge duplicate records", merge_duplicate_records)
+}
