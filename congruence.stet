@@ -14,6 +14,7 @@ pub type Groups<K: Key + Copy + Owned, F: Key + Copy + Owned, V: Key + Copy + Ow
   values: Set<V>,
   forest: Forest,
 }
+  claim @keys.size == @forest.size()
 
 // A further merge that a declaration caused. `left` and `right` were in different groups, and
 // `field` had come to point at both. `cause` is the position of the earlier merge in the same list

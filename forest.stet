@@ -1,5 +1,7 @@
 // The groups themselves, as a union-find forest over numbered nodes, fields and values.
 
+part proofs/forest
+
 pub type Node = u32
 pub type Field = u32
 pub type Value = u32
@@ -15,7 +17,7 @@ pub data Clash { path: List<Field>, left: Constant, right: Constant }
 // declaration itself did.
 pub data Pair { left: Node, right: Node, field: Field? = none, cause: Size? = none }
 
-// What's known about a group. Only the entry of a group's root is in use.
+// What's known about a group. Only a root's entry is in use, and the others keep just a weight.
 type Group {
   // Counts the nodes and fields that have gone into the group. The lighter of two groups is the one
   // that's absorbed, so a node gets deeper, or a field is copied, only when its group's weight
@@ -36,6 +38,7 @@ type Join {
   oldest: Node,
   constant: Constant?,
   field_count: Size,
+  before: ProofOnly<Forest>,
 }
 
 pub type Forest {
@@ -45,24 +48,67 @@ pub type Forest {
   next_members: List<Node> = [],
   groups: List<Group> = [],
   pub readonly group_count: Size = 0,
+  roots: ProofOnly<List<Node>> = proof_only([]),
+}
+  claim @parents.size == @roots.size and @groups.size == @roots.size
+  claim @next_members.size == @roots.size
+  claim @group_count == root_count(@parents)
+  // Parents lead to the root, and get heavier on the way.
+  claim every root in @roots { root < @roots.size and @roots[root] == root }
+  claim every node, parent in @parents {
+    parent < @roots.size
+      and @roots[parent] == @roots[node]
+      and @groups[node].weight > 0
+      and (parent == node) == (@roots[node] == node)
+      and (parent == node or @groups[parent].weight > @groups[node].weight)
+  }
+  // A group knows its oldest member, and refers only to nodes that exist.
+  claim every node, root in @roots {
+    @groups[root].oldest <= node and @roots[@groups[root].oldest] == root
+  }
+  claim every group in @groups {
+    every _, target in group.targets { target < @roots.size }
+  }
+
+// Compares all that's stored. Without this, the proof-only field would leave tests with no `==`.
+Forest is Equal {
+  fn equals(self, other: Forest) -> Bool {
+    (@parents, @next_members, @group_count)
+        == (other.parents, other.next_members, other.group_count)
+      and @groups == other.groups
+  }
 }
 
 pub fn Forest.new() -> Forest { Forest {} }
 
 // Adds a node in a group of its own. Nodes are numbered from 0, and a target may be the new node.
 pub fn Forest.add(edit self, value: Value?, take targets: Map<Field, Node>) -> Node {
+  proved require every _, target in targets { target <= @roots.size }
+
   node = Node(@parents.size)
   @parents.push(node)
   @next_members.push(node)
   constant = value.map(given => Constant { holder: node, value: given })
   @groups.push(Group { weight: 1 + targets.size, oldest: node, constant, targets })
   @group_count += 1
+  @roots = proof_only(@roots + [node])
   node
 }
 
+pub spec fn Forest.size(self) -> Int { @roots.size }
+
 fn Forest.root(self, node: Node) -> Node {
+  claim node < @roots.size and result == @roots[node]
+  claim terminates
+
   var at = node
-  while @parents[at] != at { at = @parents[at] }
+  while @parents[at] != at {
+    invariant at == node or (node < @roots.size and at < @roots.size and @roots[at] == @roots[node])
+    decreases Int.max_value() - (@groups.get(at)?.weight else 0)
+
+    at = @parents[at]
+  }
+
   at
 }
 
@@ -90,8 +136,14 @@ pub fn Forest.members(self, node: Node) -> List<Node> {
 // Merges the groups of two nodes, and then all that this forces. Returns the merges that fields
 // caused, nearest first. It merges as it goes, and undoes those merges if it meets a clash.
 pub fn Forest.equate(edit self, declared: Pair) -> List<Pair> fails Clash {
+  // A clash changes nothing.
+  claim if fails { @matches(old self) }
+  claim @roots.size == old @roots.size
+
   var pending: List<Pair> = [declared], next: Size = 0, merges = List<Pair>(), joins = List<Join>()
   while next < pending.size {
+    invariant leads_to(old self, joins, self) and @roots.size == old @roots.size
+
     pair = pending[next]
     next += 1
     left = @root(pair.left)
@@ -101,7 +153,14 @@ pub fn Forest.equate(edit self, declared: Pair) -> List<Pair> fails Clash {
     if @groups[left].constant is some(ours)
         and @groups[right].constant is some(theirs)
         and ours.value != theirs.value {
-      while joins.pop() is some(join) { @undo(join) }
+      while joins.pop() is some(join) {
+        invariant leads_to(old self, joins, self)
+
+        spec before = join.before
+        @undo(join)
+        proof still_leads_to(old self, joins, before, self)
+      }
+
       fail Clash { path: path_to(pair, merges), left: ours, right: theirs }
     }
 
@@ -121,6 +180,9 @@ pub fn Forest.equate(edit self, declared: Pair) -> List<Pair> fails Clash {
 
 // Points a group's field at a node. If it already has a target, the two targets are equated.
 pub fn Forest.link(edit self, node: Node, field: Field, target: Node) -> List<Pair> fails Clash {
+  proved require target < @roots.size
+  claim if fails { @matches(old self) }
+
   root = @root(node)
   if @groups[root].targets.get(field) is some(known) {
     return @equate(Pair { left: known, right: target, field })
@@ -171,33 +233,93 @@ fn pair_targets(
 // Makes one group of two, which are given by their roots. A field that both have keeps the target
 // that it has in `kept`, so the caller has to go on and merge the two targets.
 fn Forest.join(edit self, kept: Node, absorbed: Node) -> Join {
-  lighter = replace(edit @groups[absorbed], Group { weight: 0, oldest: absorbed })
+  proved require @are_roots(kept, absorbed)
+  claim identical(result.before, old self) and result.kept == kept and result.absorbed == absorbed
+  claim result.led_to(self)
+
+  spec before = self
+  lighter =
+    replace(edit @groups[absorbed], Group { weight: @groups[absorbed].weight, oldest: absorbed })
   edit group = @groups[kept]
   (oldest, constant, field_count) = (group.oldest, group.constant, group.targets.size)
   group.weight += lighter.weight
   group.oldest = min(group.oldest, lighter.oldest)
   if constant is none { group.constant = lighter.constant }
-  for field, target in lighter.targets { _ = group.targets.position_or_insert(field, target) }
+  add_missing(edit group.targets, lighter.targets)
   @parents[absorbed] = kept
   @next_members.swap(kept, absorbed)  // This splices the two circles into one.
   @group_count -= 1
-  Join { kept, absorbed, absorbed_group: lighter, oldest, constant, field_count }
+  proof one_root_fewer(before.parents, kept, absorbed)
+  @roots = proof_only(@roots.map(root => if root == absorbed { kept } else { root }))
+  Join {
+    kept,
+    absorbed,
+    absorbed_group: lighter,
+    oldest,
+    constant,
+    field_count,
+    before: proof_only(before),
+  }
 }
 
 // Undoes the latest join that's still in force.
 fn Forest.undo(edit self, take join: Join) {
-  edit group = @groups[join.kept]
-  group.weight -= join.absorbed_group.weight
-  group.oldest = join.oldest
-  group.constant = join.constant
-  truncate(edit group.targets, join.field_count)
-  @parents[join.absorbed] = join.absorbed
-  @next_members.swap(join.kept, join.absorbed)
-  @groups[join.absorbed] = take join.absorbed_group
+  proved require join.led_to(self)
+  claim @matches(old join.before)
+
+  Join { kept, absorbed, absorbed_group, oldest, constant, field_count, before } = take join
+  edit group = @groups[kept]
+  group.weight -= absorbed_group.weight
+  group.oldest = oldest
+  group.constant = constant
+  truncate(edit group.targets, field_count)
+  @groups[absorbed] = absorbed_group
+  @parents[absorbed] = absorbed
+  @next_members.swap(kept, absorbed)
   @group_count += 1
+  @roots = proof_only(before.roots)
+
+  prove @parents == before.parents and @next_members == before.next_members
+  prove @groups[kept].targets.entry_list() == before.groups[kept].targets.entry_list()
+  prove every node, was in before.groups { @groups[node].matches(was) }
+}
+
+// Adds the fields that `targets` doesn't have, after those that it does.
+fn add_missing(edit targets: Map<Field, Node>, others: Map<Field, Node>) {
+  claim (old targets).entry_list().is_prefix_of(targets.entry_list())
+  claim every field: Field {
+    targets.get(field) == ((old targets).get(field) else others.get(field))
+  }
+
+  for field, target in others { _ = targets.position_or_insert(field, target) }
 }
 
 // Keeps the entries that were added first.
 fn truncate(edit targets: Map<Field, Node>, size: Size) {
-  while targets.size > size { targets.swap_remove(targets.key_at(targets.size - 1)) }
+  proved require size <= targets.size
+  claim targets.entry_list() == (old targets).entry_list()[..size]
+
+  while targets.size > size {
+    invariant size <= targets.size <= old targets.size
+    invariant targets.entry_list() == (old targets).entry_list()[..targets.size]
+
+    targets.swap_remove(targets.key_at(targets.size - 1))
+  }
+}
+
+// Whether two forests hold exactly the same. It isn't `identical`, since a Map whose new entries
+// have been removed again may be left with a larger hash table, which no code can see.
+pub spec fn Forest.matches(self, other: Forest) -> Bool {
+  @roots == other.roots
+    and @parents == other.parents
+    and @next_members == other.next_members
+    and @group_count == other.group_count
+    and every node, group in @groups { group.matches(other.groups[node]) }
+}
+
+spec fn Group.matches(self, other: Group) -> Bool {
+  @weight == other.weight
+    and @oldest == other.oldest
+    and @constant == other.constant
+    and @targets.entry_list() == other.targets.entry_list()
 }
