@@ -1,6 +1,6 @@
 // The groups themselves, as a union-find forest over numbered nodes, fields and values.
 
-part proofs/forest
+part meaning, proofs/forest
 
 pub type Node = u32
 pub type Field = u32
@@ -84,6 +84,11 @@ pub fn Forest.new() -> Forest { Forest {} }
 // Adds a node in a group of its own. Nodes are numbered from 0, and a target may be the new node.
 pub fn Forest.add(edit self, value: Value?, take targets: Map<Field, Node>) -> Node {
   proved require every _, target in targets { target <= @roots.size }
+  claim result == old @roots.size and @roots.size == old @roots.size + 1
+  claim every world: Forest {
+    world.includes(self)
+      == (world.includes(old self) and world.has_node(result, value, old targets))
+  }
 
   node = Node(@parents.size)
   @parents.push(node)
@@ -94,8 +99,6 @@ pub fn Forest.add(edit self, value: Value?, take targets: Map<Field, Node>) -> N
   @roots = proof_only(@roots + [node])
   node
 }
-
-pub spec fn Forest.size(self) -> Int { @roots.size }
 
 fn Forest.root(self, node: Node) -> Node {
   claim node < @roots.size and result == @roots[node]
@@ -136,14 +139,40 @@ pub fn Forest.members(self, node: Node) -> List<Node> {
 // Merges the groups of two nodes, and then all that this forces. Returns the merges that fields
 // caused, nearest first. It merges as it goes, and undoes those merges if it meets a clash.
 pub fn Forest.equate(edit self, declared: Pair) -> List<Pair> fails Clash {
-  // A clash changes nothing.
+  proved require declared.cause is none
+
+  // It makes every merge that the declaration forces, and no others. It's refused only if there's
+  // no way to meet it, and then it changes nothing.
+  claim every world: Forest {
+    (succeeds and world.includes(self))
+      == (world.includes(old self) and world.unites(declared.left, declared.right))
+  }
+
   claim if fails { @matches(old self) }
   claim @roots.size == old @roots.size
+  claim terminates
 
   var pending: List<Pair> = [declared], next: Size = 0, merges = List<Pair>(), joins = List<Join>()
   while next < pending.size {
     invariant leads_to(old self, joins, self) and @roots.size == old @roots.size
+    invariant next <= pending.size
+    invariant causes_come_first(merges)
+      and every pair in pending { pair.has_cause_below(merges.size) }
+    invariant every world: Forest {
+      (world.has_shape_of(old self) and world.unites(declared.left, declared.right))
+        == (world.has_shape_of(self) and world.unites_all(pending[next..]))
+    }
 
+    invariant every world: Forest {
+      if world.has_groups_of(self) {
+        world.has_constants_of(self) == world.has_constants_of(old self)
+      }
+    }
+
+    decreases (@group_count, pending.size - next)
+
+    spec before = self
+    spec waiting = pending[next..]
     pair = pending[next]
     next += 1
     left = @root(pair.left)
@@ -156,9 +185,9 @@ pub fn Forest.equate(edit self, declared: Pair) -> List<Pair> fails Clash {
       while joins.pop() is some(join) {
         invariant leads_to(old self, joins, self)
 
-        spec before = join.before
+        spec earlier = join.before
         @undo(join)
-        proof still_leads_to(old self, joins, before, self)
+        proof still_leads_to(old self, joins, earlier, self)
       }
 
       fail Clash { path: path_to(pair, merges), left: ours, right: theirs }
@@ -170,9 +199,25 @@ pub fn Forest.equate(edit self, declared: Pair) -> List<Pair> fails Clash {
       merges.push(pair)
     }
 
+    spec known = pending.size
     pair_targets(@groups[left].targets, @groups[right].targets, cause, edit pending)
     is_left_kept = @groups[left].weight >= @groups[right].weight
     joins.push(if is_left_kept { @join(left, right) } else { @join(right, left) })
+    prove every world: Forest {
+      (world.has_shape_of(before) and world.unites(left, right))
+        == (world.has_shape_of(self) and world.unites_all(pending[known..]))
+    } by {
+      merging_keeps_shape(world, before, self, left, right, pending[known..])
+    }
+
+    prove every world: Forest {
+      if world.has_groups_of(self) {
+        world.has_groups_of(before)
+          and world.has_constants_of(self) == world.has_constants_of(before)
+      }
+    } by {
+      merging_keeps_constants(world, before, self, left, right)
+    }
   }
 
   merges
@@ -181,7 +226,13 @@ pub fn Forest.equate(edit self, declared: Pair) -> List<Pair> fails Clash {
 // Points a group's field at a node. If it already has a target, the two targets are equated.
 pub fn Forest.link(edit self, node: Node, field: Field, target: Node) -> List<Pair> fails Clash {
   proved require target < @roots.size
+  claim every world: Forest {
+    (succeeds and world.includes(self))
+      == (world.includes(old self) and world.points(node, field, target))
+  }
+
   claim if fails { @matches(old self) }
+  claim @roots.size == old @roots.size
 
   root = @root(node)
   if @groups[root].targets.get(field) is some(known) {
@@ -195,15 +246,25 @@ pub fn Forest.link(edit self, node: Node, field: Field, target: Node) -> List<Pa
 
 // Gives a constant to a group that has none.
 pub fn Forest.set_constant(edit self, node: Node, value: Value) {
-  require @constant(node) is none
+  proved require @value_of(node) is none
+  claim every world: Forest {
+    world.includes(self) == (world.includes(old self) and world.value_of(node) == value)
+  }
+
+  claim @roots.size == old @roots.size
 
   @groups[@root(node)].constant = Constant { holder: node, value }
 }
 
 // Returns the fields that led from the declaration to a pair.
 fn path_to(pair: Pair, merges: [Pair]) -> List<Field> {
+  proved require causes_come_first(merges) and pair.has_cause_below(merges.size)
+  claim terminates
+
   var path = List<Field>(), step = pair
   loop {
+    decreases if step.cause is some(cause) { cause + 1 } else { 0 }
+
     if step.field is some(field) { path.push(field) }
     step = merges[step.cause else break]
   }
@@ -219,12 +280,30 @@ fn pair_targets(
   cause: Size?,
   edit pending: List<Pair>,
 ) {
+  claim (old pending).is_prefix_of(pending)
+  claim are_shared_fields(pending[old pending.size..], lefts, rights)
+  claim every pair in pending[old pending.size..] { pair.cause == cause }
+
   if lefts.size <= rights.size {
     for field, left in lefts {
+      invariant every pair in pending[old pending.size..] { pair.is_shared_by(lefts, rights) }
+      invariant every done: Field {
+        if lefts.has(done) and rights.has(done) and not _rest.has(done) {
+          has_field(pending[old pending.size..], done)
+        }
+      }
+
       if rights.get(field) is some(right) { pending.push(Pair { left, right, field, cause }) }
     }
   } else {
     for field, right in rights {
+      invariant every pair in pending[old pending.size..] { pair.is_shared_by(lefts, rights) }
+      invariant every done: Field {
+        if lefts.has(done) and rights.has(done) and not _rest.has(done) {
+          has_field(pending[old pending.size..], done)
+        }
+      }
+
       if lefts.get(field) is some(left) { pending.push(Pair { left, right, field, cause }) }
     }
   }
@@ -235,7 +314,7 @@ fn pair_targets(
 fn Forest.join(edit self, kept: Node, absorbed: Node) -> Join {
   proved require @are_roots(kept, absorbed)
   claim identical(result.before, old self) and result.kept == kept and result.absorbed == absorbed
-  claim result.led_to(self)
+  claim result.led_to(self) and @is_merged_from(old self, kept, absorbed)
 
   spec before = self
   lighter =
@@ -305,21 +384,4 @@ fn truncate(edit targets: Map<Field, Node>, size: Size) {
 
     targets.swap_remove(targets.key_at(targets.size - 1))
   }
-}
-
-// Whether two forests hold exactly the same. It isn't `identical`, since a Map whose new entries
-// have been removed again may be left with a larger hash table, which no code can see.
-pub spec fn Forest.matches(self, other: Forest) -> Bool {
-  @roots == other.roots
-    and @parents == other.parents
-    and @next_members == other.next_members
-    and @group_count == other.group_count
-    and every node, group in @groups { group.matches(other.groups[node]) }
-}
-
-spec fn Group.matches(self, other: Group) -> Bool {
-  @weight == other.weight
-    and @oldest == other.oldest
-    and @constant == other.constant
-    and @targets.entry_list() == other.targets.entry_list()
 }

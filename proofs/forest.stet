@@ -56,3 +56,96 @@ proof fn one_root_fewer(parents: [Node], kept: Node, absorbed: Node) {
 
   if absorbed < parents.size - 1 { one_root_fewer(parents[..parents.size - 1], kept, absorbed) }
 }
+
+spec fn Forest.unites_all(self, pairs: [Pair]) -> Bool {
+  every pair in pairs { @unites(pair.left, pair.right) }
+}
+
+// Whether the pairs are the two targets of each field that's in both tables.
+spec fn are_shared_fields(
+  pairs: [Pair],
+  lefts: Map<Field, Node>,
+  rights: Map<Field, Node>,
+) -> Bool {
+  (every pair in pairs { pair.is_shared_by(lefts, rights) }) and every field: Field {
+    if lefts.has(field) and rights.has(field) { has_field(pairs, field) }
+  }
+}
+
+spec fn Pair.is_shared_by(self, lefts: Map<Field, Node>, rights: Map<Field, Node>) -> Bool {
+  @field is some(field) and lefts.get(field) == @left and rights.get(field) == @right
+}
+
+spec fn has_field(pairs: [Pair], field: Field) -> Bool {
+  any pair in pairs { pair.field == field }
+}
+
+spec fn Pair.has_cause_below(self, limit: Int) -> Bool {
+  @cause is not some(cause) or cause < limit
+}
+
+spec fn causes_come_first(merges: [Pair]) -> Bool {
+  every at, merge in merges { merge.has_cause_below(at) }
+}
+
+// Whether this is `before` with one group absorbed by another.
+spec fn Forest.is_merged_from(self, before: Forest, kept: Node, absorbed: Node) -> Bool {
+  before.are_roots(kept, absorbed)
+    and @size() == before.size()
+    and (every node, root in before.roots {
+      @roots[node] == if root == absorbed { kept } else { root }
+    })
+    and (every node, group in before.groups {
+      node == kept or node == absorbed or identical(@groups[node], group)
+    })
+    and @groups[kept].constant
+      == (before.groups[kept].constant else before.groups[absorbed].constant)
+    and every field: Field {
+      @groups[kept].targets.get(field)
+        == (before.groups[kept].targets.get(field) else before.groups[absorbed].targets.get(field))
+    }
+}
+
+// Merging two groups says that they're the same, except for the pairs of targets that it leaves.
+proof fn merging_keeps_shape(
+  world: Forest,
+  before: Forest,
+  after: Forest,
+  left: Node,
+  right: Node,
+  pairs: [Pair],
+) {
+  require after.is_merged_from(before, left, right) or after.is_merged_from(before, right, left)
+  require are_shared_fields(pairs, before.groups[left].targets, before.groups[right].targets)
+
+  claim (world.has_shape_of(before) and world.unites(left, right))
+    == (world.has_shape_of(after) and world.unites_all(pairs))
+
+  prove world.has_groups_of(after) == (world.has_groups_of(before) and world.unites(left, right))
+
+  if world.has_groups_of(after) {
+    if world.has_fields_of(before) {
+      prove world.has_fields_of(after)
+      prove world.unites_all(pairs)
+    }
+
+    if world.has_fields_of(after) and world.unites_all(pairs) { prove world.has_fields_of(before) }
+  }
+}
+
+proof fn merging_keeps_constants(
+  world: Forest,
+  before: Forest,
+  after: Forest,
+  left: Node,
+  right: Node,
+) {
+  require after.is_merged_from(before, left, right) or after.is_merged_from(before, right, left)
+  require before.value_of(left) is none
+    or before.value_of(right) is none
+    or before.value_of(left) == before.value_of(right)
+
+  claim if world.has_groups_of(after) {
+    world.has_groups_of(before) and world.has_constants_of(after) == world.has_constants_of(before)
+  }
+}

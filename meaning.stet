@@ -1,0 +1,80 @@
+// The terms that the forest's claims are written in. None of this is compiled.
+//
+// Think of a forest as a set of facts: which nodes are the same, where their fields point, and what
+// their constants are. A declaration is handled rightly if any forest, here called a world, has all
+// the facts afterward exactly when it has those from before and the one that was declared. One half
+// of that says that no consequence is missed, and the other that nothing is made up.
+
+part of forest
+
+pub spec fn Forest.size(self) -> Int { @roots.size }
+
+// Whether two nodes exist and are in one group.
+pub spec fn Forest.unites(self, a: Int, b: Int) -> Bool {
+  0 <= a < @roots.size and 0 <= b < @roots.size and @roots[a] == @roots[b]
+}
+
+// Some member of the group that a field of a node's group points at.
+pub spec fn Forest.target_of(self, node: Int, field: Field) -> Node? {
+  if 0 <= node < @roots.size { @groups[@roots[node]].targets.get(field) } else { none }
+}
+
+pub spec fn Forest.value_of(self, node: Int) -> Value? {
+  if 0 <= node < @roots.size { @groups[@roots[node]].constant?.value } else { none }
+}
+
+// Whether a field of a node's group points at the group of `target`.
+pub spec fn Forest.points(self, node: Int, field: Field, target: Int) -> Bool {
+  @target_of(node, field) is some(found) and @unites(found, target)
+}
+
+// Whether a node exists, and has at least this constant and these fields.
+pub spec fn Forest.has_node(self, node: Int, value: Value?, targets: Map<Field, Node>) -> Bool {
+  0 <= node < @roots.size
+    and (value is none or @value_of(node) == value)
+    and every field, target in targets { @points(node, field, target) }
+}
+
+// Whether this forest has every fact that `other` has.
+pub spec fn Forest.includes(self, other: Forest) -> Bool {
+  @has_shape_of(other) and @has_constants_of(other)
+}
+
+pub spec fn Forest.has_shape_of(self, other: Forest) -> Bool {
+  @has_groups_of(other) and @has_fields_of(other)
+}
+
+pub spec fn Forest.has_groups_of(self, other: Forest) -> Bool {
+  every node, root in other.roots { @unites(node, root) }
+}
+
+pub spec fn Forest.has_fields_of(self, other: Forest) -> Bool {
+  every node in 0..other.size() {
+    every field: Field {
+      if other.target_of(node, field) is some(target) { @points(node, field, target) }
+    }
+  }
+}
+
+pub spec fn Forest.has_constants_of(self, other: Forest) -> Bool {
+  every node in 0..other.size() {
+    if other.value_of(node) is some(value) { @value_of(node) == value }
+  }
+}
+
+// Whether two forests hold exactly the same. It isn't `identical`, since a Map whose new entries
+// have been removed again may be left with a larger hash table, which no code can see.
+pub spec fn Forest.matches(self, other: Forest) -> Bool {
+  @roots == other.roots
+    and @parents == other.parents
+    and @next_members == other.next_members
+    and @group_count == other.group_count
+    and every node, group in @groups { group.matches(other.groups[node]) }
+}
+
+spec fn Group.matches(self, other: Group) -> Bool {
+  @weight == other.weight
+    and @oldest == other.oldest
+    and @constant == other.constant
+    and @targets.entry_list() == other.targets.entry_list()
+}
