@@ -149,13 +149,21 @@ pub fn Forest.equate(edit self, declared: Pair) -> List<Pair> fails Clash {
   }
 
   claim if fails { @matches(old self) }
+  claim if succeeds { @lists_merges(old self, declared.unlisted(), result) }
   claim @roots.size == old @roots.size
   claim terminates
 
   var pending: List<Pair> = [declared], next: Size = 0, merges = List<Pair>(), joins = List<Join>()
   while next < pending.size {
     invariant leads_to(old self, joins, self) and @roots.size == old @roots.size
-    invariant next <= pending.size
+    invariant next <= pending.size and 0 < pending.size and pending[0] == declared
+    invariant every at in 1..pending.size { pending[at].field is not none }
+    invariant if next == 0 {
+      merges.is_empty() and identical(self, old self)
+    } else {
+      @lists_merges(old self, declared.unlisted(), merges)
+    }
+
     invariant causes_come_first(merges)
       and every pair in pending { pair.has_cause_below(merges.size) }
     invariant every world: Forest {
@@ -193,6 +201,7 @@ pub fn Forest.equate(edit self, declared: Pair) -> List<Pair> fails Clash {
       fail Clash { path: path_to(pair, merges), left: ours, right: theirs }
     }
 
+    spec listed = merges
     var cause: Size? = none
     if pair.field is not none {
       cause = merges.size
@@ -218,6 +227,8 @@ pub fn Forest.equate(edit self, declared: Pair) -> List<Pair> fails Clash {
     } by {
       merging_keeps_constants(world, before, self, left, right)
     }
+
+    proof merging_is_listed(old self, before, self, declared.unlisted(), listed, pair)
   }
 
   merges
@@ -232,7 +243,9 @@ pub fn Forest.link(edit self, node: Node, field: Field, target: Node) -> List<Pa
   }
 
   claim if fails { @matches(old self) }
+  claim if succeeds { @lists_merges(old self, none, result) }
   claim @roots.size == old @roots.size
+  claim terminates
 
   root = @root(node)
   if @groups[root].targets.get(field) is some(known) {

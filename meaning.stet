@@ -62,6 +62,47 @@ pub spec fn Forest.has_constants_of(self, other: Forest) -> Bool {
   }
 }
 
+// Whether these are the merges that took `before` to this forest, apart from a declared pair.
+pub spec fn Forest.lists_merges(self, before: Forest, declared: Pair?, merges: [Pair]) -> Bool {
+  declared_count = if declared is some(pair) and not before.unites(pair.left, pair.right) {
+    1
+  } else {
+    0
+  }
+
+  // Each one happened.
+  @has_groups_of(before)
+    and @unites_declared(declared)
+    and (every merge in merges {
+      merge.field is not none
+        and @unites(merge.left, merge.right)
+        and not before.unites(merge.left, merge.right)
+    })
+    // None is missing.
+    and (every world: Forest {
+      if world.has_groups_of(before)
+          and world.unites_declared(declared)
+          and world.unites_all(merges) {
+        world.has_groups_of(self)
+      }
+    })
+    // None is repeated, or follows from the others.
+    and merges.size + declared_count == before.group_count - @group_count
+}
+
+pub spec fn Forest.unites_all(self, pairs: [Pair]) -> Bool {
+  every pair in pairs { @unites(pair.left, pair.right) }
+}
+
+pub spec fn Forest.unites_declared(self, declared: Pair?) -> Bool {
+  declared is not some(pair) or @unites(pair.left, pair.right)
+}
+
+// A pair that's declared is left out of the merges, unless a link made it.
+pub spec fn Pair.unlisted(self) -> Pair? {
+  if @field is none { self } else { none }
+}
+
 // Whether two forests hold exactly the same. It isn't `identical`, since a Map whose new entries
 // have been removed again may be left with a larger hash table, which no code can see.
 pub spec fn Forest.matches(self, other: Forest) -> Bool {

@@ -57,10 +57,6 @@ proof fn one_root_fewer(parents: [Node], kept: Node, absorbed: Node) {
   if absorbed < parents.size - 1 { one_root_fewer(parents[..parents.size - 1], kept, absorbed) }
 }
 
-spec fn Forest.unites_all(self, pairs: [Pair]) -> Bool {
-  every pair in pairs { @unites(pair.left, pair.right) }
-}
-
 // Whether the pairs are the two targets of each field that's in both tables.
 spec fn are_shared_fields(
   pairs: [Pair],
@@ -148,4 +144,40 @@ proof fn merging_keeps_constants(
   claim if world.has_groups_of(after) {
     world.has_groups_of(before) and world.has_constants_of(after) == world.has_constants_of(before)
   }
+}
+
+proof fn merging_is_listed(
+  start: Forest,
+  before: Forest,
+  after: Forest,
+  declared: Pair?,
+  merges: [Pair],
+  pair: Pair,
+) {
+  require pair.left < before.size() and pair.right < before.size()
+
+  spec left = before.roots[pair.left]
+  spec right = before.roots[pair.right]
+
+  require after.is_merged_from(before, left, right) or after.is_merged_from(before, right, left)
+  require after.group_count == before.group_count - 1 and start.size() == before.size()
+  require if merges.is_empty() and identical(before, start) and declared == pair.unlisted() {
+    true
+  } else {
+    pair.field is not none and before.lists_merges(start, declared, merges)
+  }
+
+  claim after.lists_merges(
+    start,
+    declared,
+    if pair.field is none { merges } else { merges + [pair] },
+  )
+
+  prove every world: Forest {
+    world.has_groups_of(after)
+      == (world.has_groups_of(before) and world.unites(pair.left, pair.right))
+  }
+
+  prove after.has_groups_of(start)
+  prove not start.unites(pair.left, pair.right)
 }
