@@ -65,7 +65,10 @@ pub fn Groups.add(edit self, take key: K, constant: V? = none, fields: [(F, K)] 
 pub fn Groups.equate(edit self, a: K, b: K) -> ignorable List<Merge<K, F>>
     fails Clash<K, F, V> | UnknownKey<K> {
   declared = Pair { left: @node(a), right: @node(b) }
-  merges = @forest.equate(declared) catch clash { fail @named_clash(clash) }
+  merges = @forest.equate(declared, proof_only(declared.left)) catch clash {
+    fail @named_clash(clash)
+  }
+
   merges.map(pair => @named_merge(pair))
 }
 

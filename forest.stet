@@ -62,7 +62,11 @@ pub type Forest {
       and (parent == node) == (@roots[node] == node)
       and (parent == node or @groups[parent].weight > @groups[node].weight)
   }
-  // A group knows its oldest member, and refers only to nodes that exist.
+  // A group knows its oldest member and who holds its constant, and points only at nodes that
+  // exist.
+  claim every root in @roots {
+    @groups[root].constant is not some(constant) or @unites(constant.holder, root)
+  }
   claim every node, root in @roots {
     @groups[root].oldest <= node and @roots[@groups[root].oldest] == root
   }
@@ -138,8 +142,9 @@ pub fn Forest.members(self, node: Node) -> List<Node> {
 
 // Merges the groups of two nodes, and then all that this forces. Returns the merges that fields
 // caused, nearest first. It merges as it goes, and undoes those merges if it meets a clash.
-pub fn Forest.equate(edit self, declared: Pair) -> List<Pair> fails Clash {
-  proved require declared.cause is none
+// `origin` is the node that a clash's path starts from.
+pub fn Forest.equate(edit self, declared: Pair, origin: ProofOnly<Node>) -> List<Pair> fails Clash {
+  proved require declared.cause is none and @explains(declared, origin, [])
 
   // It makes every merge that the declaration forces, and no others. It's refused only if there's
   // no way to meet it, and then it changes nothing.
@@ -150,6 +155,18 @@ pub fn Forest.equate(edit self, declared: Pair) -> List<Pair> fails Clash {
 
   claim if fails { @matches(old self) }
   claim if succeeds { @lists_merges(old self, declared.unlisted(), result) }
+  claim if succeeds {
+    @explains_all(result, origin, result) and causes_come_first(result)
+  }
+
+  claim if fails Clash(clash) {
+    (old self).has_both(clash) and every world: Forest {
+      if world.has_shape_of(old self) and world.unites(declared.left, declared.right) {
+        world.leads_to_both(origin, clash)
+      }
+    }
+  }
+
   claim @roots.size == old @roots.size
   claim terminates
 
@@ -177,6 +194,17 @@ pub fn Forest.equate(edit self, declared: Pair) -> List<Pair> fails Clash {
       }
     }
 
+    invariant every root in @roots {
+      @groups[root].constant is not some(constant)
+        or (old self).value_of(constant.holder) == constant.value
+    }
+
+    invariant every world: Forest {
+      if world.has_shape_of(old self) and world.unites(declared.left, declared.right) {
+        world.explains_all(pending, origin, merges) and world.explains_all(merges, origin, merges)
+      }
+    }
+
     decreases (@group_count, pending.size - next)
 
     spec before = self
@@ -190,6 +218,12 @@ pub fn Forest.equate(edit self, declared: Pair) -> List<Pair> fails Clash {
     if @groups[left].constant is some(ours)
         and @groups[right].constant is some(theirs)
         and ours.value != theirs.value {
+      prove every world: Forest {
+        if world.has_shape_of(old self) and world.unites(declared.left, declared.right) {
+          world.unites(pair.left, ours.holder) and world.unites(ours.holder, theirs.holder)
+        }
+      }
+
       while joins.pop() is some(join) {
         invariant leads_to(old self, joins, self)
 
@@ -198,7 +232,18 @@ pub fn Forest.equate(edit self, declared: Pair) -> List<Pair> fails Clash {
         proof still_leads_to(old self, joins, earlier, self)
       }
 
-      fail Clash { path: path_to(pair, merges), left: ours, right: theirs }
+      path = path_to(pair, merges, origin)
+      prove every world: Forest {
+        if world.leads(origin, path, pair.left)
+            and origin < world.size()
+            and world.unites(pair.left, ours.holder) {
+          world.leads(origin, path, ours.holder)
+        }
+      } by {
+        leads_within_groups(world, origin, origin, path, pair.left, ours.holder)
+      }
+
+      fail Clash { path, left: ours, right: theirs }
     }
 
     spec listed = merges
@@ -228,6 +273,19 @@ pub fn Forest.equate(edit self, declared: Pair) -> List<Pair> fails Clash {
       merging_keeps_constants(world, before, self, left, right)
     }
 
+    prove every world: Forest {
+      if world.has_shape_of(old self) and world.unites(declared.left, declared.right) {
+        world.explains_all(pending, origin, merges) and world.explains_all(merges, origin, merges)
+      }
+    } by {
+      prove world.has_shape_of(before) and world.unites(left, pair.left)
+      prove world.unites(left, right)
+      prove world.explains_all(pending[..known], origin, merges)
+      prove world.explains_all(merges, origin, merges)
+      prove every later in pending[known..] { world.unites(later.owner(origin, merges), left) }
+      prove world.explains_all(pending[known..], origin, merges)
+    }
+
     proof merging_is_listed(old self, before, self, declared.unlisted(), listed, pair)
   }
 
@@ -244,12 +302,24 @@ pub fn Forest.link(edit self, node: Node, field: Field, target: Node) -> List<Pa
 
   claim if fails { @matches(old self) }
   claim if succeeds { @lists_merges(old self, none, result) }
+  claim if succeeds {
+    @explains_all(result, node, result) and causes_come_first(result)
+  }
+
+  claim if fails Clash(clash) {
+    (old self).has_both(clash) and every world: Forest {
+      if world.has_shape_of(old self) and world.points(node, field, target) {
+        world.leads_to_both(node, clash)
+      }
+    }
+  }
+
   claim @roots.size == old @roots.size
   claim terminates
 
   root = @root(node)
   if @groups[root].targets.get(field) is some(known) {
-    return @equate(Pair { left: known, right: target, field })
+    return @equate(Pair { left: known, right: target, field }, proof_only(node))
   }
 
   @groups[root].targets[field] = target
@@ -270,15 +340,40 @@ pub fn Forest.set_constant(edit self, node: Node, value: Value) {
 }
 
 // Returns the fields that led from the declaration to a pair.
-fn path_to(pair: Pair, merges: [Pair]) -> List<Field> {
+fn path_to(pair: Pair, merges: [Pair], origin: ProofOnly<Node>) -> List<Field> {
   proved require causes_come_first(merges) and pair.has_cause_below(merges.size)
+  claim every world: Forest {
+    if world.explains(pair, origin, merges) and world.explains_all(merges, origin, merges) {
+      world.leads(origin, result, pair.left)
+    }
+  }
+
   claim terminates
 
   var path = List<Field>(), step = pair
   loop {
+    invariant step.has_cause_below(merges.size)
+    invariant every world: Forest {
+      if world.explains(pair, origin, merges) and world.explains_all(merges, origin, merges) {
+        world.explains(step, origin, merges) and world.leads(step.left, path.reversed(), pair.left)
+      }
+    }
+
     decreases if step.cause is some(cause) { cause + 1 } else { 0 }
 
+    spec later = path.reversed()
     if step.field is some(field) { path.push(field) }
+    prove path.reversed() == if step.field is some(field) { [field] + later } else { later }
+    prove every world: Forest {
+      if world.explains(step, origin, merges)
+          and world.leads(step.left, later, pair.left)
+          and pair.left < world.size() {
+        world.leads(step.owner(origin, merges), path.reversed(), pair.left)
+      }
+    } by {
+      one_step_back(world, step, origin, merges, later, pair.left)
+    }
+
     step = merges[step.cause else break]
   }
 

@@ -103,6 +103,43 @@ pub spec fn Pair.unlisted(self) -> Pair? {
   if @field is none { self } else { none }
 }
 
+// The node whose field a pair came from. `origin` is the first node of the declaration.
+pub spec fn Pair.owner(self, origin: Node, merges: [Pair]) -> Int {
+  cause = @cause else return origin
+  if cause < merges.size { merges[cause].left } else { -1 }
+}
+
+// Whether the reason that a pair gives is true of this forest.
+pub spec fn Forest.explains(self, pair: Pair, origin: Node, merges: [Pair]) -> Bool {
+  owner = pair.owner(origin, merges)
+  if pair.field is some(field) {
+    @points(owner, field, pair.left)
+  } else {
+    @unites(owner, pair.left)
+  }
+}
+
+pub spec fn Forest.explains_all(self, pairs: [Pair], origin: Node, merges: [Pair]) -> Bool {
+  every pair in pairs { @explains(pair, origin, merges) }
+}
+
+// Whether following a path of fields from one node ends in the group of another.
+pub spec fn Forest.leads(self, start: Int, path: [Field], end: Int) -> Bool {
+  field = path.first() else return @unites(start, end)
+  @target_of(start, field) is some(target) and @leads(target, path[1..], end)
+}
+
+// Whether a clash's constants differ, and are those of the nodes that it names.
+pub spec fn Forest.has_both(self, clash: Clash) -> Bool {
+  clash.left.value != clash.right.value
+    and @value_of(clash.left.holder) == clash.left.value
+    and @value_of(clash.right.holder) == clash.right.value
+}
+
+pub spec fn Forest.leads_to_both(self, origin: Node, clash: Clash) -> Bool {
+  @leads(origin, clash.path, clash.left.holder) and @unites(clash.left.holder, clash.right.holder)
+}
+
 // Whether two forests hold exactly the same. It isn't `identical`, since a Map whose new entries
 // have been removed again may be left with a larger hash table, which no code can see.
 pub spec fn Forest.matches(self, other: Forest) -> Bool {

@@ -181,3 +181,49 @@ proof fn merging_is_listed(
   prove after.has_groups_of(start)
   prove not start.unites(pair.left, pair.right)
 }
+
+proof fn leads_within_groups(
+  world: Forest,
+  start: Int,
+  other_start: Int,
+  path: [Field],
+  end: Int,
+  other_end: Int,
+) {
+  require world.leads(start, path, end)
+    and world.unites(start, other_start)
+    and world.unites(end, other_end)
+
+  claim world.leads(other_start, path, other_end)
+
+  if path.first() is some(field) and world.target_of(start, field) is some(target) {
+    leads_within_groups(world, target, target, path[1..], end, other_end)
+  }
+}
+
+proof fn one_step_back(
+  world: Forest,
+  step: Pair,
+  origin: Node,
+  merges: [Pair],
+  path: [Field],
+  end: Node,
+) {
+  require world.explains(step, origin, merges)
+    and world.leads(step.left, path, end)
+    and end < world.size()
+
+  claim world.leads(
+    step.owner(origin, merges),
+    if step.field is some(field) { [field] + path } else { path },
+    end,
+  )
+
+  owner = step.owner(origin, merges)
+  if step.field is some(field) and world.target_of(owner, field) is some(target) {
+    leads_within_groups(world, step.left, target, path, end, end)
+    prove ([field] + path)[1..] == path
+  } else {
+    leads_within_groups(world, step.left, owner, path, end, end)
+  }
+}
