@@ -56,9 +56,14 @@ pub fn Groups.add(edit self, take key: K, constant: V? = none, fields: [(F, K)] 
   nodes = fields.map(((_, target)) => if target == key { Node(@keys.size) } else { @node(target) })
 
   var targets = Map<Field, Node>()
-  for at, (name, _) in fields { targets[Field(intern(edit @field_names, name))] = nodes[at] }
+  for at, (name, _) in fields {
+    targets[Field(number_for(@field_names, name))] = nodes[at]
+    @field_names.add(name)
+  }
+
+  _ = @forest.add(constant.map(value => Value(number_for(@values, value))), targets)
+  if constant is some(value) { @values.add(value) }
   @keys.put(key)
-  _ = @forest.add(constant.map(value => Value(intern(edit @values, value))), targets)
 }
 
 // Declares that two nodes are the same. Returns the further merges that this caused, nearest first.
@@ -78,22 +83,25 @@ pub fn Groups.equate(edit self, a: K, b: K) -> ignorable List<Merge<K, F>>
 pub fn Groups.link(edit self, key: K, field: F, target: K) -> ignorable List<Merge<K, F>>
     fails Clash<K, F, V> | UnknownKey<K> {
   (node, target_node) = (@node(key), @node(target))
-
-  // A field with a new name can't clash, so a refusal never leaves a name behind.
-  number = Field(intern(edit @field_names, field))
+  number = Field(number_for(@field_names, field))
   merges = @forest.link(node, number, target_node) catch clash { fail @named_clash(clash) }
+  @field_names.add(field)
   merges.map(pair => @named_merge(pair))
 }
 
 // Declares a node's constant. It's refused if the node's group has a different one.
 pub fn Groups.set_constant(edit self, key: K, take value: V) fails Clash<K, F, V> | UnknownKey<K> {
   node = @node(key)
-  if @forest.constant(node) is some(known) {
-    if @values.key_at(known.value) == value { return }
-    fail Clash<K, F, V> { path: [], left: @named_constant(known), right: Constant { key, value } }
+  @forest.set_constant(node, Value(number_for(@values, value))) catch clash {
+    // The refused value may have no number, so `named_clash` can't look it up.
+    fail Clash<K, F, V> {
+      path: [],
+      left: @named_constant(clash.left),
+      right: Constant { key, value },
+    }
   }
 
-  @forest.set_constant(node, Value(intern(edit @values, value)))
+  @values.put(value)
 }
 
 pub fn Groups.has(self, key: K) -> Bool { @keys.has(key) }
@@ -186,12 +194,9 @@ fn Groups.named_merge(self, pair: Pair) -> Merge<K, F> {
   }
 }
 
-// Returns an item's position in a set, after adding it if it's new.
-fn intern<T: Key + Copy + Owned>(edit items: Set<T>, item: T) -> Size {
-  if items.position(item) is some(position) { return position }
-  items.add(item)
-  items.size - 1
-}
+// Returns an item's position in a set, or the one that it would get. A declaration adds the item
+// only once it has been accepted, so that a refusal leaves nothing behind.
+fn number_for<T: Key>(items: Set<T>, item: T) -> Size { items.position(item) else items.size }
 
 fn first_repeat<K, F: Key + Copy + Owned>(fields: [(F, K)]) -> F? {
   var seen = Set<F>()

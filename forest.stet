@@ -327,16 +327,23 @@ pub fn Forest.link(edit self, node: Node, field: Field, target: Node) -> List<Pa
   []
 }
 
-// Gives a constant to a group that has none.
-pub fn Forest.set_constant(edit self, node: Node, value: Value) {
-  proved require @value_of(node) is none
+// Gives a node's group a constant, unless it has one already.
+pub fn Forest.set_constant(edit self, node: Node, value: Value) fails Clash {
   claim every world: Forest {
-    world.includes(self) == (world.includes(old self) and world.value_of(node) == value)
+    (succeeds and world.includes(self))
+      == (world.includes(old self) and world.value_of(node) == value)
   }
 
+  claim if fails { identical(self, old self) }
   claim @roots.size == old @roots.size
 
-  @groups[@root(node)].constant = Constant { holder: node, value }
+  declared = Constant { holder: node, value }
+  root = @root(node)
+  if @groups[root].constant is some(known) {
+    if known.value != value { fail Clash { path: [], left: known, right: declared } }
+  } else {
+    @groups[root].constant = declared
+  }
 }
 
 // Returns the fields that led from the declaration to a pair.

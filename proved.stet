@@ -1,0 +1,119 @@
+// Laws about several declarations. This file is only here for its proofs.
+import ./forest { Field, Forest, Node, Pair, Value }
+
+pub type Declaration = equal(Node, Node) | link(Node, Field, Node) | constant(Node, Value)
+
+// Two lists with the same declarations, in any order and with any repeats, are either both accepted
+// in full or both not. If they are, they give the same groups, fields and constants.
+pub fn order_is_irrelevant(
+  start: Forest,
+  first: [Declaration],
+  second: [Declaration],
+) -> ProofOnly<Bool> {
+  proved require every it in first { second.has(it) and names_known_nodes(start, it) }
+  proved require every it in second { first.has(it) }
+  claim result
+
+  var one = copy start, other = copy start
+  is_one_accepted = declare_all(edit one, first)
+  is_other_accepted = declare_all(edit other, second)
+  prove one.includes(one) and other.includes(other)
+  proof_only(is_one_accepted == is_other_accepted and (not is_one_accepted or agree(one, other)))
+}
+
+// Says the first rules again without worlds: after a declaration, the two nodes are the same, no
+// group has split, no constant has changed, and nodes that are the same had no fields whose targets
+// are still apart.
+pub fn nothing_is_lost_or_missed(edit groups: Forest, a: Node, b: Node) fails forest.Clash {
+  proved require a < groups.size()
+  claim if succeeds { groups.unites(a, b) }
+  claim every x: Node {
+    every y: Node {
+      if (old groups).unites(x, y) { groups.unites(x, y) }
+    }
+  }
+
+  claim every x: Node {
+    (old groups).value_of(x) is not some(value) or groups.value_of(x) == value
+  }
+
+  claim every x: Node {
+    every y: Node {
+      every field: Field {
+        if succeeds
+            and groups.unites(x, y)
+            and (old groups).target_of(x, field) is some(left)
+            and (old groups).target_of(y, field) is some(right) {
+          groups.unites(left, right)
+        }
+      }
+    }
+  }
+
+  _ = groups.equate(Pair { left: a, right: b }, proof_only(a))
+  prove groups.includes(groups)
+}
+
+// Stops at the first declaration that's refused, and returns whether none was.
+fn declare_all(edit groups: Forest, declarations: [Declaration]) -> Bool {
+  proved require every it in declarations { names_known_nodes(groups, it) }
+  claim groups.size() == (old groups).size()
+  claim every world: Forest {
+    (result and world.includes(groups))
+      == (world.includes(old groups) and all_hold(world, declarations))
+  }
+
+  for at, declaration in declarations {
+    invariant groups.size() == (old groups).size()
+    invariant every world: Forest {
+      world.includes(groups) == (world.includes(old groups) and all_hold(world, declarations[..at]))
+    }
+
+    declare(edit groups, declaration) catch _ { return false }
+  }
+
+  true
+}
+
+fn declare(edit groups: Forest, declaration: Declaration) fails forest.Clash {
+  proved require names_known_nodes(groups, declaration)
+  claim groups.size() == (old groups).size()
+  claim every world: Forest {
+    (succeeds and world.includes(groups))
+      == (world.includes(old groups) and holds(world, declaration))
+  }
+
+  match declaration {
+    :equal(a, b) => _ = groups.equate(Pair { left: a, right: b }, proof_only(a))
+    :link(node, field, target) => _ = groups.link(node, field, target)
+    :constant(node, value) => groups.set_constant(node, value)
+  }
+}
+
+spec fn holds(world: Forest, declaration: Declaration) -> Bool {
+  match declaration {
+    :equal(a, b) => world.unites(a, b)
+    :link(node, field, target) => world.points(node, field, target)
+    :constant(node, value) => world.value_of(node) == value
+  }
+}
+
+spec fn all_hold(world: Forest, declarations: [Declaration]) -> Bool {
+  every declaration in declarations { holds(world, declaration) }
+}
+
+spec fn names_known_nodes(groups: Forest, declaration: Declaration) -> Bool {
+  match declaration {
+    :equal(a, b) | :link(a, _, b) => a < groups.size() and b < groups.size()
+    :constant(node, _) => node < groups.size()
+  }
+}
+
+spec fn agree(one: Forest, other: Forest) -> Bool {
+  every x in 0..one.size() {
+    one.value_of(x) == other.value_of(x) and every y in 0..one.size() {
+      one.unites(x, y) == other.unites(x, y)
+        and every field: Field { one.points(x, field, y) == other.points(x, field, y) }
+    }
+  }
+}
