@@ -51,6 +51,8 @@ pub fn Groups.new() -> Groups<K, F, V> {
 // Use `link` to point at a later one.
 pub fn Groups.add(edit self, take key: K, constant: V? = none, fields: [(F, K)] = [])
     fails DuplicateKey<K> | DuplicateField<F> | UnknownKey<K> {
+  claim if fails { identical(self, old self) }
+
   if @keys.has(key) { fail DuplicateKey { key } }
   if first_repeat(fields) is some(field) { fail DuplicateField { field } }
   nodes = fields.map(((_, target)) => if target == key { Node(@keys.size) } else { @node(target) })
@@ -69,6 +71,18 @@ pub fn Groups.add(edit self, take key: K, constant: V? = none, fields: [(F, K)] 
 // Declares that two nodes are the same. Returns the further merges that this caused, nearest first.
 pub fn Groups.equate(edit self, a: K, b: K) -> ignorable List<Merge<K, F>>
     fails Clash<K, F, V> | UnknownKey<K> {
+  claim fails UnknownKey == not (@has(a) and @has(b))
+  claim if fails { @forest.matches(old @forest) }
+  claim identical(self, Groups { ..old self, forest: @forest })
+
+  // meaning.stet explains this form, which says that it makes just the merges that are forced.
+  claim every world: Forest {
+    if @keys.position(a) is some(left) and @keys.position(b) is some(right) {
+      (succeeds and world.includes(@forest))
+        == (world.includes(old @forest) and world.unites(left, right))
+    }
+  }
+
   declared = Pair { left: @node(a), right: @node(b) }
   merges = @forest.equate(declared, proof_only(declared.left)) catch clash {
     fail @named_clash(clash)
@@ -82,6 +96,19 @@ pub fn Groups.equate(edit self, a: K, b: K) -> ignorable List<Merge<K, F>>
 // the merges that this caused, nearest first.
 pub fn Groups.link(edit self, key: K, field: F, target: K) -> ignorable List<Merge<K, F>>
     fails Clash<K, F, V> | UnknownKey<K> {
+  claim fails UnknownKey == not (@has(key) and @has(target))
+  claim if fails {
+    @forest.matches(old @forest) and identical(self, Groups { ..old self, forest: @forest })
+  }
+
+  claim every world: Forest {
+    if @keys.position(key) is some(start) and @keys.position(target) is some(end) {
+      (succeeds and world.includes(@forest))
+        == (world.includes(old @forest)
+          and world.points(start, Field(number_for(old @field_names, field)), end))
+    }
+  }
+
   (node, target_node) = (@node(key), @node(target))
   number = Field(number_for(@field_names, field))
   merges = @forest.link(node, number, target_node) catch clash { fail @named_clash(clash) }
@@ -91,6 +118,16 @@ pub fn Groups.link(edit self, key: K, field: F, target: K) -> ignorable List<Mer
 
 // Declares a node's constant. It's refused if the node's group has a different one.
 pub fn Groups.set_constant(edit self, key: K, take value: V) fails Clash<K, F, V> | UnknownKey<K> {
+  claim fails UnknownKey == not @has(key)
+  claim if fails { identical(self, old self) }
+  claim every world: Forest {
+    if @keys.position(key) is some(holder) {
+      (succeeds and world.includes(@forest))
+        == (world.includes(old @forest)
+          and world.value_of(holder) == number_for(old @values, old value))
+    }
+  }
+
   node = @node(key)
   @forest.set_constant(node, Value(number_for(@values, value))) catch clash {
     // The refused value may have no number, so `named_clash` can't look it up.
@@ -112,6 +149,12 @@ pub fn Groups.group_count(self) -> Size { @forest.group_count }
 
 // Says whether two nodes are in one group.
 pub fn Groups.same(self, a: K, b: K) -> Bool fails UnknownKey<K> {
+  claim if @keys.position(a) is some(left) and @keys.position(b) is some(right) {
+    succeeds and result == @forest.unites(left, right)
+  } else {
+    fails
+  }
+
   @forest.same(@node(a), @node(b))
 }
 

@@ -122,7 +122,11 @@ fn Forest.root(self, node: Node) -> Node {
 pub fn Forest.same(self, a: Node, b: Node) -> Bool { @root(a) == @root(b) }
 
 // Returns the first node that was added to the forest, of those in this node's group.
-pub fn Forest.oldest(self, node: Node) -> Node { @groups[@root(node)].oldest }
+pub fn Forest.oldest(self, node: Node) -> Node {
+  claim @unites(result, node) and every member in 0..result { not @unites(member, node) }
+
+  @groups[@root(node)].oldest
+}
 
 pub fn Forest.targets(self, node: Node) -> read Map<Field, Node> { @groups[@root(node)].targets }
 
