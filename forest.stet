@@ -286,7 +286,6 @@ pub fn Forest.equate(edit self, declared: Pair, origin: ProofOnly<Node>) -> List
       prove world.unites(left, right)
       prove world.explains_all(pending[..known], origin, merges)
       prove world.explains_all(merges, origin, merges)
-      prove every later in pending[known..] { world.unites(later.owner(origin, merges), left) }
       prove world.explains_all(pending[known..], origin, merges)
     }
 
@@ -363,7 +362,6 @@ fn path_to(pair: Pair, merges: [Pair], origin: ProofOnly<Node>) -> List<Field> {
 
   var path = List<Field>(), step = pair
   loop {
-    invariant step.has_cause_below(merges.size)
     invariant every world: Forest {
       if world.explains(pair, origin, merges) and world.explains_all(merges, origin, merges) {
         world.explains(step, origin, merges) and world.leads(step.left, path.reversed(), pair.left)
@@ -381,8 +379,6 @@ fn path_to(pair: Pair, merges: [Pair], origin: ProofOnly<Node>) -> List<Field> {
           and pair.left < world.size() {
         world.leads(step.owner(origin, merges), path.reversed(), pair.left)
       }
-    } by {
-      one_step_back(world, step, origin, merges, later, pair.left)
     }
 
     step = merges[step.cause else break]
@@ -477,9 +473,7 @@ fn Forest.undo(edit self, take join: Join) {
   @group_count += 1
   @roots = proof_only(before.roots)
 
-  prove @parents == before.parents and @next_members == before.next_members
   prove @groups[kept].targets.entry_list() == before.groups[kept].targets.entry_list()
-  prove every node, was in before.groups { @groups[node].matches(was) }
 }
 
 // Adds the fields that `targets` doesn't have, after those that it does.
@@ -498,7 +492,6 @@ fn truncate(edit targets: Map<Field, Node>, size: Size) {
   claim targets.entry_list() == (old targets).entry_list()[..size]
 
   while targets.size > size {
-    invariant size <= targets.size <= old targets.size
     invariant targets.entry_list() == (old targets).entry_list()[..targets.size]
 
     targets.swap_remove(targets.key_at(targets.size - 1))

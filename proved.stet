@@ -64,7 +64,6 @@ fn declare_all(edit groups: Forest, declarations: [Declaration]) -> Bool {
   }
 
   for at, declaration in declarations {
-    invariant groups.size() == (old groups).size()
     invariant every world: Forest {
       world.includes(groups) == (world.includes(old groups) and all_hold(world, declarations[..at]))
     }

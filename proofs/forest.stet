@@ -173,13 +173,7 @@ proof fn merging_is_listed(
     if pair.field is none { merges } else { merges + [pair] },
   )
 
-  prove every world: Forest {
-    world.has_groups_of(after)
-      == (world.has_groups_of(before) and world.unites(pair.left, pair.right))
-  }
-
   prove after.has_groups_of(start)
-  prove not start.unites(pair.left, pair.right)
 }
 
 proof fn leads_within_groups(
@@ -198,32 +192,5 @@ proof fn leads_within_groups(
 
   if path.first() is some(field) and world.target_of(start, field) is some(target) {
     leads_within_groups(world, target, target, path[1..], end, other_end)
-  }
-}
-
-proof fn one_step_back(
-  world: Forest,
-  step: Pair,
-  origin: Node,
-  merges: [Pair],
-  path: [Field],
-  end: Node,
-) {
-  require world.explains(step, origin, merges)
-    and world.leads(step.left, path, end)
-    and end < world.size()
-
-  claim world.leads(
-    step.owner(origin, merges),
-    if step.field is some(field) { [field] + path } else { path },
-    end,
-  )
-
-  owner = step.owner(origin, merges)
-  if step.field is some(field) and world.target_of(owner, field) is some(target) {
-    leads_within_groups(world, step.left, target, path, end, end)
-    prove ([field] + path)[1..] == path
-  } else {
-    leads_within_groups(world, step.left, owner, path, end, end)
   }
 }
