@@ -29,6 +29,9 @@ type Group {
   targets: Map<Field, Node> = Map(),
 }
 
+// The pairs that a declaration has led to, of which those from `next` on are still to be merged.
+type Agenda { pending: List<Pair>, next: Size = 0, merges: List<Pair> = [] }
+
 // What it takes to undo a join.
 type Join {
   kept: Node,
@@ -48,6 +51,7 @@ pub type Forest {
   next_members: List<Node> = [],
   groups: List<Group> = [],
   pub readonly group_count: Size = 0,
+  // Where each node's parents lead.
   roots: ProofOnly<List<Node>> = proof_only([]),
 }
   claim @parents.size == @roots.size and @groups.size == @roots.size
@@ -62,8 +66,7 @@ pub type Forest {
       and (parent == node) == (@roots[node] == node)
       and (parent == node or @groups[parent].weight > @groups[node].weight)
   }
-  // A group knows its oldest member and who holds its constant, and points only at nodes that
-  // exist.
+  // A group's oldest node and its constant's holder are members of it, and its targets exist.
   claim every root in @roots {
     @groups[root].constant is not some(constant) or @unites(constant.holder, root)
   }
@@ -158,11 +161,14 @@ pub fn Forest.equate(edit self, declared: Pair, origin: ProofOnly<Node>) -> List
   }
 
   claim if fails { @matches(old self) }
+
+  // It lists the further merges, each with a true reason.
   claim if succeeds { @lists_merges(old self, declared.unlisted(), result) }
   claim if succeeds {
     @explains_all(result, origin, result) and causes_come_first(result)
   }
 
+  // However the declaration were met, a clash's path would lead to both of its constants.
   claim if fails Clash(clash) {
     (old self).has_both(clash) and every world: Forest {
       if world.has_shape_of(old self) and world.unites(declared.left, declared.right) {
@@ -174,125 +180,44 @@ pub fn Forest.equate(edit self, declared: Pair, origin: ProofOnly<Node>) -> List
   claim @roots.size == old @roots.size
   claim terminates
 
-  var pending: List<Pair> = [declared], next: Size = 0, merges = List<Pair>(), joins = List<Join>()
-  while next < pending.size {
-    invariant leads_to(old self, joins, self) and @roots.size == old @roots.size
-    invariant next <= pending.size and 0 < pending.size and pending[0] == declared
-    invariant every at in 1..pending.size { pending[at].field is not none }
-    invariant if next == 0 {
-      merges.is_empty() and identical(self, old self)
-    } else {
-      @lists_merges(old self, declared.unlisted(), merges)
-    }
-
-    invariant causes_come_first(merges)
-      and every pair in pending { pair.has_cause_below(merges.size) }
-    invariant every world: Forest {
-      (world.has_shape_of(old self) and world.unites(declared.left, declared.right))
-        == (world.has_shape_of(self) and world.unites_all(pending[next..]))
-    }
-
-    invariant every world: Forest {
-      if world.has_groups_of(self) {
-        world.has_constants_of(self) == world.has_constants_of(old self)
-      }
-    }
-
-    invariant every root in @roots {
-      @groups[root].constant is not some(constant)
-        or (old self).value_of(constant.holder) == constant.value
-    }
-
-    invariant every world: Forest {
-      if world.has_shape_of(old self) and world.unites(declared.left, declared.right) {
-        world.explains_all(pending, origin, merges) and world.explains_all(merges, origin, merges)
-      }
-    }
-
-    decreases (@group_count, pending.size - next)
+  spec goal = Goal { start: self, declared, origin }
+  var agenda = Agenda { pending: [declared] }, joins = List<Join>()
+  while agenda.next < agenda.pending.size {
+    invariant goal.is_on_track(self, agenda) and were_made(goal.start, joins, self)
+    decreases (@group_count, agenda.pending.size - agenda.next)
 
     spec before = self
-    spec waiting = pending[next..]
-    pair = pending[next]
-    next += 1
-    left = @root(pair.left)
-    right = @root(pair.right)
-    if left == right { continue }  // This is what ends a loop of fields.
+    spec planned = agenda
+    pair = agenda.pending[agenda.next]
+    agenda.next += 1
+    (left, right) = (@root(pair.left), @root(pair.right))
+    if left == right {  // This is what ends a loop of fields.
+      proof skipping_stays_on_track(goal, self, planned, agenda)
+      continue
+    }
 
     if @groups[left].constant is some(ours)
         and @groups[right].constant is some(theirs)
         and ours.value != theirs.value {
-      prove every world: Forest {
-        if world.has_shape_of(old self) and world.unites(declared.left, declared.right) {
-          world.unites(pair.left, ours.holder) and world.unites(ours.holder, theirs.holder)
-        }
-      }
-
-      while joins.pop() is some(join) {
-        invariant leads_to(old self, joins, self)
-
-        spec earlier = join.before
-        @undo(join)
-        proof still_leads_to(old self, joins, earlier, self)
-      }
-
-      path = path_to(pair, merges, origin)
-      prove every world: Forest {
-        if world.leads(origin, path, pair.left)
-            and origin < world.size()
-            and world.unites(pair.left, ours.holder) {
-          world.leads(origin, path, ours.holder)
-        }
-      } by {
-        leads_within_groups(world, origin, origin, path, pair.left, ours.holder)
-      }
-
-      fail Clash { path, left: ours, right: theirs }
+      clash = Clash { path: path_to(pair, agenda.merges, origin), left: ours, right: theirs }
+      proof clash_is_forced(goal, self, planned, clash)
+      @undo_all(joins, proof_only(goal.start))
+      fail clash
     }
 
-    spec listed = merges
     var cause: Size? = none
     if pair.field is not none {
-      cause = merges.size
-      merges.push(pair)
+      cause = agenda.merges.size
+      agenda.merges.push(pair)
     }
 
-    spec known = pending.size
-    pair_targets(@groups[left].targets, @groups[right].targets, cause, edit pending)
+    pair_targets(@groups[left].targets, @groups[right].targets, cause, edit agenda.pending)
     is_left_kept = @groups[left].weight >= @groups[right].weight
     joins.push(if is_left_kept { @join(left, right) } else { @join(right, left) })
-    prove every world: Forest {
-      (world.has_shape_of(before) and world.unites(left, right))
-        == (world.has_shape_of(self) and world.unites_all(pending[known..]))
-    } by {
-      merging_keeps_shape(world, before, self, left, right, pending[known..])
-    }
-
-    prove every world: Forest {
-      if world.has_groups_of(self) {
-        world.has_groups_of(before)
-          and world.has_constants_of(self) == world.has_constants_of(before)
-      }
-    } by {
-      merging_keeps_constants(world, before, self, left, right)
-    }
-
-    prove every world: Forest {
-      if world.has_shape_of(old self) and world.unites(declared.left, declared.right) {
-        world.explains_all(pending, origin, merges) and world.explains_all(merges, origin, merges)
-      }
-    } by {
-      prove world.has_shape_of(before) and world.unites(left, pair.left)
-      prove world.unites(left, right)
-      prove world.explains_all(pending[..known], origin, merges)
-      prove world.explains_all(merges, origin, merges)
-      prove world.explains_all(pending[known..], origin, merges)
-    }
-
-    proof merging_is_listed(old self, before, self, declared.unlisted(), listed, pair)
+    proof merging_stays_on_track(goal, before, self, planned, agenda)
   }
 
-  merges
+  agenda.merges
 }
 
 // Points a group's field at a node. If it already has a target, the two targets are equated.
@@ -453,6 +378,19 @@ fn Forest.join(edit self, kept: Node, absorbed: Node) -> Join {
     constant,
     field_count,
     before: proof_only(before),
+  }
+}
+
+fn Forest.undo_all(edit self, take joins: List<Join>, start: ProofOnly<Forest>) {
+  proved require were_made(start, joins, self)
+  claim @matches(start)
+
+  while joins.pop() is some(join) {
+    invariant were_made(start, joins, self)
+
+    spec before = join.before
+    @undo(join)
+    proof were_made_if_matching(start, joins, before, self)
   }
 }
 

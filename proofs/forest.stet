@@ -33,15 +33,15 @@ spec fn Join.restores(self, was: Group, now: Group) -> Bool {
 }
 
 // Whether these joins, one after another, turned `start` into `end`.
-spec fn leads_to(start: Forest, joins: [Join], end: Forest) -> Bool {
+spec fn were_made(start: Forest, joins: [Join], end: Forest) -> Bool {
   last = joins.last() else return end.matches(start)
-  last.led_to(end) and leads_to(start, joins[..joins.size - 1], last.before)
+  last.led_to(end) and were_made(start, joins[..joins.size - 1], last.before)
 }
 
-proof fn still_leads_to(start: Forest, joins: [Join], end: Forest, other_end: Forest) {
-  require leads_to(start, joins, end) and other_end.matches(end)
+proof fn were_made_if_matching(start: Forest, joins: [Join], end: Forest, other_end: Forest) {
+  require were_made(start, joins, end) and other_end.matches(end)
 
-  claim leads_to(start, joins, other_end)
+  claim were_made(start, joins, other_end)
 }
 
 spec fn root_count(parents: [Node]) -> Int {
@@ -192,5 +192,178 @@ proof fn leads_within_groups(
 
   if path.first() is some(field) and world.target_of(start, field) is some(target) {
     leads_within_groups(world, target, target, path[1..], end, other_end)
+  }
+}
+
+// What one call of `equate` was asked to do.
+spec data Goal { start: Forest, declared: Pair, origin: Node }
+
+// Whether a world meets the declaration, if constants are ignored.
+spec fn Goal.is_met_by(self, world: Forest) -> Bool {
+  world.has_shape_of(@start) and world.unites(@declared.left, @declared.right)
+}
+
+// The invariant of `equate`.
+spec fn Goal.is_on_track(self, now: Forest, agenda: Agenda) -> Bool {
+  now.size() == @start.size()
+    and @is_in_order(agenda)
+    and @is_listed(now, agenda)
+    and @keeps_shape(now, agenda)
+    and @keeps_constants(now)
+    and @is_explained(agenda)
+}
+
+spec fn Goal.is_in_order(self, agenda: Agenda) -> Bool {
+  agenda.next <= agenda.pending.size
+    and agenda.pending.first() == @declared
+    and (every at in 1..agenda.pending.size { agenda.pending[at].field is not none })
+    and (every pair in agenda.pending { pair.has_cause_below(agenda.merges.size) })
+    and causes_come_first(agenda.merges)
+}
+
+spec fn Goal.is_listed(self, now: Forest, agenda: Agenda) -> Bool {
+  if agenda.next == 0 {
+    agenda.merges.is_empty() and identical(now, @start)
+  } else {
+    now.lists_merges(@start, @declared.unlisted(), agenda.merges)
+  }
+}
+
+// The forest and the pairs that are left say just what the start and the declaration did.
+spec fn Goal.keeps_shape(self, now: Forest, agenda: Agenda) -> Bool {
+  agenda.next <= agenda.pending.size and every world: Forest {
+    @is_met_by(world)
+      == (world.has_shape_of(now) and world.unites_all(agenda.pending[agenda.next..]))
+  }
+}
+
+spec fn Goal.keeps_constants(self, now: Forest) -> Bool {
+  (every world: Forest {
+    if world.has_groups_of(now) {
+      world.has_constants_of(now) == world.has_constants_of(@start)
+    }
+  })
+    and every root in now.roots {
+      now.groups[root].constant is not some(constant)
+        or @start.value_of(constant.holder) == constant.value
+    }
+}
+
+spec fn Goal.is_explained(self, agenda: Agenda) -> Bool {
+  every world: Forest {
+    if @is_met_by(world) {
+      world.explains_all(agenda.pending, @origin, agenda.merges)
+        and world.explains_all(agenda.merges, @origin, agenda.merges)
+    }
+  }
+}
+
+proof fn skipping_stays_on_track(goal: Goal, now: Forest, planned: Agenda, agenda: Agenda) {
+  require goal.is_on_track(now, planned) and planned.next < planned.pending.size
+
+  spec pair = planned.pending[planned.next]
+
+  require now.unites(pair.left, pair.right)
+  require agenda.next == planned.next + 1
+    and agenda.pending == planned.pending
+    and agenda.merges == planned.merges
+
+  claim goal.is_on_track(now, agenda)
+
+  prove goal.is_listed(now, agenda)
+  prove goal.keeps_shape(now, agenda)
+}
+
+proof fn clash_is_forced(goal: Goal, now: Forest, agenda: Agenda, clash: Clash) {
+  require goal.is_on_track(now, agenda) and agenda.next < agenda.pending.size
+
+  spec pair = agenda.pending[agenda.next]
+
+  require pair.left < now.size() and now.groups[now.roots[pair.left]].constant == clash.left
+  require pair.right < now.size() and now.groups[now.roots[pair.right]].constant == clash.right
+  require clash.left.value != clash.right.value
+  require every world: Forest {
+    if world.explains(pair, goal.origin, agenda.merges)
+        and world.explains_all(agenda.merges, goal.origin, agenda.merges) {
+      world.leads(goal.origin, clash.path, pair.left)
+    }
+  }
+
+  claim goal.start.has_both(clash)
+  claim every world: Forest {
+    if goal.is_met_by(world) {
+      world.leads_to_both(goal.origin, clash) and not world.has_constants_of(goal.start)
+    }
+  } by {
+    prove world.unites(pair.left, clash.left.holder)
+      and world.unites(clash.left.holder, clash.right.holder)
+    prove world.leads(goal.origin, clash.path, pair.left)
+    leads_within_groups(world, goal.origin, goal.origin, clash.path, pair.left, clash.left.holder)
+  }
+}
+
+proof fn merging_stays_on_track(
+  goal: Goal,
+  before: Forest,
+  after: Forest,
+  planned: Agenda,
+  agenda: Agenda,
+) {
+  require goal.is_on_track(before, planned) and planned.next < planned.pending.size
+
+  spec pair = planned.pending[planned.next]
+
+  require pair.left < before.size() and pair.right < before.size()
+
+  spec left = before.roots[pair.left]
+  spec right = before.roots[pair.right]
+
+  require before.value_of(left) is none
+    or before.value_of(right) is none
+    or before.value_of(left) == before.value_of(right)
+  require after.is_merged_from(before, left, right) or after.is_merged_from(before, right, left)
+  require after.group_count == before.group_count - 1
+  require agenda.next == planned.next + 1 and planned.pending.is_prefix_of(agenda.pending)
+  require agenda.merges == if pair.field is none { planned.merges } else { planned.merges + [pair] }
+
+  spec added = agenda.pending[planned.pending.size..]
+
+  require are_shared_fields(added, before.groups[left].targets, before.groups[right].targets)
+  require every later in added {
+    if pair.field is none { later.cause is none } else { later.cause == planned.merges.size }
+  }
+
+  claim goal.is_on_track(after, agenda)
+
+  prove goal.is_in_order(agenda)
+  merging_is_listed(goal.start, before, after, goal.declared.unlisted(), planned.merges, pair)
+  prove goal.is_listed(after, agenda)
+  prove every world: Forest {
+    goal.is_met_by(world)
+      == (world.has_shape_of(after) and world.unites_all(agenda.pending[agenda.next..]))
+  } by {
+    merging_keeps_shape(world, before, after, left, right, added)
+  }
+
+  prove every world: Forest {
+    if world.has_groups_of(after) {
+      world.has_constants_of(after) == world.has_constants_of(goal.start)
+    }
+  } by {
+    merging_keeps_constants(world, before, after, left, right)
+  }
+
+  prove goal.keeps_constants(after)
+  prove every world: Forest {
+    if goal.is_met_by(world) {
+      world.explains_all(agenda.pending, goal.origin, agenda.merges)
+        and world.explains_all(agenda.merges, goal.origin, agenda.merges)
+    }
+  } by {
+    prove world.has_shape_of(before) and world.unites(left, pair.left)
+    prove world.unites(left, right)
+    prove world.explains_all(planned.pending, goal.origin, agenda.merges)
+    prove world.explains_all(agenda.merges, goal.origin, agenda.merges)
+    prove world.explains_all(added, goal.origin, agenda.merges)
   }
 }
