@@ -114,6 +114,14 @@ fn expect_right_merges(before: Model, declaration: Declaration, merges: [Merge<S
   }
 
   expect labels == after.labels()
+
+  // Nearer merges come first.
+  var depths = List<Int>()
+  for merge in merges {
+    depths.push(if merge.cause is some(cause) { depths[cause] + 1 } else { 1 })
+  }
+
+  expect depths.is_sorted()
 }
 
 fn expect_right_clash(before: Model, declaration: Declaration, clash: Clash<Size, Name, u8>) {
@@ -205,4 +213,46 @@ test "the declarations that were accepted give the same answers in any order" (s
   for node in 0..model.size { groups.add(node) }
   for declaration in declarations { _ = declare(edit groups, declaration) }
   expect_same_answers(groups, model)
+}
+
+// Adds a random tree, and returns its root.
+fn add_tree(edit groups: Subject, edit rng: random.Rng, depth: Int) -> Size {
+  var fields = List<(Name, Size)>()
+  for name in Name.all {
+    if depth > 0 and rng.below(4) > 0 {
+      fields.push((name, add_tree(edit groups, edit rng, depth - 1)))
+    }
+  }
+
+  root = groups.node_count()
+  groups.add(root, if rng.below(2) == 0 { u8(rng.below(2)) } else { none }, fields)
+  root
+}
+
+// The length of the shortest path that leads from two trees to different constants.
+fn nearest_difference(groups: Subject, a: Size, b: Size) -> Int? {
+  if groups.constant(a) is some(left) and groups.constant(b) is some(right) and left != right {
+    return 0
+  }
+
+  lengths = Name.all.filter_map(
+    name => nearest_difference(groups, try groups.follow(a, [name]), try groups.follow(b, [name]))
+  )
+  (try lengths.min()) + 1
+}
+
+test "between two trees, a clash's path is a shortest one, and can be followed from both" (
+  seed: u64,
+) {
+  var rng = random.new(seed), groups = Subject.new()
+  (a, b) = (add_tree(edit groups, edit rng, 3), add_tree(edit groups, edit rng, 3))
+  nearest = nearest_difference(groups, a, b)
+  groups.equate(a, b) catch Clash(clash) {
+    expect clash.path.size == nearest
+    expect groups.follow(a, clash.path) == clash.left.key
+    expect groups.follow(b, clash.path) == clash.right.key
+    return
+  }
+
+  expect nearest is none
 }
