@@ -191,10 +191,7 @@ pub fn Forest.equate(edit self, declared: Pair, origin: ProofOnly<Node>) -> List
     pair = agenda.pending[agenda.next]
     agenda.next += 1
     (left, right) = (@root(pair.left), @root(pair.right))
-    if left == right {  // This is what ends a loop of fields.
-      proof skipping_stays_on_track(goal, self, planned, agenda)
-      continue
-    }
+    if left == right { continue }  // This is what ends a loop of fields.
 
     if @groups[left].constant is some(ours)
         and @groups[right].constant is some(theirs)
@@ -297,7 +294,6 @@ fn path_to(pair: Pair, merges: [Pair], origin: ProofOnly<Node>) -> List<Field> {
 
     spec later = path.reversed()
     if step.field is some(field) { path.push(field) }
-    prove path.reversed() == if step.field is some(field) { [field] + later } else { later }
     prove every world: Forest {
       if world.explains(step, origin, merges)
           and world.leads(step.left, later, pair.left)

@@ -172,8 +172,6 @@ proof fn merging_is_listed(
     declared,
     if pair.field is none { merges } else { merges + [pair] },
   )
-
-  prove after.has_groups_of(start)
 }
 
 proof fn leads_within_groups(
@@ -258,22 +256,6 @@ spec fn Goal.is_explained(self, agenda: Agenda) -> Bool {
   }
 }
 
-proof fn skipping_stays_on_track(goal: Goal, now: Forest, planned: Agenda, agenda: Agenda) {
-  require goal.is_on_track(now, planned) and planned.next < planned.pending.size
-
-  spec pair = planned.pending[planned.next]
-
-  require now.unites(pair.left, pair.right)
-  require agenda.next == planned.next + 1
-    and agenda.pending == planned.pending
-    and agenda.merges == planned.merges
-
-  claim goal.is_on_track(now, agenda)
-
-  prove goal.is_listed(now, agenda)
-  prove goal.keeps_shape(now, agenda)
-}
-
 proof fn clash_is_forced(goal: Goal, now: Forest, agenda: Agenda, clash: Clash) {
   require goal.is_on_track(now, agenda) and agenda.next < agenda.pending.size
 
@@ -337,7 +319,6 @@ proof fn merging_stays_on_track(
 
   prove goal.is_in_order(agenda)
   merging_is_listed(goal.start, before, after, goal.declared.unlisted(), planned.merges, pair)
-  prove goal.is_listed(after, agenda)
   prove every world: Forest {
     goal.is_met_by(world)
       == (world.has_shape_of(after) and world.unites_all(agenda.pending[agenda.next..]))
@@ -353,7 +334,6 @@ proof fn merging_stays_on_track(
     merging_keeps_constants(world, before, after, left, right)
   }
 
-  prove goal.keeps_constants(after)
   prove every world: Forest {
     if goal.is_met_by(world) {
       world.explains_all(agenda.pending, goal.origin, agenda.merges)
