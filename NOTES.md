@@ -11,3 +11,11 @@
 4. **Two different constants are never equated,** and a declaration is refused only if it would equate two.
 5. **A refused call changes nothing,** and a clash tells me the path of fields that leads to it.
 6. **I'm told of every further merge,** once each, and of none that didn't happen.
+
+## Other rules
+- Nothing is overwritten or removed. A key is added once, and linking a field again merges its targets.
+- A key that was never added is refused everywhere but in `has`, so that a misspelling isn't taken for a new node or a missing field.
+- `add` refuses a field that's listed twice, even with one target, since it never merges.
+- If a declaration would cause several clashes, only the first that's met is reported.
+- Of two declarations that clash with each other, the later one is refused. So order can decide which is accepted, but not what the accepted ones add up to.
+- Lookups don't depend on the order of declarations, apart from the order of the Map that `fields` returns. The members that a `Merge` or a `Clash` names may.
