@@ -43,6 +43,25 @@ pub data DuplicateKey<K: Owned> { key: K }
 // A new node lists this field twice.
 pub data DuplicateField<F: Owned> { field: F }
 
+Clash<K: Shown + Owned, F: Shown + Owned, V: Shown + Owned> is Shown {
+  fn text(self) -> Text {
+    place = if @path.is_empty() { "" } else { " at {@path.map(field => "{field}").join(".")}" }
+    "constants clash{place}: {@left.key} is {@left.value}, but {@right.key} is {@right.value}"
+  }
+}
+
+UnknownKey<K: Shown + Owned> is Shown {
+  fn text(self) -> Text { "no node has the key {@key}" }
+}
+
+DuplicateKey<K: Shown + Owned> is Shown {
+  fn text(self) -> Text { "a node already has the key {@key}" }
+}
+
+DuplicateField<F: Shown + Owned> is Shown {
+  fn text(self) -> Text { "the field {@field} is listed twice" }
+}
+
 pub fn Groups.new() -> Groups<K, F, V> {
   Groups { keys: Set(), field_names: Set(), values: Set(), forest: Forest.new() }
 }

@@ -219,3 +219,24 @@ test "a constant can be declared later, but not changed" {
   expect refusal(groups, (edit g) => g.set_constant("a", 2)) == clash([], ("b", 1), ("a", 2))
   expect groups.set_constant("z", 1) fails UnknownKey { key: "z" }
 }
+
+test "each failure says what went wrong" {
+  expect "{clash(["office", "city"], ("Leeds", 113), ("York", 1904))}"
+    == "constants clash at office.city: Leeds is 113, but York is 1904"
+  expect "{clash([], ("a", 1), ("b", 2))}" == "constants clash: a is 1, but b is 2"
+  expect "{UnknownKey { key: 7 }}" == "no node has the key 7"
+  expect "{DuplicateKey { key: 7 }}" == "a node already has the key 7"
+  expect "{DuplicateField { field: 7 }}" == "the field 7 is listed twice"
+}
+
+// This has no way to be shown, which mustn't stop it from being a key.
+type Place { row: Int, column: Int }
+
+test "keys, fields and constants can be records" {
+  (a, b) = (Place { row: 0, column: 0 }, Place { row: 0, column: 1 })
+  var groups = Groups<Place, Place, Place>.new()
+  groups.add(a, a, [(b, a)])
+  groups.add(b, b)
+  expect groups.follow(a, [b, b]) == a
+  expect groups.equate(a, b) fails Clash { .. }
+}
