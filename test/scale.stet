@@ -1,8 +1,13 @@
 // Runs the shapes that would show up a quadratic step or a deep recursion, at a million nodes each.
 import congruence { Clash, Groups }
 import random
+import tasks
 
 const size = 1_000_000
+
+// Each shape is stopped if it goes over these. The slowest takes about a second and the largest
+// about 350 MB, while a quadratic step would take hours at this size.
+const limits = tasks.Limits { cpu: :total(15s), memory: 400 << 20 }
 
 type Numbered = Groups<Int, Int, Int>
 
@@ -100,9 +105,12 @@ fn merge_duplicate_records() {
   verify(merged > 0 and groups.group_count() == half)
 }
 
-fn timed<E>(name: Str, run: fn() fails E) {
+fn timed<E>(name: Str, run: concurrent fn() fails E) {
   start = Clock.monotonic()
-  run() catch _ { panic("a call was refused") }
+  tasks.isolated(limits, () => {
+    run() catch _ { panic("a call was refused") }
+  })
+
   Console.print("{name}: {(Clock.monotonic() - start).ms()} ms")
 }
 
