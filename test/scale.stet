@@ -75,19 +75,58 @@ fn merge_in_rounds() {
   for node in 0..size { verify(groups.follow(node, [node]) == 0) }
 }
 
-// Each of a million small declarations is refused, and mustn't pay for the large group's size.
-fn clash_with_a_large_group() {
+// The ways for a group to come by its fields, each of which has to count toward its weight.
+type Growth = added | linked | merged
+
+// Adds a group with a million fields, all of which point at `target`.
+fn add_large_group(edit groups: Numbered, key: Int, target: Int, growth: Growth) {
+  match growth {
+    :added => groups.add(key, fields: List.filled_by(size, field => (field, target)))
+    :linked => {
+      groups.add(key)
+      for field in 0..size { groups.link(key, field, target) }
+    }
+    :merged => {
+      groups.add(key)
+      for part in 0..1000 {
+        groups.add(key - 1 - part, fields: List.filled_by(1000, at => (part * 1000 + at, target)))
+        groups.equate(key, key - 1 - part)
+      }
+    }
+  }
+}
+
+// Each of a million small declarations is refused, and mustn't pay for the large group's size,
+// whichever side that's on.
+fn clash_with_a_large_group(growth: Growth) {
   var groups = Numbered.new(), refusals = 0
   groups.add(-1, 1)
   groups.add(-2, 2)
-  groups.add(-3)
-  for field in 0..size { groups.link(-3, field, -1) }
+  add_large_group(edit groups, -3, -1, growth)
   for node in 0..size {
     groups.add(node, fields: [(node, -2)])
-    _ = groups.equate(node, -3) catch Clash(_) { refusals += 1 }
+    (a, b) = if node % 2 == 0 { (node, -3) } else { (-3, node) }
+    _ = groups.equate(a, b) catch Clash(_) { refusals += 1 }
   }
 
   verify(refusals == size and groups.group_count() == size + 3)
+}
+
+// Each of a million lookups is about a group of two, and mustn't pay for the other groups.
+fn look_up_small_groups() {
+  var groups = Numbered.new()
+  for node in 0..size {
+    groups.add(node, fields: [(node, node)])
+    groups.equate(node, node - node % 2)
+    groups.set_constant(node, node / 2)
+  }
+
+  for node in 0..size {
+    first = node - node % 2
+    verify(groups.members(node) == [first, first + 1] and groups.leader(node) == first)
+    verify(groups.fields(node).size == 2 and groups.constant(node) == node / 2)
+    verify(groups.same(node, first) and groups.group_count() == size / 2)
+  }
 }
 
 // Two copies of one random graph, with names as keys.
@@ -119,6 +158,10 @@ fn main() {
   timed("clash at the far end", clash_at_the_far_end)
   timed("grow one group", grow_one_group)
   timed("merge in rounds", merge_in_rounds)
-  timed("clash with a large group", clash_with_a_large_group)
+  for growth in Growth.all {
+    timed("clash with a large group, {growth.name}", () => clash_with_a_large_group(growth))
+  }
+
+  timed("look up small groups", look_up_small_groups)
   timed("merge duplicate records", merge_duplicate_records)
 }
