@@ -381,13 +381,31 @@ fn Forest.undo_all(edit self, take joins: List<Join>, start: ProofOnly<Forest>) 
   proved require were_made(start, joins, self)
   claim @matches(start)
 
+  var peaks = Map<Node, Size>()  // The most fields that each group which gained some has had.
   while joins.pop() is some(join) {
     invariant were_made(start, joins, self)
 
     spec before = join.before
+    field_count = @groups[join.kept].targets.size
+    if field_count > join.field_count { _ = peaks.position_or_insert(join.kept, field_count) }
     @undo(join)
     proof were_made_if_matching(start, joins, before, self)
   }
+
+  for root, peak in peaks {
+    invariant @matches(start)
+
+    @free_room(root, peak)
+  }
+}
+
+// Keeps a refusal from leaving a small group with the room for a large one's fields. Shrinking
+// visits the fields that are left, so it's only done if more than those were taken back.
+fn Forest.free_room(edit self, root: Node, peak: Size) {
+  claim @matches(old self)
+
+  edit targets = @groups[root].targets
+  if peak > 2 * targets.size { targets.shrink_to_fit() }
 }
 
 // Undoes the latest join that's still in force.

@@ -112,6 +112,27 @@ fn clash_with_a_large_group(growth: Growth) {
   verify(refusals == size and groups.group_count() == size + 3)
 }
 
+// In each declaration a new node absorbs groups of 1, 2, 4 and more fields, and so is always the
+// one that's kept, until it has 16,000 fields and meets a clash. It mustn't keep the room for them.
+fn clash_after_growing() {
+  var groups = Numbered.new(), refusals = 0, steps = List<(Int, Int)>()
+  for step in 0..14 {
+    count = 1 << step
+    groups.add(-1 - step, fields: List.filled_by(count, at => (count + at, -1 - step)))
+    steps.push((-1 - step, -1 - step))
+  }
+
+  groups.add(-20, 2)
+  steps.push((-20, -20))
+  groups.add(-21, fields: steps)
+  for node in 0..2000 {
+    groups.add(node, 1, steps.map(((field, _)) => (field, node)))
+    _ = groups.equate(node, -21) catch Clash(_) { refusals += 1 }
+  }
+
+  verify(refusals == 2000 and groups.group_count() == groups.node_count())
+}
+
 // Each of a million lookups is about a group of two, and mustn't pay for the other groups.
 fn look_up_small_groups() {
   var groups = Numbered.new()
@@ -162,6 +183,7 @@ fn main() {
     timed("clash with a large group, {growth.name}", () => clash_with_a_large_group(growth))
   }
 
+  timed("clash after growing", clash_after_growing)
   timed("look up small groups", look_up_small_groups)
   timed("merge duplicate records", merge_duplicate_records)
 }
