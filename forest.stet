@@ -1,6 +1,6 @@
 // The groups themselves, as a union-find forest over numbered nodes, fields and values.
 
-part meaning, proofs/forest
+part meaning, proofs/forest, proofs/circles
 
 pub type Node = u32
 pub type Field = u32
@@ -53,9 +53,12 @@ pub type Forest {
   pub readonly group_count: Size = 0,
   // Where each node's parents lead.
   roots: ProofOnly<List<Node>> = proof_only([]),
+  places: ProofOnly<Places> = proof_only(Places { steps: [] }),
 }
   claim @parents.size == @roots.size and @groups.size == @roots.size
-  claim @next_members.size == @roots.size
+  claim @next_members.size == @roots.size and @places.steps.size == @roots.size
+  // Each circle goes through every member of one group, and nothing else.
+  claim are_circles(@next_members, @roots, @places.steps)
   claim @group_count == root_count(@parents)
   // Parents lead to the root, and get heavier on the way.
   claim every root in @roots { root < @roots.size and @roots[root] == root }
@@ -98,12 +101,14 @@ pub fn Forest.add(edit self, value: Value?, take targets: Map<Field, Node>) -> N
   }
 
   node = Node(@parents.size)
+  proof adding_keeps_circles(@next_members, @roots, @places.steps, node)
   @parents.push(node)
   @next_members.push(node)
   constant = value.map(given => Constant { holder: node, value: given })
   @groups.push(Group { weight: 1 + targets.size, oldest: node, constant, targets })
   @group_count += 1
   @roots = proof_only(@roots + [node])
+  @places = proof_only(Places { steps: @places.steps + [0] })
   node
 }
 
@@ -137,13 +142,25 @@ pub fn Forest.constant(self, node: Node) -> Constant? { @groups[@root(node)].con
 
 // Returns the members of a node's group, oldest first.
 pub fn Forest.members(self, node: Node) -> List<Node> {
+  claim every member: Node { result.has(member) == @unites(member, node) }
+  claim every at in 1..result.size { result[at - 1] < result[at] }
+  claim terminates
+
   var members: List<Node> = [node], at = @next_members[node]
+  proof walk_starts(self, node)
   while at != node {
+    invariant @has_walked(node, members, at)
+    decreases @member_count(node) - members.size
+
+    proof walk_goes_on(self, node, members, at)
     members.push(at)
     at = @next_members[at]
   }
 
+  proof walk_ends(self, node, members)
+  spec walked = members
   members.sort()
+  proof permutation_distinct(walked, members, member => member)
   members
 }
 
@@ -366,6 +383,8 @@ fn Forest.join(edit self, kept: Node, absorbed: Node) -> Join {
   @group_count -= 1
   proof one_root_fewer(before.parents, kept, absorbed)
   @roots = proof_only(@roots.map(root => if root == absorbed { kept } else { root }))
+  @places = proof_only(before.spliced_places(kept, absorbed))
+  proof splicing_keeps_circles(before, kept, absorbed, @next_members, @roots)
   Join {
     kept,
     absorbed,
@@ -424,6 +443,7 @@ fn Forest.undo(edit self, take join: Join) {
   @next_members.swap(kept, absorbed)
   @group_count += 1
   @roots = proof_only(before.roots)
+  @places = proof_only(before.places)
 
   prove @groups[kept].targets.entry_list() == before.groups[kept].targets.entry_list()
 }

@@ -146,6 +146,7 @@ pub spec fn Forest.matches(self, other: Forest) -> Bool {
   @roots == other.roots
     and @parents == other.parents
     and @next_members == other.next_members
+    and @places.steps == other.places.steps
     and @group_count == other.group_count
     and every node, group in @groups { group.matches(other.groups[node]) }
 }
