@@ -60,14 +60,18 @@ pub type Forest {
   // Each circle goes through every member of one group, and nothing else.
   claim are_circles(@next_members, @roots, @places.steps)
   claim @group_count == root_count(@parents)
-  // Parents lead to the root, and get heavier on the way.
+  // Parents lead to the root, and at least double in weight on the way, so the way is short.
   claim every root in @roots { root < @roots.size and @roots[root] == root }
   claim every node, parent in @parents {
     parent < @roots.size
       and @roots[parent] == @roots[node]
       and @groups[node].weight > 0
       and (parent == node) == (@roots[node] == node)
-      and (parent == node or @groups[parent].weight > @groups[node].weight)
+      and (parent == node or @groups[parent].weight >= 2 * @groups[node].weight)
+  }
+  // No member or field goes uncounted, so a light group is a small one.
+  claim every root in @roots {
+    @groups[root].weight >= @member_count(root) + @groups[root].targets.size
   }
   // A group's oldest node and its constant's holder are members of it, and its targets exist.
   claim every root in @roots {
@@ -365,7 +369,7 @@ fn pair_targets(
 // Makes one group of two, which are given by their roots. A field that both have keeps the target
 // that it has in `kept`, so the caller has to go on and merge the two targets.
 fn Forest.join(edit self, kept: Node, absorbed: Node) -> Join {
-  proved require @are_roots(kept, absorbed)
+  proved require @are_roots(kept, absorbed) and @groups[kept].weight >= @groups[absorbed].weight
   claim identical(result.before, old self) and result.kept == kept and result.absorbed == absorbed
   claim result.led_to(self) and @is_merged_from(old self, kept, absorbed)
 
@@ -451,6 +455,7 @@ fn Forest.undo(edit self, take join: Join) {
 // Adds the fields that `targets` doesn't have, after those that it does.
 fn add_missing(edit targets: Map<Field, Node>, others: Map<Field, Node>) {
   claim (old targets).entry_list().is_prefix_of(targets.entry_list())
+  claim targets.size <= (old targets).size + others.size
   claim every field: Field {
     targets.get(field) == ((old targets).get(field) else others.get(field))
   }
