@@ -15,6 +15,8 @@ pub type Groups<K: Key + Copy + Owned, F: Key + Copy + Owned, V: Key + Copy + Ow
   forest: Forest,
 }
   claim @keys.size == @forest.size()
+  // Every number that's in use has a name, so a new name never gets another's fields or constant.
+  claim @forest.has_fields_below(@field_names.size) and @forest.has_values_below(@values.size)
 
 // A further merge that a declaration caused. `left` and `right` were in different groups, and
 // `field` had come to point at both. `cause` is the position of the earlier merge in the same list
@@ -78,6 +80,9 @@ pub fn Groups.add(edit self, take key: K, constant: V? = none, fields: [(F, K)] 
 
   var targets = Map<Field, Node>()
   for at, (name, _) in fields {
+    invariant @field_names.size >= old @field_names.size
+    invariant every field, _ in targets { field < @field_names.size }
+
     targets[Field(number_for(@field_names, name))] = nodes[at]
     @field_names.add(name)
   }

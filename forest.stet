@@ -202,6 +202,7 @@ pub fn Forest.equate(edit self, declared: Pair, origin: ProofOnly<Node>) -> List
     }
   }
 
+  claim if succeeds { @has_numbers_of(old self, none) }
   claim @roots.size == old @roots.size
   claim terminates
 
@@ -264,6 +265,7 @@ pub fn Forest.link(edit self, node: Node, field: Field, target: Node) -> List<Pa
     }
   }
 
+  claim if succeeds { @has_numbers_of(old self, field) }
   claim @roots.size == old @roots.size
   claim terminates
 

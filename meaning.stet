@@ -62,6 +62,29 @@ pub spec fn Forest.has_constants_of(self, other: Forest) -> Bool {
   }
 }
 
+pub spec fn Forest.has_fields_below(self, limit: Int) -> Bool {
+  every node in 0..@size() {
+    every field: Field { @target_of(node, field) is none or field < limit }
+  }
+}
+
+pub spec fn Forest.has_values_below(self, limit: Int) -> Bool {
+  every node in 0..@size() { @value_of(node) is not some(value) or value < limit }
+}
+
+// Whether no field or value has a higher number than those of `before`, or the one that's given.
+pub spec fn Forest.has_numbers_of(self, before: Forest, field: Field?) -> Bool {
+  opaque
+  (every limit: Size {
+    if before.has_fields_below(limit) and (field is not some(number) or number < limit) {
+      @has_fields_below(limit)
+    }
+  })
+    and every limit: Size {
+      if before.has_values_below(limit) { @has_values_below(limit) }
+    }
+}
+
 // Whether these are the merges that took `before` to this forest, apart from a declared pair.
 pub spec fn Forest.lists_merges(self, before: Forest, declared: Pair?, merges: [Pair]) -> Bool {
   declared_count = if declared is some(pair) and not before.unites(pair.left, pair.right) {

@@ -150,6 +150,21 @@ proof fn merging_keeps_constants(
   }
 }
 
+proof fn merging_keeps_numbers(start: Forest, before: Forest, after: Forest, a: Node, b: Node) {
+  require after.is_merged_from(before, a, b) or after.is_merged_from(before, b, a)
+  require before.has_numbers_of(start, none)
+
+  claim after.has_numbers_of(start, none)
+
+  prove every node in 0..after.size() {
+    every field: Field {
+      after.target_of(node, field) == before.target_of(node, field)
+        or after.target_of(node, field) == before.target_of(a, field)
+        or after.target_of(node, field) == before.target_of(b, field)
+    }
+  }
+}
+
 proof fn merging_is_listed(
   start: Forest,
   before: Forest,
@@ -212,6 +227,7 @@ spec fn Goal.is_on_track(self, now: Forest, agenda: Agenda) -> Bool {
     and @is_listed(now, agenda)
     and @keeps_shape(now, agenda)
     and @keeps_constants(now)
+    and now.has_numbers_of(@start, none)
     and @is_explained(agenda)
 }
 
@@ -322,6 +338,7 @@ proof fn merging_stays_on_track(
   claim goal.is_on_track(after, agenda)
 
   prove goal.is_in_order(agenda)
+  merging_keeps_numbers(goal.start, before, after, left, right)
   merging_is_listed(goal.start, before, after, goal.declared.unlisted(), planned.merges, pair)
   prove every world: Forest {
     goal.is_met_by(world)
