@@ -3,6 +3,8 @@
 
 pub module
 
+part terms, proofs/congruence
+
 import ./forest { Field, Forest, Node, Pair, Value }
 
 // Nodes with keys of type K, fields named by F and constants of type V, in groups that are known
@@ -183,13 +185,25 @@ pub fn Groups.same(self, a: K, b: K) -> Bool fails UnknownKey<K> {
 }
 
 // Returns the key that stands for a node's group, which is that of the member that was added first.
-pub fn Groups.leader(self, key: K) -> K fails UnknownKey<K> { @leader_key(@node(key)) }
+pub fn Groups.leader(self, key: K) -> K fails UnknownKey<K> {
+  claim fails == not @has(key)
+  claim if succeeds { @is_leader_of(result, @node_of(key)) }
+
+  @leader_key(@node(key))
+}
 
 // Follows a path of fields, and returns the leader of the group where it ends, or none if a group
 // on the way doesn't have the next field.
 pub fn Groups.follow(self, key: K, path: [F]) -> K? fails UnknownKey<K> {
+  claim fails == not @has(key)
+  claim if succeeds { @stands_for(result, @end_of(Node(@node_of(key)), path)) }
+
   var node = @node(key)
-  for name in path {
+  spec start = node
+  for at, name in path {
+    invariant @end_of(start, path[..at]) == node
+
+    proof dead_ends_stay_dead(self, start, path, at + 1)
     node = try @forest.targets(node).get(Field(try @field_names.position(name)))
   }
 
@@ -198,13 +212,32 @@ pub fn Groups.follow(self, key: K, path: [F]) -> K? fails UnknownKey<K> {
 
 // Returns the constant of a node's group, if any member has one.
 pub fn Groups.constant(self, key: K) -> V? fails UnknownKey<K> {
+  claim fails == not @has(key)
+  claim if succeeds { @has_constant(@node_of(key), result) }
+
   @value((try @forest.constant(@node(key))).value)
 }
 
 // Returns the fields of a node's group, each with the leader of its target.
 pub fn Groups.fields(self, key: K) -> Map<F, K> fails UnknownKey<K> {
+  claim fails == not @has(key)
+  claim if succeeds {
+    every name: F {
+      @stands_for(result.get(name), @target_of(@node_of(key), name))
+    }
+  }
+
   var fields = Map<F, K>()
-  for field, target in @forest.targets(@node(key)) {
+  targets = @forest.targets(@node(key))
+  for field, target in targets {
+    invariant every name: F {
+      if @field_names.position(name) is some(number) and not _rest.has(Field(number)) {
+        @stands_for(fields.get(name), targets.get(Field(number)))
+      } else {
+        not fields.has(name)
+      }
+    }
+
     fields.put(@field_name(field), @leader_key(target))
   }
 
@@ -213,13 +246,26 @@ pub fn Groups.fields(self, key: K) -> Map<F, K> fails UnknownKey<K> {
 
 // Returns the keys in a node's group, in the order that they were added.
 pub fn Groups.members(self, key: K) -> List<K> fails UnknownKey<K> {
+  claim fails == not @has(key)
+  claim if succeeds {
+    @are_in_order(result) and every other: K { result.has(other) == @unites(other, key) }
+  }
+
   @forest.members(@node(key)).map(member => @key(member))
 }
 
 // Returns the leader of every group, in the order that they were added.
 pub fn Groups.leaders(self) -> List<K> {
+  claim @are_in_order(result)
+  claim every key: K { result.has(key) == @is_leader_of(key, @node_of(key)) }
+
   var leaders = List<K>()
   for position in 0..@keys.size {
+    invariant @are_in_order(leaders) and every leader in leaders { @node_of(leader) < position }
+    invariant every key: K {
+      leaders.has(key) == (@node_of(key) < position and @is_leader_of(key, @node_of(key)))
+    }
+
     node = Node(position)
     if @forest.oldest(node) == node { leaders.push(@key(node)) }
   }
@@ -233,7 +279,11 @@ fn Groups.node(self, key: K) -> Node fails UnknownKey<K> {
 
 fn Groups.key(self, node: Node) -> K { @keys.key_at(node) }
 
-fn Groups.leader_key(self, node: Node) -> K { @key(@forest.oldest(node)) }
+fn Groups.leader_key(self, node: Node) -> K {
+  claim @is_leader_of(result, node)
+
+  @key(@forest.oldest(node))
+}
 
 fn Groups.field_name(self, field: Field) -> F { @field_names.key_at(field) }
 

@@ -139,7 +139,7 @@ pub fn Forest.same(self, a: Node, b: Node) -> Bool { @root(a) == @root(b) }
 
 // Returns the first node that was added to the forest, of those in this node's group.
 pub fn Forest.oldest(self, node: Node) -> Node {
-  claim @unites(result, node) and every member in 0..result { not @unites(member, node) }
+  claim @is_oldest_of(result, node)
 
   @groups[@root(node)].oldest
 }

@@ -14,6 +14,11 @@ pub spec fn Forest.unites(self, a: Int, b: Int) -> Bool {
   0 <= a < @roots.size and 0 <= b < @roots.size and @roots[a] == @roots[b]
 }
 
+// Whether `oldest` was the first of the members of a node's group to be added.
+pub spec fn Forest.is_oldest_of(self, oldest: Int, node: Int) -> Bool {
+  @unites(oldest, node) and every member in 0..oldest { not @unites(member, node) }
+}
+
 // Some member of the group that a field of a node's group points at.
 pub spec fn Forest.target_of(self, node: Int, field: Field) -> Node? {
   if 0 <= node < @roots.size { @groups[@roots[node]].targets.get(field) } else { none }

@@ -1,0 +1,43 @@
+// The terms that the public claims are written in, which put the forest's facts (meaning.stet) in
+// keys, names and values. They call none of the code that they judge, and aren't compiled.
+
+part of congruence
+
+// A key's node, or -1 if it has none.
+spec fn Groups.node_of(self, key: K) -> Int { @keys.position(key) else -1 }
+
+// Whether two keys exist and are in one group.
+spec fn Groups.unites(self, a: K, b: K) -> Bool { @forest.unites(@node_of(a), @node_of(b)) }
+
+// Whether a key is that of the first member to have been added to a node's group.
+spec fn Groups.is_leader_of(self, key: K, node: Int) -> Bool {
+  @forest.is_oldest_of(@node_of(key), node)
+}
+
+// Whether a lookup gave the leader of a node, or gave none if there's no node.
+spec fn Groups.stands_for(self, answer: K?, found: Node?) -> Bool {
+  node = found else return answer is none
+  answer is some(key) and @is_leader_of(key, node)
+}
+
+// Some member of the group that a field of a node's group points at.
+spec fn Groups.target_of(self, node: Int, name: F) -> Node? {
+  @forest.target_of(node, Field(try @field_names.position(name)))
+}
+
+// Some member of the group that a path of fields ends in.
+spec fn Groups.end_of(self, start: Node, path: [F]) -> Node? {
+  last = path.last() else return start
+  @target_of(try @end_of(start, path[..path.size - 1]), last)
+}
+
+// Whether a node's group has this constant, or has none if it's none.
+spec fn Groups.has_constant(self, node: Int, constant: V?) -> Bool {
+  value = constant else return @forest.value_of(node) is none
+  @values.position(value) is some(number) and @forest.value_of(node) == number
+}
+
+// Whether keys are in the order that they were added, with no repeats.
+spec fn Groups.are_in_order(self, keys: [K]) -> Bool {
+  every at in 1..keys.size { @node_of(keys[at - 1]) < @node_of(keys[at]) }
+}
