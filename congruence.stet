@@ -167,11 +167,24 @@ pub fn Groups.set_constant(edit self, key: K, take value: V) fails Clash<K, F, V
   @values.put(value)
 }
 
-pub fn Groups.has(self, key: K) -> Bool { @keys.has(key) }
+pub fn Groups.has(self, key: K) -> Bool {
+  claim result == (@node_of(key) >= 0)
 
-pub fn Groups.node_count(self) -> Size { @keys.size }
+  @keys.has(key)
+}
 
-pub fn Groups.group_count(self) -> Size { @forest.group_count }
+pub fn Groups.node_count(self) -> Size {
+  claim result == @forest.size()
+
+  @keys.size
+}
+
+pub fn Groups.group_count(self) -> Size {
+  claim result == @forest.groups_among(@forest.size())
+
+  proof forest.every_group_is_counted(@forest)
+  @forest.group_count
+}
 
 // Says whether two nodes are in one group.
 pub fn Groups.same(self, a: K, b: K) -> Bool fails UnknownKey<K> {
@@ -256,11 +269,12 @@ pub fn Groups.members(self, key: K) -> List<K> fails UnknownKey<K> {
 
 // Returns the leader of every group, in the order that they were added.
 pub fn Groups.leaders(self) -> List<K> {
-  claim @are_in_order(result)
+  claim @are_in_order(result) and result.size == @group_count()
   claim every key: K { result.has(key) == @is_leader_of(key, @node_of(key)) }
 
   var leaders = List<K>()
   for position in 0..@keys.size {
+    invariant leaders.size == @forest.groups_among(position)
     invariant @are_in_order(leaders) and every leader in leaders { @node_of(leader) < position }
     invariant every key: K {
       leaders.has(key) == (@node_of(key) < position and @is_leader_of(key, @node_of(key)))

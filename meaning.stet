@@ -19,6 +19,11 @@ pub spec fn Forest.is_oldest_of(self, oldest: Int, node: Int) -> Bool {
   @unites(oldest, node) and every member in 0..oldest { not @unites(member, node) }
 }
 
+// How many groups the first `count` nodes are in.
+pub spec fn Forest.groups_among(self, count: Int) -> Int {
+  range_list(0, count).count(node => @is_oldest_of(node, node))
+}
+
 // Some member of the group that a field of a node's group points at.
 pub spec fn Forest.target_of(self, node: Int, field: Field) -> Node? {
   if 0 <= node < @roots.size { @groups[@roots[node]].targets.get(field) } else { none }

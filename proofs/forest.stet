@@ -61,6 +61,36 @@ proof fn one_root_fewer(parents: [Node], kept: Node, absorbed: Node) {
   if absorbed < parents.size - 1 { one_root_fewer(parents[..parents.size - 1], kept, absorbed) }
 }
 
+proof fn roots_are_counted(parents: [Node], count: Int) {
+  require 0 <= count <= parents.size
+
+  claim root_count(parents[..count])
+    == range_list(0, count).count(node => parents.get(node) == node)
+}
+
+// Each group has one root and one oldest member, so there are as many of each.
+pub proof fn every_group_is_counted(forest: Forest) {
+  claim forest.group_count == forest.groups_among(forest.size())
+
+  spec nodes = range_list(0, forest.size())
+  spec roots = nodes.filter(node => forest.parents.get(node) == node)
+  spec oldests = nodes.filter(node => forest.is_oldest_of(node, node))
+  roots_are_counted(forest.parents, forest.size())
+  prove roots.all_distinct(node => node) and oldests.all_distinct(node => node)
+  prove every node in oldests { roots.has(forest.roots[node]) } by {
+    prove nodes[forest.roots[node]] == forest.roots[node]
+  }
+
+  prove every root in roots { oldests.has(forest.groups[root].oldest) } by {
+    prove forest.roots[root] == root
+    spec oldest = forest.groups[root].oldest
+    prove nodes[oldest] == oldest and forest.is_oldest_of(oldest, oldest)
+  }
+
+  pigeonhole(oldests, node => Int(forest.roots.get(node) else 0), roots)
+  pigeonhole(roots, root => Int(forest.groups.get(root)?.oldest else 0), oldests)
+}
+
 // Whether the pairs are the two targets of each field that's in both tables.
 spec fn are_shared_fields(
   pairs: [Pair],
