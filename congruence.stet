@@ -74,7 +74,20 @@ pub fn Groups.new() -> Groups<K, F, V> {
 // Use `link` to point at a later one.
 pub fn Groups.add(edit self, take key: K, constant: V? = none, fields: [(F, K)] = [])
     fails DuplicateKey<K> | DuplicateField<F> | UnknownKey<K> {
+  claim succeeds == (not (old self).has(old key) and (old self).are_valid_fields(old key, fields))
   claim if fails { identical(self, old self) }
+
+  // The node has what it was given and nothing else, and no other node is changed.
+  spec added = old @keys.size
+  claim if succeeds {
+    has_gained(@keys, old @keys, old key) and @keys.size == added + 1
+  }
+
+  claim if succeeds {
+    @has_constant(added, constant) and @has_just_fields(added, fields)
+  }
+
+  claim if succeeds { @leaves_alone(old self) }
 
   if @keys.has(key) { fail DuplicateKey { key } }
   if first_repeat(fields) is some(field) { fail DuplicateField { field } }
@@ -84,6 +97,15 @@ pub fn Groups.add(edit self, take key: K, constant: V? = none, fields: [(F, K)] 
   for at, (name, _) in fields {
     invariant @field_names.size >= old @field_names.size
     invariant every field, _ in targets { field < @field_names.size }
+    invariant extends(@field_names, old @field_names)
+    invariant every done in 0..at {
+      @field_names.position(fields[done].0) is some(number)
+        and targets.get(Field(number)) == nodes[done]
+    }
+
+    invariant every field, _ in targets {
+      any done in 0..at { @field_names.position(fields[done].0) == field }
+    }
 
     targets[Field(number_for(@field_names, name))] = nodes[at]
     @field_names.add(name)
@@ -330,8 +352,15 @@ fn Groups.named_merge(self, pair: Pair) -> Merge<K, F> {
 fn number_for<T: Key>(items: Set<T>, item: T) -> Size { items.position(item) else items.size }
 
 fn first_repeat<K, F: Key + Copy + Owned>(fields: [(F, K)]) -> F? {
+  claim (result is none) == fields.all_distinct(field => field.0)
+
   var seen = Set<F>()
-  for (name, _) in fields {
+  for at, (name, _) in fields {
+    invariant fields[..at].all_distinct(field => field.0)
+    invariant every other: F {
+      seen.has(other) == any field in fields[..at] { field.0 == other }
+    }
+
     if not seen.add(name) { return name }
   }
 

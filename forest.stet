@@ -106,6 +106,10 @@ pub fn Forest.add(edit self, value: Value?, take targets: Map<Field, Node>) -> N
       == (world.includes(old self) and world.has_node(result, value, old targets))
   }
 
+  claim @value_of(result) == value
+  claim every field: Field { @target_of(result, field) == (old targets).get(field) }
+  claim @leaves_alone(old self)
+
   node = Node(@parents.size)
   proof adding_keeps_circles(@next_members, @roots, @places.steps, node)
   @parents.push(node)

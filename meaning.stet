@@ -45,6 +45,15 @@ pub spec fn Forest.has_node(self, node: Int, value: Value?, targets: Map<Field, 
     and every field, target in targets { @points(node, field, target) }
 }
 
+// Whether the nodes that `before` has are in the same groups, with the same fields and constants.
+pub spec fn Forest.leaves_alone(self, before: Forest) -> Bool {
+  every node in 0..before.size() {
+    @value_of(node) == before.value_of(node)
+      and (every field: Field { @target_of(node, field) == before.target_of(node, field) })
+      and every other in 0..@size() { @unites(node, other) == before.unites(node, other) }
+  }
+}
+
 // Whether this forest has every fact that `other` has.
 pub spec fn Forest.includes(self, other: Forest) -> Bool {
   @has_shape_of(other) and @has_constants_of(other)

@@ -41,3 +41,41 @@ spec fn Groups.has_constant(self, node: Int, constant: V?) -> Bool {
 spec fn Groups.are_in_order(self, keys: [K]) -> Bool {
   every at in 1..keys.size { @node_of(keys[at - 1]) < @node_of(keys[at]) }
 }
+
+// The number that an item has in a set, or else the first one that's free.
+spec fn number_of<T: Key>(items: Set<T>, item: T) -> Size {
+  if items.position(item) is some(number) { number } else { items.size }
+}
+
+// Whether `item` now has the number that was meant for it, and every other item is as it was.
+spec fn has_gained<T: Key>(items: Set<T>, before: Set<T>, item: T) -> Bool {
+  items.position(item) == number_of(before, item) and every other: T {
+    other == item or items.position(other) == before.position(other)
+  }
+}
+
+// Whether a new node could have these fields.
+spec fn Groups.are_valid_fields(self, key: K, fields: [(F, K)]) -> Bool {
+  fields.all_distinct(field => field.0)
+    and every field in fields { field.1 == key or @node_of(field.1) >= 0 }
+}
+
+// Whether a node's group has these fields, and no others.
+spec fn Groups.has_just_fields(self, node: Int, fields: [(F, K)]) -> Bool {
+  (every field in fields { @target_of(node, field.0) == @node_of(field.1) }) and every name: F {
+    @target_of(node, name) is none or any field in fields { field.0 == name }
+  }
+}
+
+// Whether the nodes that `before` has are in the same groups, with the same fields and constants.
+spec fn Groups.leaves_alone(self, before: Groups<K, F, V>) -> Bool {
+  every node in 0..before.forest.size() {
+    (every other in 0..@forest.size() {
+      @forest.unites(node, other) == before.forest.unites(node, other)
+    })
+      and (every name: F { @target_of(node, name) == before.target_of(node, name) })
+      and every constant: V? {
+        @has_constant(node, constant) == before.has_constant(node, constant)
+      }
+  }
+}

@@ -12,3 +12,14 @@ proof fn dead_ends_stay_dead<K: Key + Copy + Owned, F: Key + Copy + Owned, V: Ke
 
   claim if groups.end_of(start, path[..length]) is none { groups.end_of(start, path) is none }
 }
+
+// Whether a set's items have kept their numbers, and any new ones come after them.
+spec fn extends<T: Key>(items: Set<T>, before: Set<T>) -> Bool {
+  items.size >= before.size and every item: T {
+    if before.has(item) {
+      items.position(item) == before.position(item)
+    } else {
+      items.position(item) is not some(number) or number >= before.size
+    }
+  }
+}
