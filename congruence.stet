@@ -153,8 +153,13 @@ pub fn Groups.link(edit self, key: K, field: F, target: K) -> ignorable List<Mer
     if @keys.position(key) is some(start) and @keys.position(target) is some(end) {
       (succeeds and world.includes(@forest))
         == (world.includes(old @forest)
-          and world.points(start, Field(number_for(old @field_names, field)), end))
+          and world.points(start, Field(number_of(old @field_names, field)), end))
     }
+  }
+
+  claim if succeeds {
+    has_gained(@field_names, old @field_names, field)
+      and identical(self, Groups { ..old self, forest: @forest, field_names: @field_names })
   }
 
   (node, target_node) = (@node(key), @node(target))
@@ -172,8 +177,13 @@ pub fn Groups.set_constant(edit self, key: K, take value: V) fails Clash<K, F, V
     if @keys.position(key) is some(holder) {
       (succeeds and world.includes(@forest))
         == (world.includes(old @forest)
-          and world.value_of(holder) == number_for(old @values, old value))
+          and world.value_of(holder) == number_of(old @values, old value))
     }
+  }
+
+  claim if succeeds {
+    has_gained(@values, old @values, old value)
+      and identical(self, Groups { ..old self, forest: @forest, values: @values })
   }
 
   node = @node(key)
