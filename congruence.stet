@@ -131,12 +131,14 @@ pub fn Groups.equate(edit self, a: K, b: K) -> ignorable List<Merge<K, F>>
     }
   }
 
+  claim if succeeds { @lists_merges(old self, a, b, result) }
+
   declared = Pair { left: @node(a), right: @node(b) }
   merges = @forest.equate(declared, proof_only(declared.left)) catch clash {
     fail @named_clash(clash)
   }
 
-  merges.map(pair => @named_merge(pair))
+  @named_merges(merges)
 }
 
 // Declares that a node's field points at a target. If the node's group already has that field, it
@@ -162,11 +164,13 @@ pub fn Groups.link(edit self, key: K, field: F, target: K) -> ignorable List<Mer
       and identical(self, Groups { ..old self, forest: @forest, field_names: @field_names })
   }
 
+  claim if succeeds { @lists_merges(old self, key, none, result) }
+
   (node, target_node) = (@node(key), @node(target))
   number = Field(number_for(@field_names, field))
   merges = @forest.link(node, number, target_node) catch clash { fail @named_clash(clash) }
   @field_names.add(field)
-  merges.map(pair => @named_merge(pair))
+  @named_merges(merges)
 }
 
 // Declares a node's constant. It's refused if the node's group has a different one.
@@ -347,7 +351,15 @@ fn Groups.named_clash(self, clash: forest.Clash) -> Clash<K, F, V> {
   }
 }
 
+fn Groups.named_merges(self, pairs: [Pair]) -> List<Merge<K, F>> {
+  claim result.map(merge => @numbered_merge(merge)) == pairs
+
+  pairs.map(pair => @named_merge(pair))
+}
+
 fn Groups.named_merge(self, pair: Pair) -> Merge<K, F> {
+  claim @numbered_merge(result) == pair
+
   field = pair.field else panic("the forest only lists merges that a field caused")
   Merge {
     left: @key(pair.left),

@@ -165,6 +165,14 @@ pub spec fn Forest.explains_all(self, pairs: [Pair], origin: Node, merges: [Pair
   every pair in pairs { @explains(pair, origin, merges) }
 }
 
+spec fn Pair.has_cause_below(self, limit: Int) -> Bool {
+  @cause is not some(cause) or cause < limit
+}
+
+pub spec fn causes_come_first(merges: [Pair]) -> Bool {
+  every at, merge in merges { merge.has_cause_below(at) }
+}
+
 // Whether following a path of fields from one node ends in the group of another.
 pub spec fn Forest.leads(self, start: Int, path: [Field], end: Int) -> Bool {
   field = path.first() else return @unites(start, end)

@@ -79,3 +79,30 @@ spec fn Groups.leaves_alone(self, before: Groups<K, F, V>) -> Bool {
       }
   }
 }
+
+// A merge in the forest's numbers. An unknown key or name gets one that the forest doesn't use.
+spec fn Groups.numbered_merge(self, merge: Merge<K, F>) -> Pair {
+  Pair {
+    left: Node(number_of(@keys, merge.left)),
+    right: Node(number_of(@keys, merge.right)),
+    field: Field(number_of(@field_names, merge.field)),
+    cause: merge.cause,
+  }
+}
+
+// Whether these are all the further merges since `before`, each listed once with a true reason.
+// `first` is the declaration's first key, and `second` is the other key of an `equate`.
+spec fn Groups.lists_merges(
+  self,
+  before: Groups<K, F, V>,
+  first: K,
+  second: K?,
+  merges: [Merge<K, F>],
+) -> Bool {
+  origin = Node(number_of(@keys, first))
+  declared = second.map(key => Pair { left: origin, right: Node(number_of(@keys, key)) })
+  pairs = merges.map(merge => @numbered_merge(merge))
+  @forest.lists_merges(before.forest, declared, pairs)
+    and @forest.explains_all(pairs, origin, pairs)
+    and forest.causes_come_first(pairs)
+}

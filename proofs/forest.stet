@@ -110,14 +110,6 @@ spec fn has_field(pairs: [Pair], field: Field) -> Bool {
   any pair in pairs { pair.field == field }
 }
 
-spec fn Pair.has_cause_below(self, limit: Int) -> Bool {
-  @cause is not some(cause) or cause < limit
-}
-
-spec fn causes_come_first(merges: [Pair]) -> Bool {
-  every at, merge in merges { merge.has_cause_below(at) }
-}
-
 // Whether this is `before` with one group absorbed by another.
 spec fn Forest.is_merged_from(self, before: Forest, kept: Node, absorbed: Node) -> Bool {
   before.are_roots(kept, absorbed)
