@@ -133,6 +133,15 @@ pub fn Groups.equate(edit self, a: K, b: K) -> ignorable List<Merge<K, F>>
 
   claim if succeeds { @lists_merges(old self, a, b, result) }
 
+  // However the declaration were met, a clash's path would lead to both of its constants.
+  claim if fails Clash(clash) {
+    (old self).has_both(clash) and every world: Forest {
+      if world.has_shape_of(old @forest) and world.unites(@node_of(a), @node_of(b)) {
+        @leads_to_both(world, a, clash)
+      }
+    }
+  }
+
   declared = Pair { left: @node(a), right: @node(b) }
   merges = @forest.equate(declared, proof_only(declared.left)) catch clash {
     fail @named_clash(clash)
@@ -165,6 +174,14 @@ pub fn Groups.link(edit self, key: K, field: F, target: K) -> ignorable List<Mer
   }
 
   claim if succeeds { @lists_merges(old self, key, none, result) }
+  claim if fails Clash(clash) {
+    (old self).has_both(clash) and every world: Forest {
+      if world.has_shape_of(old @forest)
+          and world.points(@node_of(key), Field(number_of(@field_names, field)), @node_of(target)) {
+        @leads_to_both(world, key, clash)
+      }
+    }
+  }
 
   (node, target_node) = (@node(key), @node(target))
   number = Field(number_for(@field_names, field))
@@ -188,6 +205,16 @@ pub fn Groups.set_constant(edit self, key: K, take value: V) fails Clash<K, F, V
   claim if succeeds {
     has_gained(@values, old @values, old value)
       and identical(self, Groups { ..old self, forest: @forest, values: @values })
+  }
+
+  // A clash sets the group's constant against the one that was declared.
+  claim if fails Clash(clash) {
+    @holds(clash.left)
+      and @unites(clash.left.key, key)
+      and clash.left.value != old value
+      and clash.right.key == key
+      and clash.right.value == old value
+      and clash.path.is_empty()
   }
 
   node = @node(key)
@@ -344,6 +371,8 @@ fn Groups.named_constant(self, constant: forest.Constant) -> Constant<K, V> {
 }
 
 fn Groups.named_clash(self, clash: forest.Clash) -> Clash<K, F, V> {
+  claim @numbered_clash(result) == clash
+
   Clash {
     path: clash.path.map(field => @field_name(field)),
     left: @named_constant(clash.left),

@@ -106,3 +106,33 @@ spec fn Groups.lists_merges(
     and @forest.explains_all(pairs, origin, pairs)
     and forest.causes_come_first(pairs)
 }
+
+spec fn Groups.numbered_constant(self, constant: Constant<K, V>) -> forest.Constant {
+  forest.Constant {
+    holder: Node(number_of(@keys, constant.key)),
+    value: Value(number_of(@values, constant.value)),
+  }
+}
+
+spec fn Groups.numbered_clash(self, clash: Clash<K, F, V>) -> forest.Clash {
+  forest.Clash {
+    path: clash.path.map(name => Field(number_of(@field_names, name))),
+    left: @numbered_constant(clash.left),
+    right: @numbered_constant(clash.right),
+  }
+}
+
+// Whether a constant is that of the key that it names.
+spec fn Groups.holds(self, constant: Constant<K, V>) -> Bool {
+  @has_constant(@node_of(constant.key), constant.value)
+}
+
+// Whether a clash's constants differ, and are those of the keys that it names.
+spec fn Groups.has_both(self, clash: Clash<K, F, V>) -> Bool {
+  clash.left.value != clash.right.value and @holds(clash.left) and @holds(clash.right)
+}
+
+// Whether, in a world, a clash's path leads from a key to the group with both of its keys.
+spec fn Groups.leads_to_both(self, world: Forest, start: K, clash: Clash<K, F, V>) -> Bool {
+  world.leads_to_both(Node(number_of(@keys, start)), @numbered_clash(clash))
+}
