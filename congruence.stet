@@ -251,6 +251,8 @@ pub fn Groups.group_count(self) -> Size {
 
 // Says whether two nodes are in one group.
 pub fn Groups.same(self, a: K, b: K) -> Bool fails UnknownKey<K> {
+  claim never panics
+  claim terminates
   claim if @keys.position(a) is some(left) and @keys.position(b) is some(right) {
     succeeds and result == @forest.unites(left, right)
   } else {
@@ -262,6 +264,8 @@ pub fn Groups.same(self, a: K, b: K) -> Bool fails UnknownKey<K> {
 
 // Returns the key that stands for a node's group, which is that of the member that was added first.
 pub fn Groups.leader(self, key: K) -> K fails UnknownKey<K> {
+  claim never panics
+  claim terminates
   claim fails == not @has(key)
   claim if succeeds { @is_leader_of(result, @node_of(key)) }
 
@@ -271,6 +275,8 @@ pub fn Groups.leader(self, key: K) -> K fails UnknownKey<K> {
 // Follows a path of fields, and returns the leader of the group where it ends, or none if a group
 // on the way doesn't have the next field.
 pub fn Groups.follow(self, key: K, path: [F]) -> K? fails UnknownKey<K> {
+  claim never panics
+  claim terminates
   claim fails == not @has(key)
   claim if succeeds { @stands_for(result, @end_of(Node(@node_of(key)), path)) }
 
@@ -288,6 +294,8 @@ pub fn Groups.follow(self, key: K, path: [F]) -> K? fails UnknownKey<K> {
 
 // Returns the constant of a node's group, if any member has one.
 pub fn Groups.constant(self, key: K) -> V? fails UnknownKey<K> {
+  claim never panics
+  claim terminates
   claim fails == not @has(key)
   claim if succeeds { @has_constant(@node_of(key), result) }
 
@@ -296,6 +304,8 @@ pub fn Groups.constant(self, key: K) -> V? fails UnknownKey<K> {
 
 // Returns the fields of a node's group, each with the leader of its target.
 pub fn Groups.fields(self, key: K) -> Map<F, K> fails UnknownKey<K> {
+  claim never panics
+  claim terminates
   claim fails == not @has(key)
   claim if succeeds {
     every name: F {
@@ -322,6 +332,8 @@ pub fn Groups.fields(self, key: K) -> Map<F, K> fails UnknownKey<K> {
 
 // Returns the keys in a node's group, in the order that they were added.
 pub fn Groups.members(self, key: K) -> List<K> fails UnknownKey<K> {
+  claim never panics
+  claim terminates
   claim fails == not @has(key)
   claim if succeeds {
     @are_in_order(result) and every other: K { result.has(other) == @unites(other, key) }
@@ -332,6 +344,8 @@ pub fn Groups.members(self, key: K) -> List<K> fails UnknownKey<K> {
 
 // Returns the leader of every group, in the order that they were added.
 pub fn Groups.leaders(self) -> List<K> {
+  claim never panics
+  claim terminates
   claim @are_in_order(result) and result.size == @group_count()
   claim every key: K { result.has(key) == @is_leader_of(key, @node_of(key)) }
 
