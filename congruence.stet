@@ -67,6 +67,8 @@ DuplicateField<F: Shown + Owned> is Shown {
 }
 
 pub fn Groups.new() -> Groups<K, F, V> {
+  claim result.keys.is_empty()
+
   Groups { keys: Set(), field_names: Set(), values: Set(), forest: Forest.new() }
 }
 
@@ -131,6 +133,7 @@ pub fn Groups.equate(edit self, a: K, b: K) -> ignorable List<Merge<K, F>>
     }
   }
 
+  claim if succeeds { @unites(a, b) and @includes(old self) }
   claim if succeeds { @lists_merges(old self, a, b, result) }
 
   // However the declaration were met, a clash's path would lead to both of its constants.
@@ -147,6 +150,7 @@ pub fn Groups.equate(edit self, a: K, b: K) -> ignorable List<Merge<K, F>>
     fail @named_clash(clash)
   }
 
+  prove @forest.includes(@forest)
   @named_merges(merges)
 }
 
@@ -173,6 +177,10 @@ pub fn Groups.link(edit self, key: K, field: F, target: K) -> ignorable List<Mer
       and identical(self, Groups { ..old self, forest: @forest, field_names: @field_names })
   }
 
+  claim if succeeds {
+    @points(@node_of(key), field, @node_of(target)) and @includes(old self)
+  }
+
   claim if succeeds { @lists_merges(old self, key, none, result) }
   claim if fails Clash(clash) {
     (old self).has_both(clash) and every world: Forest {
@@ -187,6 +195,7 @@ pub fn Groups.link(edit self, key: K, field: F, target: K) -> ignorable List<Mer
   number = Field(number_for(@field_names, field))
   merges = @forest.link(node, number, target_node) catch clash { fail @named_clash(clash) }
   @field_names.add(field)
+  prove @forest.includes(@forest)
   @named_merges(merges)
 }
 
@@ -205,6 +214,10 @@ pub fn Groups.set_constant(edit self, key: K, take value: V) fails Clash<K, F, V
   claim if succeeds {
     has_gained(@values, old @values, old value)
       and identical(self, Groups { ..old self, forest: @forest, values: @values })
+  }
+
+  claim if succeeds {
+    @has_constant(@node_of(key), old value) and @includes(old self)
   }
 
   // A clash sets the group's constant against the one that was declared.
@@ -228,6 +241,7 @@ pub fn Groups.set_constant(edit self, key: K, take value: V) fails Clash<K, F, V
   }
 
   @values.put(value)
+  prove @forest.includes(@forest)
 }
 
 pub fn Groups.has(self, key: K) -> Bool {

@@ -1,4 +1,5 @@
-// Laws about several declarations. This file is only here for its proofs.
+// Laws about several calls. This file is only here for its proofs.
+import ./congruence { Groups }
 import ./forest { Field, Forest, Node, Pair, Value }
 
 pub type Declaration = equal(Node, Node) | link(Node, Field, Node) | constant(Node, Value)
@@ -114,5 +115,68 @@ spec fn agree(one: Forest, other: Forest) -> Bool {
       one.unites(x, y) == other.unites(x, y)
         and every field: Field { one.points(x, field, y) == other.points(x, field, y) }
     }
+  }
+}
+
+// The laws below use nothing but the public calls. So they don't depend on how keys are numbered,
+// or on the terms that those calls' own claims are written in.
+pub type Records = Groups<Text, Text, Int>
+
+pub type Call =
+  | add(Text, Int?, List<(Text, Text)>)
+  | equate(Text, Text)
+  | link(Text, Text, Text)
+  | set_constant(Text, Int)
+
+// The lookups agree on who is in a group, and a group has one constant, and one target for each
+// field.
+pub fn lookups_agree(groups: Records, a: Text, b: Text, field: Text) -> Bool {
+  proved require groups.has(a) and groups.has(b)
+  claim succeeds and result
+
+  (is_same, target) = (groups.same(a, b), groups.follow(a, [field]))
+  is_same == (groups.leader(a) == groups.leader(b))
+    and is_same == groups.members(a).has(b)
+    and groups.leaders().has(a) == (groups.leader(a) == a)
+    and groups.fields(a).get(field) == target
+    and (not is_same or groups.constant(a) == groups.constant(b))
+    and (not is_same or groups.follow(b, [field]) == target)
+}
+
+// Whatever a call has said, a lookup then finds.
+pub fn what_is_said_is_found(edit groups: Records, call: Call) {
+  claim if succeeds {
+    match call {
+      :add(key, constant, fields) => groups.leader(key) == key
+        and groups.constant(key) == constant
+        and every field in fields { groups.follow(key, [field.0]) == groups.leader(field.1) }
+      :equate(a, b) => groups.same(a, b)
+      :link(key, field, target) => groups.follow(key, [field]) == groups.leader(target)
+      :set_constant(key, value) => groups.constant(key) == value
+    }
+  }
+
+  make(edit groups, call)
+}
+
+// No call takes a key away, splits a group, changes a constant or moves a field.
+pub fn no_answer_is_lost(edit groups: Records, call: Call, a: Text, b: Text, field: Text) {
+  proved require groups.has(a) and groups.has(b)
+  claim groups.has(a)
+  claim if (old groups).same(a, b) { groups.same(a, b) }
+  claim if (old groups).constant(a) is some(value) { groups.constant(a) == value }
+  claim if (old groups).follow(a, [field]) is some(target) {
+    groups.follow(a, [field]) == groups.leader(target)
+  }
+
+  make(edit groups, call)
+}
+
+inline fn make(edit groups: Records, call: Call) {
+  match call {
+    :add(key, constant, fields) => groups.add(key, constant, fields)
+    :equate(a, b) => _ = groups.equate(a, b)
+    :link(key, field, target) => _ = groups.link(key, field, target)
+    :set_constant(key, value) => groups.set_constant(key, value)
   }
 }

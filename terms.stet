@@ -25,6 +25,11 @@ spec fn Groups.target_of(self, node: Int, name: F) -> Node? {
   @forest.target_of(node, Field(try @field_names.position(name)))
 }
 
+// Whether a field of a node's group points at the group of `target`.
+spec fn Groups.points(self, node: Int, name: F, target: Int) -> Bool {
+  @target_of(node, name) is some(found) and @forest.unites(found, target)
+}
+
 // Some member of the group that a path of fields ends in.
 spec fn Groups.end_of(self, start: Node, path: [F]) -> Node? {
   last = path.last() else return start
@@ -76,6 +81,18 @@ spec fn Groups.leaves_alone(self, before: Groups<K, F, V>) -> Bool {
       and (every name: F { @target_of(node, name) == before.target_of(node, name) })
       and every constant: V? {
         @has_constant(node, constant) == before.has_constant(node, constant)
+      }
+  }
+}
+
+// Whether no group has split since `before`, or lost a field or its constant.
+spec fn Groups.includes(self, before: Groups<K, F, V>) -> Bool {
+  @forest.has_groups_of(before.forest) and every node in 0..before.forest.size() {
+    (every name: F {
+      before.target_of(node, name) is not some(target) or @points(node, name, target)
+    })
+      and every value: V {
+        not before.has_constant(node, value) or @has_constant(node, value)
       }
   }
 }
