@@ -194,7 +194,9 @@ pub fn Forest.equate(edit self, declared: Pair, origin: ProofOnly<Node>) -> List
   // It lists the further merges, each with a true reason.
   claim if succeeds { @lists_merges(old self, declared.unlisted(), result) }
   claim if succeeds {
-    @explains_all(result, origin, result) and causes_come_first(result)
+    @explains_all(result, origin, result)
+      and causes_come_first(result)
+      and are_nearest_first(result)
   }
 
   // However the declaration were met, a clash's path would lead to both of its constants.
@@ -258,7 +260,7 @@ pub fn Forest.link(edit self, node: Node, field: Field, target: Node) -> List<Pa
   claim if fails { @matches(old self) }
   claim if succeeds { @lists_merges(old self, none, result) }
   claim if succeeds {
-    @explains_all(result, node, result) and causes_come_first(result)
+    @explains_all(result, node, result) and causes_come_first(result) and are_nearest_first(result)
   }
 
   claim if fails Clash(clash) {

@@ -173,6 +173,16 @@ pub spec fn causes_come_first(merges: [Pair]) -> Bool {
   every at, merge in merges { merge.has_cause_below(at) }
 }
 
+// Orders pairs by their causes, with those that the declaration itself caused first.
+spec fn Pair.turn(self) -> Int { @cause else -1 }
+
+// Whether merges are in the order of their causes. As causes come first, that's nearest first.
+pub spec fn are_nearest_first(merges: [Pair]) -> Bool {
+  every later in 0..merges.size {
+    every earlier in 0..later { merges[earlier].turn() <= merges[later].turn() }
+  }
+}
+
 // Whether following a path of fields from one node ends in the group of another.
 pub spec fn Forest.leads(self, start: Int, path: [Field], end: Int) -> Bool {
   field = path.first() else return @unites(start, end)

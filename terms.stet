@@ -107,8 +107,9 @@ spec fn Groups.numbered_merge(self, merge: Merge<K, F>) -> Pair {
   }
 }
 
-// Whether these are all the further merges since `before`, each listed once with a true reason.
-// `first` is the declaration's first key, and `second` is the other key of an `equate`.
+// Whether these are all the further merges since `before`, each listed once with a true reason,
+// nearest first. `first` is the declaration's first key, and `second` is the other key of an
+// `equate`.
 spec fn Groups.lists_merges(
   self,
   before: Groups<K, F, V>,
@@ -122,6 +123,7 @@ spec fn Groups.lists_merges(
   @forest.lists_merges(before.forest, declared, pairs)
     and @forest.explains_all(pairs, origin, pairs)
     and forest.causes_come_first(pairs)
+    and forest.are_nearest_first(pairs)
 }
 
 spec fn Groups.numbered_constant(self, constant: Constant<K, V>) -> forest.Constant {

@@ -246,6 +246,7 @@ spec fn Goal.is_met_by(self, world: Forest) -> Bool {
 spec fn Goal.is_on_track(self, now: Forest, agenda: Agenda) -> Bool {
   now.size() == @start.size()
     and @is_in_order(agenda)
+    and agenda.is_a_queue()
     and @is_listed(now, agenda)
     and @keeps_shape(now, agenda)
     and @keeps_constants(now)
@@ -259,6 +260,14 @@ spec fn Goal.is_in_order(self, agenda: Agenda) -> Bool {
     and (every at in 1..agenda.pending.size { agenda.pending[at].field is not none })
     and (every pair in agenda.pending { pair.has_cause_below(agenda.merges.size) })
     and causes_come_first(agenda.merges)
+}
+
+// Whether the merges, and then the pairs that are left, are nearest first.
+spec fn Agenda.is_a_queue(self) -> Bool {
+  opaque
+  are_nearest_first(@merges) and are_nearest_first(@pending) and every merge in @merges {
+    every at in @next..@pending.size { merge.turn() <= @pending[at].turn() }
+  }
 }
 
 spec fn Goal.is_listed(self, now: Forest, agenda: Agenda) -> Bool {
@@ -360,6 +369,7 @@ proof fn merging_stays_on_track(
   claim goal.is_on_track(after, agenda)
 
   prove goal.is_in_order(agenda)
+  prove agenda.is_a_queue()
   merging_keeps_numbers(goal.start, before, after, left, right)
   merging_is_listed(goal.start, before, after, goal.declared.unlisted(), planned.merges, pair)
   prove every world: Forest {
