@@ -159,20 +159,16 @@ pub fn Forest.members(self, node: Node) -> List<Node> {
   claim terminates
 
   var members: List<Node> = [node], at = @next_members[node]
-  proof walk_starts(self, node)
   while at != node {
     invariant @has_walked(node, members, at)
     decreases @member_count(node) - members.size
 
-    proof walk_goes_on(self, node, members, at)
     members.push(at)
     at = @next_members[at]
   }
 
   proof walk_ends(self, node, members)
-  spec walked = members
   members.sort()
-  proof permutation_distinct(walked, members, member => member)
   members
 }
 
@@ -427,11 +423,7 @@ fn Forest.undo_all(edit self, take joins: List<Join>, start: ProofOnly<Forest>) 
     proof were_made_if_matching(start, joins, before, self)
   }
 
-  for root, peak in peaks {
-    invariant @matches(start)
-
-    @free_room(root, peak)
-  }
+  for root, peak in peaks { @free_room(root, peak) }
 }
 
 // Keeps a refusal from leaving a small group with the room for a large one's fields. Shrinking

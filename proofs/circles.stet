@@ -94,27 +94,11 @@ spec fn Forest.has_walked(self, start: Node, members: [Node], next: Node) -> Boo
     })
 }
 
-proof fn walk_starts(forest: Forest, start: Node) {
-  require start < forest.size()
-
-  claim forest.has_walked(start, [start], forest.next_members[start])
-}
-
-proof fn walk_goes_on(forest: Forest, start: Node, members: [Node], next: Node) {
-  require forest.has_walked(start, members, next) and next != start
-
-  claim next < forest.size() and members.size < forest.member_count(start)
-  claim forest.has_walked(start, members + [next], forest.next_members[next])
-}
-
 proof fn walk_ends(forest: Forest, start: Node, members: [Node]) {
   require forest.has_walked(start, members, start)
 
   claim members.all_distinct(member => member)
   claim every member: Node { members.has(member) == forest.unites(member, start) } by {
-    if forest.unites(member, start) {
-      prove 0 <= forest.steps_between(start, member) < members.size
-      prove members[forest.steps_between(start, member)] == member
-    }
+    if forest.unites(member, start) { prove members[forest.steps_between(start, member)] == member }
   }
 }

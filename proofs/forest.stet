@@ -330,7 +330,6 @@ proof fn clash_is_forced(goal: Goal, now: Forest, agenda: Agenda, clash: Clash) 
   } by {
     prove world.unites(pair.left, clash.left.holder)
       and world.unites(clash.left.holder, clash.right.holder)
-    prove world.leads(goal.origin, clash.path, pair.left)
     leads_within_groups(world, goal.origin, goal.origin, clash.path, pair.left, clash.left.holder)
   }
 }
