@@ -47,17 +47,27 @@ Merges are listed nearest first. A `Merge` has two keys, the `field` that had co
 
 A declaration that would equate two different constants fails with a `Clash`. It has both constants, the keys that hold them, and the `path` that would have led from the declaration's first key to the group with both. Between two separate trees, you can `follow` that path from each to its constant. Where nodes are shared, it may rest on merges that were undone. The other failures are `UnknownKey`, `DuplicateKey` and `DuplicateField`. A call that fails changes nothing.
 
-A lookup takes logarithmic time for each step. With n nodes and fields, all the accepted declarations together take O(n log n), and a refused one costs the work that it did before the clash. Nothing recurses. Loading a million records with text keys, and merging them in pairs, takes about a second and under 350 MB.
+A lookup takes logarithmic time for each step. With n nodes and fields, all the accepted declarations together take O(n log n), and a refused one costs the work that it did before the clash. Refusals don't pile up memory, and nothing recurses. Loading a million records with text keys, and merging them in pairs, takes about a second and under 350 MB.
 
 ## What's proved
-The proofs are about the core, forest.stet, which knows keys, field names and constants by number. meaning.stet defines their terms.
-- A declaration makes every merge that it forces and no others, and always ends. No field or constant is lost or made up, and the matching fields of a group's members point at one group.
-- A declaration is refused exactly when there's no way to meet it without equating two different constants, and it then changes nothing.
-- Order doesn't matter. If a list of declarations is accepted in full, so is any reordering of it, with the same groups, fields and constants (proved.stet).
-- The merges that are listed all happened, none is missing or repeated, and each one's field and cause are true of the result.
-- A clash from `equate` or `link` names two nodes with different constants. However the declaration were met, its path would lead to the group with both.
+These are proved of the public calls, with the keys, names and values that you pass and get back.
+- `add` is accepted exactly when its key is new, no field is listed twice and its targets exist. The node is then in a group of its own, with just the constant and fields that it was given, and no other node changes.
+- `equate`, `link` and `set_constant` make every merge that they force and no others. No field or constant is lost or made up, and the matching fields of a group's members point at one group.
+- A declaration about known keys is refused exactly when there's no way to meet it without equating two different constants. A call that's refused changes nothing.
+- The merges that are listed all happened, none is missing or repeated, and they come nearest first. Each one's field and cause are true of the result.
+- A clash from `equate` or `link` has two different constants, each with a key whose group has it. However the declaration were met, its path would lead to the group with both. One from `set_constant` has the group's constant, the refused one and an empty path.
+- Every lookup in the table gives the answer that's described there, and `members` and `leaders` list each key once, in the order that they were added. Those that take a key, apart from `has`, fail exactly when it's unknown. They and `leaders` always end, and never panic.
 
-For the types that this package's own programs use, it's also proved that the public `equate`, `link` and `set_constant` keep the first two rules, in terms of those numbers, that `same` answers from the groups, and that a refused `add` changes nothing.
+These are proved only of the core, forest.stet, which knows keys, field names and constants by number.
+- Order doesn't matter. If a list of declarations about existing nodes is accepted in full, so is any reordering of it, with the same groups, fields and constants.
+- The work of `equate` and `link` always ends.
+- A group's weight is at least the number of its members and fields, and the lighter of two groups is the one that's absorbed. So weights at least double on the way to a group's root, and finding it takes fewer than 63 steps.
+
+terms.stet and meaning.stet define the claims' terms, and proved.stet has the laws about several calls. The public claims are proved for `Groups<Text, Text, Int>`, `Groups<Int, Int, Int>` and the demo's types, as far as this package's programs call them. To have one proved for your own types, make a claim of your own that relies on it.
 
 ## What's only tested
-Turning keys, names and values into numbers and back is only tested, and that includes what the public `add` stores and the keys in a `Merge` or a `Clash`. So are the lookups other than `same`, the order of the merges, and the clash from `set_constant`. tests/model.tests compares all of those with a plain model on random histories. The costs aren't proved: test/scale.stet runs the worst shapes at a million nodes. Indexes and sums are checked at run time.
+- **The costs.** No bound on total time or memory is proved. test/scale.stet runs the worst shapes that we know of, most at a million nodes, and fails if one takes 15 s of CPU time or 400 MB. That catches a quadratic step or a leak, but not a call that gets a few times slower.
+- **Order, through the public calls,** where it also changes the numbers that names and values get. tests/model.tests shuffles random histories, and compares them with a plain model.
+- **Some details of a result.** A clash's keys are the very nodes that were given its constants. Between two trees, its path is a shortest one and can be followed from both. A merge's cause had already happened, and made its field point at both keys. The model checks those, and examples check which failure `add` gives, which key or field a failure names, and the messages.
+
+In the calls that change the container, indexes, sums and the limit of about four billion nodes are checked at run time. The claims about those calls cover the ones that don't panic.
