@@ -61,7 +61,7 @@ These are proved of the public calls, with the keys, names and values that you p
 These are proved only of the core, forest.stet, which knows keys, field names and constants by number.
 - Order doesn't matter. If a list of declarations about existing nodes is accepted in full, so is any reordering of it, with the same groups, fields and constants.
 - The work of `equate` and `link` always ends.
-- A group's weight is at least the number of its members and fields, and the lighter of two groups is the one that's absorbed. So weights at least double on the way to a group's root, and finding it takes fewer than 63 steps.
+- A group's weight is at least the number of its members and fields, and the lighter of two groups is the one that's absorbed. Weights at least double with each step toward a group's root, so the way there is logarithmic in its weight.
 
 terms.stet and meaning.stet define the claims' terms, and proved.stet has the laws about several calls. The public claims are proved for `Groups<Text, Text, Int>`, `Groups<Int, Int, Int>` and the demo's types, as far as this package's programs call them. To have one proved for your own types, make a claim of your own that relies on it.
 

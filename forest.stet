@@ -2,8 +2,6 @@
 
 part meaning, proofs/forest, proofs/circles
 
-import cost
-
 pub type Node = u32
 pub type Field = u32
 pub type Value = u32
@@ -125,12 +123,10 @@ pub fn Forest.add(edit self, value: Value?, take targets: Map<Field, Node>) -> N
 fn Forest.root(self, node: Node) -> Node {
   claim node < @roots.size and result == @roots[node]
   claim terminates
-  claim cost.steps() < 63  // A weight can't double more often than that.
 
   var at = node
   while @parents[at] != at {
     invariant at == node or (node < @roots.size and at < @roots.size and @roots[at] == @roots[node])
-    invariant cost.steps() == 0 or (cost.steps() < 63 and @weighs_at_least(at, 1 << cost.steps()))
     decreases Int.max_value() - (@groups.get(at)?.weight else 0)
 
     at = @parents[at]

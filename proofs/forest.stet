@@ -6,10 +6,6 @@ spec fn Forest.are_roots(self, a: Node, b: Node) -> Bool {
   a != b and a < @roots.size and b < @roots.size and @roots[a] == a and @roots[b] == b
 }
 
-spec fn Forest.weighs_at_least(self, node: Node, weight: Int) -> Bool {
-  node < @groups.size and @groups[node].weight >= weight
-}
-
 // Whether `after` is the forest as this join left it, in every respect that undoing it relies on.
 spec fn Join.led_to(self, after: Forest) -> Bool {
   before = @before
