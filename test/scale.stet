@@ -112,6 +112,28 @@ fn clash_with_a_large_group(growth: Growth) {
   verify(refusals == size and groups.group_count() == size + 3)
 }
 
+// A group with a million members and one field is refused through each of them, and mustn't pay for
+// the large group's fields either.
+fn clash_from_a_crowd() {
+  var groups = Numbered.new(), refusals = 0
+  groups.add(-1, 1)
+  groups.add(-2, 2)
+  add_large_group(edit groups, -3, -1, :added)
+  groups.add(-4, fields: [(0, -2)])
+  for node in 0..size {
+    groups.add(node)
+    groups.equate(node, -4)
+  }
+
+  for node in 0..size {
+    (a, b) = if node % 2 == 0 { (node, -3) } else { (-3, node) }
+    _ = groups.equate(a, b) catch Clash(_) { refusals += 1 }
+  }
+
+  verify(refusals == size and groups.group_count() == 4)
+  verify(groups.fields(-3).size == size and groups.fields(-4).size == 1)
+}
+
 // In each declaration a new node absorbs groups of 1, 2, 4 and more fields, and so is always the
 // one that's kept, until it has 16,000 fields and meets a clash. It mustn't keep the room for them.
 fn clash_after_growing() {
@@ -183,6 +205,7 @@ fn main() {
     timed("clash with a large group, {growth.name}", () => clash_with_a_large_group(growth))
   }
 
+  timed("clash from a crowd", clash_from_a_crowd)
   timed("clash after growing", clash_after_growing)
   timed("look up small groups", look_up_small_groups)
   timed("merge duplicate records", merge_duplicate_records)
