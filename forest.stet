@@ -454,6 +454,8 @@ fn Forest.undo(edit self, take join: Join) {
 
 // Adds the fields that `targets` doesn't have, after those that it does.
 fn add_missing(edit targets: Map<Field, Node>, others: Map<Field, Node>) {
+  // A join may be undone and made again any number of times, so it can't afford the larger table.
+  proved require others.size <= targets.size
   claim (old targets).entry_list().is_prefix_of(targets.entry_list())
   claim targets.size <= (old targets).size + others.size
   claim every field: Field {
