@@ -36,10 +36,13 @@ type Agenda { pending: List<Pair>, next: Size = 0, merges: List<Pair> = [] }
 type Join {
   kept: Node,
   absorbed: Node,
+  // This holds the smaller of the two tables of fields, whichever group that came from.
   absorbed_group: Group,
   // These describe the group that was kept, as it was before.
   oldest: Node,
   constant: Constant?,
+  // The root that had the larger table, and the size that it was.
+  wider: Node,
   field_count: Size,
   before: ProofOnly<Forest>,
 }
@@ -370,17 +373,19 @@ fn pair_targets(
   }
 }
 
-// Makes one group of two, which are given by their roots. A field that both have keeps the target
-// that it has in `kept`, so the caller has to go on and merge the two targets.
+// Makes one group of two, which are given by their roots. A field that both have keeps just one of
+// its targets, so the caller has to go on and merge the two.
 fn Forest.join(edit self, kept: Node, absorbed: Node) -> Join {
   proved require @are_roots(kept, absorbed) and @groups[kept].weight >= @groups[absorbed].weight
   claim identical(result.before, old self) and result.kept == kept and result.absorbed == absorbed
   claim result.led_to(self) and @is_merged_from(old self, kept, absorbed)
 
   spec before = self
-  lighter =
+  wider = if @groups[kept].targets.size >= @groups[absorbed].targets.size { kept } else { absorbed }
+  var lighter =
     replace(edit @groups[absorbed], Group { weight: @groups[absorbed].weight, oldest: absorbed })
   edit group = @groups[kept]
+  if wider == absorbed { swap(edit group.targets, edit lighter.targets) }
   (oldest, constant, field_count) = (group.oldest, group.constant, group.targets.size)
   group.weight += lighter.weight
   group.oldest = min(group.oldest, lighter.oldest)
@@ -399,6 +404,7 @@ fn Forest.join(edit self, kept: Node, absorbed: Node) -> Join {
     absorbed_group: lighter,
     oldest,
     constant,
+    wider,
     field_count,
     before: proof_only(before),
   }
@@ -408,13 +414,14 @@ fn Forest.undo_all(edit self, take joins: List<Join>, start: ProofOnly<Forest>) 
   proved require were_made(start, joins, self)
   claim @matches(start)
 
-  var peaks = Map<Node, Size>()  // The most fields that each group which gained some has had.
+  // The most fields that each table which gained some has held, by the root that has it now.
+  var peaks = Map<Node, Size>()
   while joins.pop() is some(join) {
     invariant were_made(start, joins, self)
 
     spec before = join.before
-    field_count = @groups[join.kept].targets.size
-    if field_count > join.field_count { _ = peaks.position_or_insert(join.kept, field_count) }
+    peak = peaks.swap_remove(join.kept) else @groups[join.kept].targets.size
+    if peak > join.field_count { peaks[join.wider] = peak }
     @undo(join)
     proof were_made_if_matching(start, joins, before, self)
   }
@@ -436,20 +443,22 @@ fn Forest.undo(edit self, take join: Join) {
   proved require join.led_to(self)
   claim @matches(old join.before)
 
-  Join { kept, absorbed, absorbed_group, oldest, constant, field_count, before } = take join
+  Join { kept, absorbed, absorbed_group, oldest, constant, wider, field_count, before } = take join
   edit group = @groups[kept]
   group.weight -= absorbed_group.weight
   group.oldest = oldest
   group.constant = constant
   truncate(edit group.targets, field_count)
-  @groups[absorbed] = absorbed_group
+  var lighter = absorbed_group
+  if wider == absorbed { swap(edit group.targets, edit lighter.targets) }
+  @groups[absorbed] = lighter
   @parents[absorbed] = absorbed
   @next_members.swap(kept, absorbed)
   @group_count += 1
   @roots = proof_only(before.roots)
   @places = proof_only(before.places)
 
-  prove @groups[kept].targets.entry_list() == before.groups[kept].targets.entry_list()
+  prove @groups[wider].targets.entry_list() == before.groups[wider].targets.entry_list()
 }
 
 // Adds the fields that `targets` doesn't have, after those that it does.

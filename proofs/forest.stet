@@ -20,16 +20,18 @@ spec fn Join.led_to(self, after: Forest) -> Bool {
     and (every node, group in before.groups {
       node == @kept or node == @absorbed or after.groups[node].matches(group)
     })
-    and identical(@absorbed_group, before.groups[@absorbed])
-    and @restores(before.groups[@kept], after.groups[@kept])
+    and @restores(before.groups[@kept], before.groups[@absorbed], after.groups[@kept])
 }
 
-spec fn Join.restores(self, was: Group, now: Group) -> Bool {
-  now.weight == was.weight + @absorbed_group.weight
-    and @oldest == was.oldest
-    and @constant == was.constant
-    and @field_count == was.targets.size
-    and was.targets.entry_list().is_prefix_of(now.targets.entry_list())
+spec fn Join.restores(self, kept: Group, absorbed: Group, now: Group) -> Bool {
+  (wide, narrow) = if @wider == @absorbed { (absorbed, kept) } else { (kept, absorbed) }
+  (@wider == @kept or @wider == @absorbed)
+    and identical(@absorbed_group, Group { ..absorbed, targets: narrow.targets })
+    and now.weight == kept.weight + absorbed.weight
+    and @oldest == kept.oldest
+    and @constant == kept.constant
+    and @field_count == wide.targets.size
+    and wide.targets.entry_list().is_prefix_of(now.targets.entry_list())
 }
 
 // Whether these joins, one after another, turned `start` into `end`.
@@ -118,10 +120,23 @@ spec fn Forest.is_merged_from(self, before: Forest, kept: Node, absorbed: Node) 
     })
     and @groups[kept].constant
       == (before.groups[kept].constant else before.groups[absorbed].constant)
-    and every field: Field {
-      @groups[kept].targets.get(field)
-        == (before.groups[kept].targets.get(field) else before.groups[absorbed].targets.get(field))
-    }
+    and is_union_of(
+      @groups[kept].targets,
+      before.groups[kept].targets,
+      before.groups[absorbed].targets,
+    )
+}
+
+// Whether a table has the fields of two others, each with its target from one of them.
+spec fn is_union_of(
+  both: Map<Field, Node>,
+  one: Map<Field, Node>,
+  other: Map<Field, Node>,
+) -> Bool {
+  every field: Field {
+    both.get(field) == (one.get(field) else other.get(field))
+      or both.get(field) == (other.get(field) else one.get(field))
+  }
 }
 
 // Merging two groups says that they're the same, except for the pairs of targets that it leaves.

@@ -134,9 +134,10 @@ fn clash_from_a_crowd() {
   verify(groups.fields(-3).size == size and groups.fields(-4).size == 1)
 }
 
-// In each declaration a new node absorbs groups of 1, 2, 4 and more fields, and so is always the
-// one that's kept, until it has 16,000 fields and meets a clash. It mustn't keep the room for them.
-fn clash_after_growing() {
+// In each declaration a new node's table takes in those of 1, 2, 4 and more fields, until it has
+// 16,000 and meets a clash. It mustn't keep the room for them, even if it was lent to another root,
+// as it is when the other declared node has duplicates.
+fn clash_after_growing(duplicates: Int) {
   var groups = Numbered.new(), refusals = 0, steps = List<(Int, Int)>()
   for step in 0..14 {
     count = 1 << step
@@ -147,12 +148,18 @@ fn clash_after_growing() {
   groups.add(-20, 2)
   steps.push((-20, -20))
   groups.add(-21, fields: steps)
+  for duplicate in 0..duplicates {
+    groups.add(-22 - duplicate)
+    groups.equate(-21, -22 - duplicate)
+  }
+
   for node in 0..2000 {
     groups.add(node, 1, steps.map(((field, _)) => (field, node)))
+    groups.link(node, 0, node)  // This makes its table the larger one.
     _ = groups.equate(node, -21) catch Clash(_) { refusals += 1 }
   }
 
-  verify(refusals == 2000 and groups.group_count() == groups.node_count())
+  verify(refusals == 2000 and groups.group_count() == groups.node_count() - duplicates)
 }
 
 // Each of a million lookups is about a group of two, and mustn't pay for the other groups.
@@ -206,7 +213,8 @@ fn main() {
   }
 
   timed("clash from a crowd", clash_from_a_crowd)
-  timed("clash after growing", clash_after_growing)
+  timed("clash after growing", () => clash_after_growing(duplicates: 0))
+  timed("clash after growing, absorbed", () => clash_after_growing(duplicates: 5))
   timed("look up small groups", look_up_small_groups)
   timed("merge duplicate records", merge_duplicate_records)
 }
