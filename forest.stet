@@ -19,9 +19,8 @@ pub data Pair { left: Node, right: Node, field: Field? = none, cause: Size? = no
 
 // What's known about a group. Only a root's entry is in use, and the others keep just a weight.
 type Group {
-  // Counts the nodes and fields that have gone into the group. The lighter of two groups is the one
-  // that's absorbed, so a node gets deeper, or a field is copied, only when its group's weight
-  // at least doubles.
+  // The number of members. The lighter of two groups is the one that's absorbed, so a node gets
+  // deeper only when its group at least doubles.
   weight: Int,
   oldest: Node,
   constant: Constant? = none,
@@ -72,10 +71,8 @@ pub type Forest {
       and (parent == node) == (@roots[node] == node)
       and (parent == node or @groups[parent].weight >= 2 * @groups[node].weight)
   }
-  // No member or field goes uncounted, so a light group is a small one.
-  claim every root in @roots {
-    @groups[root].weight >= @member_count(root) + @groups[root].targets.size
-  }
+  // A weight counts a group's members, and nothing else.
+  claim every root in @roots { @groups[root].weight == size_of_group(@roots, root) }
   // A group's oldest node and its constant's holder are members of it, and its targets exist.
   claim every root in @roots {
     @groups[root].constant is not some(constant) or @unites(constant.holder, root)
@@ -113,10 +110,11 @@ pub fn Forest.add(edit self, value: Value?, take targets: Map<Field, Node>) -> N
 
   node = Node(@parents.size)
   proof adding_keeps_circles(@next_members, @roots, @places.steps, node)
+  proof adding_keeps_sizes(@roots, node)
   @parents.push(node)
   @next_members.push(node)
   constant = value.map(given => Constant { holder: node, value: given })
-  @groups.push(Group { weight: 1 + targets.size, oldest: node, constant, targets })
+  @groups.push(Group { weight: 1, oldest: node, constant, targets })
   @group_count += 1
   @roots = proof_only(@roots + [node])
   @places = proof_only(Places { steps: @places.steps + [0] })
@@ -276,7 +274,6 @@ pub fn Forest.link(edit self, node: Node, field: Field, target: Node) -> List<Pa
   }
 
   @groups[root].targets[field] = target
-  @groups[root].weight += 1
   []
 }
 
@@ -396,6 +393,7 @@ fn Forest.join(edit self, kept: Node, absorbed: Node) -> Join {
   @group_count -= 1
   proof one_root_fewer(before.parents, kept, absorbed)
   @roots = proof_only(@roots.map(root => if root == absorbed { kept } else { root }))
+  proof sizes_add_up(before.roots, @roots, kept, absorbed)
   @places = proof_only(before.spliced_places(kept, absorbed))
   proof splicing_keeps_circles(before, kept, absorbed, @next_members, @roots)
   Join {

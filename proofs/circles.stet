@@ -68,13 +68,7 @@ proof fn splicing_keeps_circles(
       .with_item_at(kept, before.next_members[absorbed])
       .with_item_at(absorbed, before.next_members[kept])
 
-  spec steps = before.spliced_places(kept, absorbed).steps
-
-  claim are_circles(nexts, roots, steps)
-  claim every root in roots {
-    steps[nexts[root]] + 1
-      == before.member_count(root) + if root == kept { before.member_count(absorbed) } else { 0 }
-  }
+  claim are_circles(nexts, roots, before.spliced_places(kept, absorbed).steps)
 }
 
 // How many steps around their circle it is from one member to another.

@@ -46,6 +46,42 @@ proof fn were_made_if_matching(start: Forest, joins: [Join], end: Forest, other_
   claim were_made(start, joins, other_end)
 }
 
+// How many nodes have this root.
+spec fn size_of_group(roots: [Node], root: Node) -> Int {
+  claim 0 <= result <= roots.size
+
+  last = roots.last() else return 0
+  size_of_group(roots[..roots.size - 1], root) + if last == root { 1 } else { 0 }
+}
+
+proof fn adding_keeps_sizes(roots: [Node], node: Node) {
+  require not roots.has(node)
+
+  claim every root: Node {
+    size_of_group(roots + [node], root) == if root == node { 1 } else { size_of_group(roots, root) }
+  }
+
+  if not roots.is_empty() { adding_keeps_sizes(roots[..roots.size - 1], node) }
+}
+
+proof fn sizes_add_up(before: [Node], after: [Node], kept: Node, absorbed: Node) {
+  require kept != absorbed and after.size == before.size
+  require every node, root in before {
+    after[node] == if root == absorbed { kept } else { root }
+  }
+
+  claim every root: Node {
+    root == absorbed
+      or size_of_group(after, root)
+        == size_of_group(before, root)
+          + if root == kept { size_of_group(before, absorbed) } else { 0 }
+  }
+
+  if not before.is_empty() {
+    sizes_add_up(before[..before.size - 1], after[..after.size - 1], kept, absorbed)
+  }
+}
+
 spec fn root_count(parents: [Node]) -> Int {
   last = parents.last() else return 0
   root_count(parents[..parents.size - 1]) + if last == parents.size - 1 { 1 } else { 0 }

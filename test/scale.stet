@@ -75,7 +75,7 @@ fn merge_in_rounds() {
   for node in 0..size { verify(groups.follow(node, [node]) == 0) }
 }
 
-// The ways for a group to come by its fields, each of which has to count toward its weight.
+// The ways for a group to come by its fields.
 type Growth = added | linked | merged
 
 // Adds a group with a million fields, all of which point at `target`.
