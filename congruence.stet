@@ -79,6 +79,13 @@ pub fn Groups.add(edit self, take key: K, constant: V? = none, fields: [(F, K)] 
   claim succeeds == (not (old self).has(old key) and (old self).are_valid_fields(old key, fields))
   claim if fails { identical(self, old self) }
 
+  // A failure names something that's really wrong.
+  claim if fails DuplicateKey(taken) { taken.key == old key and @has(taken.key) }
+  claim if fails DuplicateField(repeat) { is_repeated(fields, repeat.field) }
+  claim if fails UnknownKey(unknown) {
+    unknown.key != old key and @is_missing(unknown, fields.map(field => field.1))
+  }
+
   // The node has what it was given and nothing else, and no other node is changed.
   spec added = old @keys.size
   claim if succeeds {
@@ -122,6 +129,7 @@ pub fn Groups.add(edit self, take key: K, constant: V? = none, fields: [(F, K)] 
 pub fn Groups.equate(edit self, a: K, b: K) -> ignorable List<Merge<K, F>>
     fails Clash<K, F, V> | UnknownKey<K> {
   claim fails UnknownKey == not (@has(a) and @has(b))
+  claim if fails UnknownKey(unknown) { @is_missing(unknown, [a, b]) }
   claim if fails { @forest.matches(old @forest) }
   claim identical(self, Groups { ..old self, forest: @forest })
 
@@ -160,6 +168,7 @@ pub fn Groups.equate(edit self, a: K, b: K) -> ignorable List<Merge<K, F>>
 pub fn Groups.link(edit self, key: K, field: F, target: K) -> ignorable List<Merge<K, F>>
     fails Clash<K, F, V> | UnknownKey<K> {
   claim fails UnknownKey == not (@has(key) and @has(target))
+  claim if fails UnknownKey(unknown) { @is_missing(unknown, [key, target]) }
   claim if fails {
     @forest.matches(old @forest) and identical(self, Groups { ..old self, forest: @forest })
   }
@@ -202,6 +211,7 @@ pub fn Groups.link(edit self, key: K, field: F, target: K) -> ignorable List<Mer
 // Declares a node's constant. It's refused if the node's group has a different one.
 pub fn Groups.set_constant(edit self, key: K, take value: V) fails Clash<K, F, V> | UnknownKey<K> {
   claim fails UnknownKey == not @has(key)
+  claim if fails UnknownKey(unknown) { unknown.key == key }
   claim if fails { identical(self, old self) }
   claim every world: Forest {
     if @keys.position(key) is some(holder) {
@@ -273,6 +283,8 @@ pub fn Groups.same(self, a: K, b: K) -> Bool fails UnknownKey<K> {
     fails
   }
 
+  claim if fails UnknownKey(unknown) { @is_missing(unknown, [a, b]) }
+
   @forest.same(@node(a), @node(b))
 }
 
@@ -281,6 +293,7 @@ pub fn Groups.leader(self, key: K) -> K fails UnknownKey<K> {
   claim never panics
   claim terminates
   claim fails == not @has(key)
+  claim if fails UnknownKey(unknown) { unknown.key == key }
   claim if succeeds { @is_leader_of(result, @node_of(key)) }
 
   @leader_key(@node(key))
@@ -292,6 +305,7 @@ pub fn Groups.follow(self, key: K, path: [F]) -> K? fails UnknownKey<K> {
   claim never panics
   claim terminates
   claim fails == not @has(key)
+  claim if fails UnknownKey(unknown) { unknown.key == key }
   claim if succeeds { @stands_for(result, @end_of(Node(@node_of(key)), path)) }
 
   var node = @node(key)
@@ -311,6 +325,7 @@ pub fn Groups.constant(self, key: K) -> V? fails UnknownKey<K> {
   claim never panics
   claim terminates
   claim fails == not @has(key)
+  claim if fails UnknownKey(unknown) { unknown.key == key }
   claim if succeeds { @has_constant(@node_of(key), result) }
 
   @value((try @forest.constant(@node(key))).value)
@@ -321,6 +336,7 @@ pub fn Groups.fields(self, key: K) -> Map<F, K> fails UnknownKey<K> {
   claim never panics
   claim terminates
   claim fails == not @has(key)
+  claim if fails UnknownKey(unknown) { unknown.key == key }
   claim if succeeds {
     every name: F {
       @stands_for(result.get(name), @target_of(@node_of(key), name))
@@ -349,6 +365,7 @@ pub fn Groups.members(self, key: K) -> List<K> fails UnknownKey<K> {
   claim never panics
   claim terminates
   claim fails == not @has(key)
+  claim if fails UnknownKey(unknown) { unknown.key == key }
   claim if succeeds {
     @are_in_order(result) and every other: K { result.has(other) == @unites(other, key) }
   }
@@ -432,6 +449,7 @@ fn number_for<T: Key>(items: Set<T>, item: T) -> Size { items.position(item) els
 
 fn first_repeat<K, F: Key + Copy + Owned>(fields: [(F, K)]) -> F? {
   claim (result is none) == fields.all_distinct(field => field.0)
+  claim if result is some(repeat) { is_repeated(fields, repeat) }
 
   var seen = Set<F>()
   for at, (name, _) in fields {

@@ -6,6 +6,11 @@ part of congruence
 // A key's node, or -1 if it has none.
 spec fn Groups.node_of(self, key: K) -> Int { @keys.position(key) else -1 }
 
+// Whether a failure names one of the keys that were given, and no node has that key.
+spec fn Groups.is_missing(self, unknown: UnknownKey<K>, given: [K]) -> Bool {
+  given.has(unknown.key) and @node_of(unknown.key) < 0
+}
+
 // Whether two keys exist and are in one group.
 spec fn Groups.unites(self, a: K, b: K) -> Bool { @forest.unites(@node_of(a), @node_of(b)) }
 
@@ -63,6 +68,13 @@ spec fn has_gained<T: Key>(items: Set<T>, before: Set<T>, item: T) -> Bool {
 spec fn Groups.are_valid_fields(self, key: K, fields: [(F, K)]) -> Bool {
   fields.all_distinct(field => field.0)
     and every field in fields { field.1 == key or @node_of(field.1) >= 0 }
+}
+
+// Whether a field is listed more than once.
+spec fn is_repeated<K, F: Key>(fields: [(F, K)], name: F) -> Bool {
+  any later in 0..fields.size {
+    fields[later].0 == name and any earlier in 0..later { fields[earlier].0 == name }
+  }
 }
 
 // Whether a node's group has these fields, and no others.
