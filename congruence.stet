@@ -76,6 +76,8 @@ pub fn Groups.new() -> Groups<K, F, V> {
 // Use `link` to point at a later one.
 pub fn Groups.add(edit self, take key: K, constant: V? = none, fields: [(F, K)] = [])
     fails DuplicateKey<K> | DuplicateField<F> | UnknownKey<K> {
+  claim never panics
+  claim terminates
   claim succeeds == (not (old self).has(old key) and (old self).are_valid_fields(old key, fields))
   claim if fails { identical(self, old self) }
 
@@ -128,6 +130,8 @@ pub fn Groups.add(edit self, take key: K, constant: V? = none, fields: [(F, K)] 
 // Declares that two nodes are the same. Returns the further merges that this caused, nearest first.
 pub fn Groups.equate(edit self, a: K, b: K) -> ignorable List<Merge<K, F>>
     fails Clash<K, F, V> | UnknownKey<K> {
+  claim never panics
+  claim terminates
   claim fails UnknownKey == not (@has(a) and @has(b))
   claim if fails UnknownKey(unknown) { @is_missing(unknown, [a, b]) }
   claim if fails { @forest.matches(old @forest) }
@@ -167,6 +171,8 @@ pub fn Groups.equate(edit self, a: K, b: K) -> ignorable List<Merge<K, F>>
 // the merges that this caused, nearest first.
 pub fn Groups.link(edit self, key: K, field: F, target: K) -> ignorable List<Merge<K, F>>
     fails Clash<K, F, V> | UnknownKey<K> {
+  claim never panics
+  claim terminates
   claim fails UnknownKey == not (@has(key) and @has(target))
   claim if fails UnknownKey(unknown) { @is_missing(unknown, [key, target]) }
   claim if fails {
@@ -210,6 +216,8 @@ pub fn Groups.link(edit self, key: K, field: F, target: K) -> ignorable List<Mer
 
 // Declares a node's constant. It's refused if the node's group has a different one.
 pub fn Groups.set_constant(edit self, key: K, take value: V) fails Clash<K, F, V> | UnknownKey<K> {
+  claim never panics
+  claim terminates
   claim fails UnknownKey == not @has(key)
   claim if fails UnknownKey(unknown) { unknown.key == key }
   claim if fails { identical(self, old self) }

@@ -174,6 +174,7 @@ pub fn Forest.members(self, node: Node) -> List<Node> {
 // `origin` is the node that a clash's path starts from.
 pub fn Forest.equate(edit self, declared: Pair, origin: ProofOnly<Node>) -> List<Pair> fails Clash {
   proved require declared.cause is none and @explains(declared, origin, [])
+  proved require declared.right < @roots.size
 
   // It makes every merge that the declaration forces, and no others. It's refused only if there's
   // no way to meet it, and then it changes nothing.
@@ -202,13 +203,19 @@ pub fn Forest.equate(edit self, declared: Pair, origin: ProofOnly<Node>) -> List
   }
 
   claim if succeeds { @has_numbers_of(old self, none) }
+  claim if fails Clash(clash) {
+    every field in clash.path { (old self).covers(field) }
+  }
+
   claim @roots.size == old @roots.size
+  claim never panics
   claim terminates
 
   spec goal = Goal { start: self, declared, origin }
   var agenda = Agenda { pending: [declared] }, joins = List<Join>()
   while agenda.next < agenda.pending.size {
     invariant goal.is_on_track(self, agenda) and were_made(goal.start, joins, self)
+    invariant goal.start.covers_all(agenda.pending) and goal.start.covers_all(agenda.merges)
     decreases (@group_count, agenda.pending.size - agenda.next)
 
     spec before = self
@@ -237,6 +244,9 @@ pub fn Forest.equate(edit self, declared: Pair, origin: ProofOnly<Node>) -> List
     is_left_kept = @groups[left].weight >= @groups[right].weight
     joins.push(if is_left_kept { @join(left, right) } else { @join(right, left) })
     proof merging_stays_on_track(goal, before, self, planned, agenda)
+    proof shared_fields_are_covered(
+      goal.start, before, left, right, planned.pending, agenda.pending,
+    )
   }
 
   agenda.merges
@@ -244,7 +254,7 @@ pub fn Forest.equate(edit self, declared: Pair, origin: ProofOnly<Node>) -> List
 
 // Points a group's field at a node. If it already has a target, the two targets are equated.
 pub fn Forest.link(edit self, node: Node, field: Field, target: Node) -> List<Pair> fails Clash {
-  proved require target < @roots.size
+  proved require node < @roots.size and target < @roots.size
   claim every world: Forest {
     (succeeds and world.includes(self))
       == (world.includes(old self) and world.points(node, field, target))
@@ -265,7 +275,12 @@ pub fn Forest.link(edit self, node: Node, field: Field, target: Node) -> List<Pa
   }
 
   claim if succeeds { @has_numbers_of(old self, field) }
+  claim if fails Clash(clash) {
+    every step in clash.path { (old self).covers(step) }
+  }
+
   claim @roots.size == old @roots.size
+  claim never panics
   claim terminates
 
   root = @root(node)
@@ -305,10 +320,13 @@ fn path_to(pair: Pair, merges: [Pair], origin: ProofOnly<Node>) -> List<Field> {
     }
   }
 
+  claim every field in result { pair.field == field or has_field(merges, field) }
   claim terminates
 
   var path = List<Field>(), step = pair
   loop {
+    invariant step == pair or merges.has(step)
+    invariant every field in path { pair.field == field or has_field(merges, field) }
     invariant every world: Forest {
       if world.explains(pair, origin, merges) and world.explains_all(merges, origin, merges) {
         world.explains(step, origin, merges) and world.leads(step.left, path.reversed(), pair.left)
@@ -416,6 +434,7 @@ fn Forest.undo_all(edit self, take joins: List<Join>, start: ProofOnly<Forest>) 
   var peaks = Map<Node, Size>()
   while joins.pop() is some(join) {
     invariant were_made(start, joins, self)
+    invariant every root, _ in peaks { root < @roots.size }
 
     spec before = join.before
     peak = peaks.swap_remove(join.kept) else @groups[join.kept].targets.size

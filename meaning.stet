@@ -91,6 +91,9 @@ pub spec fn Forest.has_values_below(self, limit: Int) -> Bool {
   every node in 0..@size() { @value_of(node) is not some(value) or value < limit }
 }
 
+// Whether a field's number is no higher than one that's in use, so that it has a name too.
+pub spec fn Forest.covers(self, field: Field) -> Bool { not @has_fields_below(field) }
+
 // Whether no field or value has a higher number than those of `before`, or the one that's given.
 pub spec fn Forest.has_numbers_of(self, before: Forest, field: Field?) -> Bool {
   opaque

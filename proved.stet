@@ -26,7 +26,7 @@ pub fn order_is_irrelevant(
 // group has split, no constant has changed, and nodes that are the same had no fields whose targets
 // are still apart.
 pub fn nothing_is_lost_or_missed(edit groups: Forest, a: Node, b: Node) fails forest.Clash {
-  proved require a < groups.size()
+  proved require a < groups.size() and b < groups.size()
   claim if succeeds { groups.unites(a, b) }
   claim every x: Node {
     every y: Node {

@@ -144,6 +144,39 @@ spec fn has_field(pairs: [Pair], field: Field) -> Bool {
   any pair in pairs { pair.field == field }
 }
 
+// Whether the pairs name only nodes and fields that exist.
+spec fn Forest.covers_all(self, pairs: [Pair]) -> Bool {
+  every pair in pairs {
+    pair.left < @size()
+      and pair.right < @size()
+      and (pair.field is not some(field) or @covers(field))
+  }
+}
+
+proof fn shared_fields_are_covered(
+  start: Forest,
+  now: Forest,
+  left: Node,
+  right: Node,
+  planned: [Pair],
+  pending: [Pair],
+) {
+  require now.are_roots(left, right)
+    and now.size() == start.size()
+    and now.has_numbers_of(start, none)
+  require start.covers_all(planned) and planned.is_prefix_of(pending)
+  require are_shared_fields(
+    pending[planned.size..],
+    now.groups[left].targets,
+    now.groups[right].targets,
+  )
+
+  claim start.covers_all(pending)
+
+  prove every field: Field { now.target_of(left, field) is none or start.covers(field) }
+  prove start.covers_all(pending[planned.size..])
+}
+
 // Whether this is `before` with one group absorbed by another.
 spec fn Forest.is_merged_from(self, before: Forest, kept: Node, absorbed: Node) -> Bool {
   before.are_roots(kept, absorbed)
