@@ -174,7 +174,6 @@ proof fn shared_fields_are_covered(
   claim start.covers_all(pending)
 
   prove every field: Field { now.target_of(left, field) is none or start.covers(field) }
-  prove start.covers_all(pending[planned.size..])
 }
 
 // Whether this is `before` with one group absorbed by another.
