@@ -45,7 +45,7 @@ demo/main.stet is a longer program, with a loop, and a variant for its fields. K
 
 Merges are listed nearest first. A `Merge` has two keys, the `field` that had come to point at both, and its `cause`: the position of the merge that brought that about, or none if the declaration did.
 
-A declaration that would equate two different constants fails with a `Clash`. It has both constants, the keys that hold them, and the `path` that would have led from the declaration's first key to the group with both. Between two separate trees, you can `follow` that path from each to its constant. Where nodes are shared, it may rest on merges that were undone. The other failures are `UnknownKey`, `DuplicateKey` and `DuplicateField`. A call that fails changes nothing.
+A declaration that would equate two different constants fails with a `Clash`. It has both constants, the keys that hold them, and the `path` that would have led from the declaration's first key to the group with both. Between two separate trees, you can `follow` that path from each to its constant. A `link`'s path begins with the linked field, so leave that off to follow it from the new target. Where nodes are shared, it may rest on merges that were undone. The other failures are `UnknownKey`, `DuplicateKey` and `DuplicateField`. A call that fails changes nothing.
 
 A lookup takes logarithmic time for each step. With n nodes and fields, all the accepted declarations together take O(n log n), and a refused one costs the work that it did before the clash. Refusals don't pile up memory, and nothing recurses. Loading a million records with text keys, and merging them in pairs, takes about a second and under 350 MB.
 

@@ -256,3 +256,18 @@ test "between two trees, a clash's path is a shortest one, and can be followed f
 
   expect nearest is none
 }
+
+test "when a link clashes between two trees, its path begins with the linked field" (seed: u64) {
+  var rng = random.new(seed), groups = Subject.new()
+  (a, b) = (add_tree(edit groups, edit rng, 3), add_tree(edit groups, edit rng, 3))
+  (nearest, owner) = (nearest_difference(groups, a, b), groups.node_count())
+  groups.add(owner, fields: [(:g, a)])
+  groups.link(owner, :g, b) catch Clash(clash) {
+    expect clash.path.size - 1 == nearest
+    expect groups.follow(owner, clash.path) == clash.left.key
+    expect groups.follow(b, clash.path[1..]) == clash.right.key
+    return
+  }
+
+  expect nearest is none
+}
