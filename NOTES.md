@@ -1,7 +1,9 @@
 # Notes
 
 ## Open questions
-- **Which path does a clash report, if neither declared node has a path to both constants?** Say that `a.f` and `a.g` are one node with no constant, `b.f` is 1 and `b.g` is 2. Then `a = b` clashes, though no one path gives two different constants. So a clash's path is the chain of fields that forced the clashing merge, which is where both constants would have ended up, and the clash also names the two nodes that hold them. The path may depend on merges that the refusal undid, so `follow` can't always retrace it.
+- **Which path does a clash report, if no one path leads to both constants?** Say that `a.f` and `a.g` are one node with no constant, `b.f` is 1 and `b.g` is 2. Then `a = b` clashes, though no one path gives two different constants. So a clash's path is the chain of fields that forced the clashing merge, which is where both constants would have ended up, and the clash also names the two nodes that hold them. The path may depend on merges that the refusal undid, so `follow` can't always retrace it, even from one of the two nodes.
+- **Should a path that can be followed come before one that can't?** Add `a.h` = 1 and `b.h` = 2 to that example. The clash is still reported at `g`, which is met first, though `h` leads straight to both constants. The alternative is to search for such a path after each refusal, which can visit every pair of groups.
+- **Are these two costs acceptable?** The spec sets no limits. Two groups that both have many fields are compared afresh at each refusal, so 20,000 refusals with 20,000 fields on each side take about 5 s. Remembering refusals would help, at the price of memory that grows with them. And one declaration that merges 260,000 nodes with a million fields, in pairs of equal size, takes the container from 100 MB to 550 MB until it returns. A smaller record for the undo would need a more intricate undo.
 - **Do equal constants, or equal fields, make two nodes the same?** The spec allows only merges that the declarations force, so they don't. Two companies can share a head office.
 
 ## Rules that must always hold
@@ -16,6 +18,6 @@
 - Nothing is overwritten or removed. A key is added once, and linking a field again merges its targets.
 - A key that was never added is refused everywhere but in `has`, so that a misspelling isn't taken for a new node or a missing field.
 - `add` refuses a field that's listed twice, even with one target, since it never merges.
-- If a declaration would cause several clashes, only the first that's met is reported.
+- If a declaration would cause several clashes, or an `add` has several faults, only the first that's met is reported.
 - Of two declarations that clash with each other, the later one is refused. So order can decide which is accepted, but not what the accepted ones add up to.
-- Lookups don't depend on the order of declarations, apart from the order of the Map that `fields` returns. The members that a `Merge` or a `Clash` names may.
+- Lookups don't depend on the order of declarations, apart from the order of the Map that `fields` returns. Reports may: which members, fields and causes the merges name, and which clash is met first, with its path.

@@ -29,7 +29,7 @@ fn main() {
   }
 }
 ```
-demo/main.stet is a longer program, with a loop, and a variant for its fields. Keys, field names and constants can be of any type that can be a Map's key, which leaves out floats.
+demo/main.stet is a longer program, with a loop, and a variant for its fields. Keys, field names and constants can be of any type that owns its data and can be a Map's key, which leaves out floats, and borrows such as Str.
 
 | Call | What it does |
 |-|-|
@@ -47,7 +47,7 @@ Merges are listed nearest first. A `Merge` has two keys, the `field` that had co
 
 A declaration that would equate two different constants fails with a `Clash`. It has both constants, the keys that hold them, and the `path` that would have led from the declaration's first key to the group with both. Between two separate trees, you can `follow` that path from each to its constant. A `link`'s path begins with the linked field, so leave that off to follow it from the new target. Where nodes are shared, it may rest on merges that were undone. The other failures are `UnknownKey`, `DuplicateKey` and `DuplicateField`. A call that fails changes nothing.
 
-A lookup takes logarithmic time for each step. With n nodes and fields, all the accepted declarations together take O(n log n), and a refused one costs the work that it did before the clash. Refusals don't pile up memory, and nothing recurses. Loading a million records with text keys, and merging them in pairs, takes about a second and under 350 MB.
+A lookup takes logarithmic time for each step or each item that it lists, and `leaders` for each node. With n nodes and fields, all the accepted declarations together take O(n log n). A refused one pays for the merges that it tried, every time, and a merge's cost goes by whichever of its two groups has fewer fields. Until it returns, a declaration holds what it would take to undo it, which can be O(n log n) too. Refusals don't pile up memory, and nothing recurses. Loading a million records with text keys, and merging them in pairs, takes about a second and under 350 MB.
 
 ## What's proved
 These are proved of the public calls, with the keys, names and values that you pass and get back.
@@ -56,18 +56,18 @@ These are proved of the public calls, with the keys, names and values that you p
 - A declaration about known keys is refused exactly when there's no way to meet it without equating two different constants. A call that's refused changes nothing.
 - The merges that are listed all happened, none is missing or repeated, and they come nearest first. Each one's field and cause are true of the result.
 - A clash from `equate` or `link` has two different constants, each with a key whose group has it. However the declaration were met, its path would lead to the group with both. One from `set_constant` has the group's constant, the refused one and an empty path.
-- Every lookup in the table gives the answer that's described there, and `members` and `leaders` list each key once, in the order that they were added. Those that take a key, apart from `has`, fail exactly when it's unknown. They and `leaders` always end, and never panic.
+- Every lookup in the table gives the answer that's described there, and `members` and `leaders` list each key once, in the order that they were added. Those that take a key, apart from `has`, fail exactly when it's unknown.
+- An `UnknownKey` names a key that you passed and no node has. A `DuplicateKey` names the new key, which a node has already, and a `DuplicateField` names a field that's listed twice.
+- `add`, `equate`, `link`, `set_constant`, `leaders` and the lookups that can fail always end, and never panic, so long as memory and the room for about four billion keys, names or values don't run out.
 
 These are proved only of the core, forest.stet, which knows keys, field names and constants by number.
 - Order doesn't matter. If a list of declarations about existing nodes is accepted in full, so is any reordering of it, with the same groups, fields and constants.
-- The work of `equate` and `link` always ends.
-- A group's weight is at least the number of its members and fields, and the lighter of two groups is the one that's absorbed. Weights at least double with each step toward a group's root, so the way there is logarithmic in its weight.
+- A group's weight is the number of its members, and the lighter of two groups is the one that's absorbed. Weights at least double with each step toward a group's root, so the way there is logarithmic in the group's size.
+- The step that copies one group's fields into another's is only ever given the smaller table to copy.
 
 terms.stet and meaning.stet define the claims' terms, and proved.stet has the laws about several calls. The public claims are proved for `Groups<Text, Text, Int>`, `Groups<Int, Int, Int>` and the demo's types, as far as this package's programs call them. To have one proved for your own types, make a claim of your own that relies on it.
 
 ## What's only tested
-- **The costs.** No bound on total time or memory is proved. test/scale.stet runs the worst shapes that we know of, most at a million nodes, and fails if one takes 15 s of CPU time or 400 MB. That catches a quadratic step or a leak, but not a call that gets a few times slower.
+- **The costs.** No bound on total time or memory is proved. test/scale.stet runs costly shapes, most at a million nodes, and fails if one takes 15 s of CPU time or 400 MB. That catches a quadratic step or a leak, but not a call that gets a few times slower. It leaves out the two shapes in NOTES.md that go over those limits.
 - **Order, through the public calls,** where it also changes the numbers that names and values get. tests/model.tests shuffles random histories, and compares them with a plain model.
-- **Some details of a result.** A clash's keys are the very nodes that were given its constants. Between two trees, its path is a shortest one and can be followed from both. A merge's cause had already happened, and made its field point at both keys. The model checks those, and examples check which failure `add` gives, which key or field a failure names, and the messages.
-
-In the calls that change the container, indexes, sums and the limit of about four billion nodes are checked at run time. The claims about those calls cover the ones that don't panic.
+- **Some details of a result.** A clash's keys are the very nodes that were given its constants. Between two trees, its path is a shortest one and can be followed from both. A merge's cause had already happened, and made its field point at both keys. The model checks those, and examples check the messages.
