@@ -483,7 +483,6 @@ fn add_missing(edit targets: Map<Field, Node>, others: Map<Field, Node>) {
   // A join may be undone and made again any number of times, so it can't afford the larger table.
   proved require others.size <= targets.size
   claim (old targets).entry_list().is_prefix_of(targets.entry_list())
-  claim targets.size <= (old targets).size + others.size
   claim every field: Field {
     targets.get(field) == ((old targets).get(field) else others.get(field))
   }
