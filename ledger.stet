@@ -1,0 +1,142 @@
+// The declarations in force, as they were given, and how old each is.
+
+import ./forest { Field, Node, Value }
+
+pub type Declaration = equal(Node, Node) | link(Node, Field, Node) | constant(Node, Value)
+
+// A declaration's place in the ledger. Another may get it once this one is taken back.
+pub type Id = u32
+
+// Ends a chain of ids. An optional would take twice the room, in every entry.
+pub const no_id: Id = 0xffff_ffff
+
+// Older declarations have lower ages.
+pub type Age = (Size, Int)
+
+// A chain that's longer than this is searched through the index.
+const longest_scan = 8
+
+type Entry { declaration: Declaration?, older: Id }
+
+// There's an entry for every field of every node, so this is laid out to be small, and recording a
+// declaration hashes nothing.
+pub type Ledger {
+  entries: List<Entry> = [],
+  // The newest entry of each chain. A node has two, so its constant is never behind its fields.
+  newest: List<Id> = [],
+  free_ids: List<Id> = [],
+  // Entries are in order of age, apart from those that took a free id, whose ages are here.
+  late_ages: Map<Id, Age> = Map(),
+  reuse_count: Int = 0,
+  // The long chains that have been searched for a repeat. If an entry is here, so are older ones.
+  index: Set<Declaration> = Set(),
+}
+
+// Puts a pair's newer node first, since a pair is the same either way round.
+pub fn Declaration.sorted(self) -> Declaration {
+  if self is :equal(a, b) and a < b { :equal(b, a) } else { self }
+}
+
+fn Declaration.chain(self) -> Size {
+  match self {
+    :equal(a, b) => 2 * Int(max(a, b))
+    :link(node, _, _) => 2 * Int(node)
+    :constant(node, _) => 2 * Int(node) + 1
+  }
+}
+
+pub fn Ledger.new() -> Ledger { Ledger {} }
+
+pub fn Ledger.add_node(edit self) { @newest.grow_by(2, no_id) }
+
+// Returns the id that the next declaration will get.
+pub fn Ledger.next_id(self) -> Id {
+  if @free_ids.last() is some(id) { return id }
+  if @entries.size >= no_id { out_of_room() }
+  Id(@entries.size)
+}
+
+// Puts a declaration in force, as the newest. It mustn't be in force already.
+pub fn Ledger.add(edit self, declaration: Declaration) -> ignorable Id {
+  id = @next_id()
+  entry = Entry { declaration, older: replace(edit @newest[declaration.chain()], id) }
+  if @free_ids.pop() is none {
+    @entries.push(entry)
+  } else {
+    @entries[id] = entry
+    @reuse_count = @reuse_count.checked_add(1) else out_of_room()
+    @late_ages[id] = (@entries.size - 1, @reuse_count)
+  }
+
+  id
+}
+
+pub fn Ledger.remove(edit self, id: Id) {
+  declaration = @get(id)
+  older = @entries[id].older
+  var at = @newest[declaration.chain()]
+  if at == id {
+    @newest[declaration.chain()] = older
+  } else {
+    while @entries[at].older != id { at = @entries[at].older }
+    @entries[at].older = older
+  }
+
+  @entries[id] = Entry { declaration: none, older: no_id }
+  @free_ids.push(id)
+  @index.swap_remove(declaration.sorted())
+}
+
+pub fn Ledger.get(self, id: Id) -> Declaration {
+  @entries[id].declaration else panic("nothing keeps the id of what was taken back")
+}
+
+pub fn Ledger.age(self, id: Id) -> Age { @late_ages.get(id) else (Int(id), 0) }
+
+// Returns a declaration's id, if it's in force. This may go through all of one node's declarations.
+pub fn Ledger.find(self, declaration: Declaration) -> Id? {
+  var at = @newest[declaration.chain()]
+  while at != no_id {
+    if @get(at).sorted() == declaration.sorted() { return at }
+    at = @entries[at].older
+  }
+
+  none
+}
+
+// Says whether a declaration is in force. Each entry of a long chain is only ever visited once.
+pub fn Ledger.is_repeat(edit self, declaration: Declaration) -> Bool {
+  newest = @newest[declaration.chain()]
+  var at = newest
+  for _ in 0..longest_scan {
+    if at == no_id { return false }
+    if @get(at).sorted() == declaration.sorted() { return true }
+    at = @entries[at].older
+  }
+
+  at = newest
+  while at != no_id and @index.add(@get(at).sorted()) { at = @entries[at].older }
+  @index.has(declaration.sorted())
+}
+
+// Returns the declarations that are kept with some nodes, oldest first. For the members of a group,
+// those are all of the group's.
+pub fn Ledger.declared_of(self, nodes: [Node]) -> List<Id> {
+  var ids = List<Id>()
+  for node in nodes {
+    for chain in 2 * Int(node)..2 * Int(node) + 2 {
+      var at = @newest[chain]
+      while at != no_id {
+        ids.push(at)
+        at = @entries[at].older
+      }
+    }
+  }
+
+  ids.sort_by(id => @age(id))
+  ids
+}
+
+pub fn out_of_room() -> never {
+  panic("there's only room for about four billion declarations")
+}
