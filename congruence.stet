@@ -5,7 +5,8 @@ pub module
 
 part terms, proofs/congruence
 
-import ./forest { Field, Forest, Node, Pair, Value }
+import ./forest { Field, Forest, Node, Pair, Target, Value }
+import ./history { History }
 
 // Nodes with keys of type K, fields named by F and constants of type V, in groups that are known
 // to be the same.
@@ -15,6 +16,7 @@ pub type Groups<K: Key + Copy + Owned, F: Key + Copy + Owned, V: Key + Copy + Ow
   field_names: Set<F>,
   values: Set<V>,
   forest: Forest,
+  history: History,
 }
   claim @keys.size == @forest.size()
   // Every number that's in use has a name, so a new name never gets another's fields or constant.
@@ -69,7 +71,13 @@ DuplicateField<F: Shown + Owned> is Shown {
 pub fn Groups.new() -> Groups<K, F, V> {
   claim result.keys.is_empty()
 
-  Groups { keys: Set(), field_names: Set(), values: Set(), forest: Forest.new() }
+  Groups {
+    keys: Set(),
+    field_names: Set(),
+    values: Set(),
+    forest: Forest.new(),
+    history: History.new(),
+  }
 }
 
 // Adds a node in a group of its own. Each field points at an earlier node, or at the new one.
@@ -104,26 +112,32 @@ pub fn Groups.add(edit self, take key: K, constant: V? = none, fields: [(F, K)] 
   if first_repeat(fields) is some(field) { fail DuplicateField { field } }
   nodes = fields.map(((_, target)) => if target == key { Node(@keys.size) } else { @node(target) })
 
-  var targets = Map<Field, Node>()
+  node = Node(@keys.size)
+  value = constant.map(given => Value(number_for(@values, given)))
+  @history.add_node(node, value)
+
+  var targets = Map<Field, Target>()
+  targets.reserve(fields.size)
   for at, (name, _) in fields {
     invariant @field_names.size >= old @field_names.size
     invariant every field, _ in targets { field < @field_names.size }
     invariant extends(@field_names, old @field_names)
     invariant every done in 0..at {
       @field_names.position(fields[done].0) is some(number)
-        and targets.get(Field(number)) == nodes[done]
+        and targets.get(Field(number))?.node == nodes[done]
     }
 
     invariant every field, _ in targets {
       any done in 0..at { @field_names.position(fields[done].0) == field }
     }
 
-    targets[Field(number_for(@field_names, name))] = nodes[at]
+    number = Field(number_for(@field_names, name))
+    targets[number] = Target { node: nodes[at], link: @history.add_field(node, number, nodes[at]) }
     @field_names.add(name)
   }
 
-  _ = @forest.add(constant.map(value => Value(number_for(@values, value))), targets)
-  if constant is some(value) { @values.add(value) }
+  _ = @forest.add(value, targets)
+  if constant is some(given) { @values.add(given) }
   @keys.put(key)
 }
 
@@ -134,8 +148,11 @@ pub fn Groups.equate(edit self, a: K, b: K) -> ignorable List<Merge<K, F>>
   claim terminates
   claim fails UnknownKey == not (@has(a) and @has(b))
   claim if fails UnknownKey(unknown) { @is_missing(unknown, [a, b]) }
-  claim if fails { @forest.matches(old @forest) }
-  claim identical(self, Groups { ..old self, forest: @forest })
+  claim if fails {
+    @forest.matches(old @forest) and identical(@history, old @history)
+  }
+
+  claim identical(self, Groups { ..old self, forest: @forest, history: @history })
 
   // meaning.stet explains this form, which says that it makes just the merges that are forced.
   claim every world: Forest {
@@ -162,6 +179,7 @@ pub fn Groups.equate(edit self, a: K, b: K) -> ignorable List<Merge<K, F>>
     fail @named_clash(clash)
   }
 
+  @history.record(:equal(declared.left, declared.right))
   prove @forest.includes(@forest)
   @named_merges(merges)
 }
@@ -188,8 +206,12 @@ pub fn Groups.link(edit self, key: K, field: F, target: K) -> ignorable List<Mer
   }
 
   claim if succeeds {
-    has_gained(@field_names, old @field_names, field)
-      and identical(self, Groups { ..old self, forest: @forest, field_names: @field_names })
+    has_gained(@field_names, old @field_names, field) and identical(self, Groups {
+      ..old self,
+      forest: @forest,
+      history: @history,
+      field_names: @field_names,
+    })
   }
 
   claim if succeeds {
@@ -208,7 +230,11 @@ pub fn Groups.link(edit self, key: K, field: F, target: K) -> ignorable List<Mer
 
   (node, target_node) = (@node(key), @node(target))
   number = Field(number_for(@field_names, field))
-  merges = @forest.link(node, number, target_node) catch clash { fail @named_clash(clash) }
+  merges = @forest.link(node, number, target_node, @history.next_id()) catch clash {
+    fail @named_clash(clash)
+  }
+
+  @history.record(:link(node, number, target_node))
   @field_names.add(field)
   prove @forest.includes(@forest)
   @named_merges(merges)
@@ -230,8 +256,12 @@ pub fn Groups.set_constant(edit self, key: K, take value: V) fails Clash<K, F, V
   }
 
   claim if succeeds {
-    has_gained(@values, old @values, old value)
-      and identical(self, Groups { ..old self, forest: @forest, values: @values })
+    has_gained(@values, old @values, old value) and identical(self, Groups {
+      ..old self,
+      forest: @forest,
+      history: @history,
+      values: @values,
+    })
   }
 
   claim if succeeds {
@@ -249,7 +279,8 @@ pub fn Groups.set_constant(edit self, key: K, take value: V) fails Clash<K, F, V
   }
 
   node = @node(key)
-  @forest.set_constant(node, Value(number_for(@values, value))) catch clash {
+  number = Value(number_for(@values, value))
+  @forest.set_constant(node, number) catch clash {
     // The refused value may have no number, so `named_clash` can't look it up.
     fail Clash<K, F, V> {
       path: [],
@@ -258,6 +289,7 @@ pub fn Groups.set_constant(edit self, key: K, take value: V) fails Clash<K, F, V
     }
   }
 
+  @history.record(:constant(node, number))
   @values.put(value)
   prove @forest.includes(@forest)
 }
@@ -322,7 +354,7 @@ pub fn Groups.follow(self, key: K, path: [F]) -> K? fails UnknownKey<K> {
     invariant @end_of(start, path[..at]) == node
 
     proof dead_ends_stay_dead(self, start, path, at + 1)
-    node = try @forest.targets(node).get(Field(try @field_names.position(name)))
+    node = (try @forest.targets(node).get(Field(try @field_names.position(name)))).node
   }
 
   @leader_key(node)
@@ -356,13 +388,13 @@ pub fn Groups.fields(self, key: K) -> Map<F, K> fails UnknownKey<K> {
   for field, target in targets {
     invariant every name: F {
       if @field_names.position(name) is some(number) and not _rest.has(Field(number)) {
-        @stands_for(fields.get(name), targets.get(Field(number)))
+        @stands_for(fields.get(name), targets.get(Field(number))?.node)
       } else {
         not fields.has(name)
       }
     }
 
-    fields.put(@field_name(field), @leader_key(target))
+    fields.put(@field_name(field), @leader_key(target.node))
   }
 
   fields

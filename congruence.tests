@@ -22,12 +22,26 @@ test "declarations chain, and a group is led by its oldest member" {
   expect groups.node_count() == 4 and groups.group_count() == 2
 }
 
-test "declaring what's already known changes nothing" {
+test "declaring what already follows changes no group" {
   var groups = with_nodes(["a", "b"])
   groups.equate("a", "b")
   before = copy groups
+  groups.equate("a", "a")
+  expect groups.forest == before.forest
+}
+
+test "repeating a declaration that's in force adds nothing" {
+  var groups = with_nodes(["a"])
+  groups.add("b", 1, [("f", "a")])
+  groups.equate("a", "b")
+  groups.equate("a", "a")
+  groups.link("a", "f", "b")
+  before = copy groups
   groups.equate("b", "a")
   groups.equate("a", "a")
+  groups.link("a", "f", "b")
+  groups.link("b", "f", "a")
+  groups.set_constant("b", 1)
   expect groups == before
 }
 

@@ -2,12 +2,17 @@
 
 part meaning, proofs/forest, proofs/circles
 
+import ./ledger { Id }
+
 pub type Node = u32
 pub type Field = u32
 pub type Value = u32
 
 // A group's constant, and the member that was given it.
 pub data Constant { holder: Node, value: Value }
+
+// Where a group's field points, and the declaration that said so.
+pub data Target { node: Node, link: Id }
 
 // The two constants that a declaration would have equated, and the fields that led to them.
 pub data Clash { path: List<Field>, left: Constant, right: Constant }
@@ -25,7 +30,7 @@ type Group {
   oldest: Node,
   constant: Constant? = none,
   // Each target is some member of the group that the field points at.
-  targets: Map<Field, Node> = Map(),
+  targets: Map<Field, Target> = Map(),
 }
 
 // The pairs that a declaration has led to, of which those from `next` on are still to be merged.
@@ -81,7 +86,7 @@ pub type Forest {
     @groups[root].oldest <= node and @roots[@groups[root].oldest] == root
   }
   claim every group in @groups {
-    every _, target in group.targets { target < @roots.size }
+    every _, target in group.targets { target.node < @roots.size }
   }
 
 // Compares all that's stored. Without this, the proof-only field would leave tests with no `==`.
@@ -96,8 +101,8 @@ Forest is Equal {
 pub fn Forest.new() -> Forest { Forest {} }
 
 // Adds a node in a group of its own. Nodes are numbered from 0, and a target may be the new node.
-pub fn Forest.add(edit self, value: Value?, take targets: Map<Field, Node>) -> Node {
-  proved require every _, target in targets { target <= @roots.size }
+pub fn Forest.add(edit self, value: Value?, take targets: Map<Field, Target>) -> Node {
+  proved require every _, target in targets { target.node <= @roots.size }
   claim result == old @roots.size and @roots.size == old @roots.size + 1
   claim every world: Forest {
     world.includes(self)
@@ -105,7 +110,7 @@ pub fn Forest.add(edit self, value: Value?, take targets: Map<Field, Node>) -> N
   }
 
   claim @value_of(result) == value
-  claim every field: Field { @target_of(result, field) == (old targets).get(field) }
+  claim every field: Field { @target_of(result, field) == (old targets).get(field)?.node }
   claim @leaves_alone(old self)
 
   node = Node(@parents.size)
@@ -145,7 +150,7 @@ pub fn Forest.oldest(self, node: Node) -> Node {
   @groups[@root(node)].oldest
 }
 
-pub fn Forest.targets(self, node: Node) -> read Map<Field, Node> { @groups[@root(node)].targets }
+pub fn Forest.targets(self, node: Node) -> read Map<Field, Target> { @groups[@root(node)].targets }
 
 pub fn Forest.constant(self, node: Node) -> Constant? { @groups[@root(node)].constant }
 
@@ -253,7 +258,8 @@ pub fn Forest.equate(edit self, declared: Pair, origin: ProofOnly<Node>) -> List
 }
 
 // Points a group's field at a node. If it already has a target, the two targets are equated.
-pub fn Forest.link(edit self, node: Node, field: Field, target: Node) -> List<Pair> fails Clash {
+pub fn Forest.link(edit self, node: Node, field: Field, target: Node, id: Id) -> List<Pair>
+    fails Clash {
   proved require node < @roots.size and target < @roots.size
   claim every world: Forest {
     (succeeds and world.includes(self))
@@ -285,10 +291,10 @@ pub fn Forest.link(edit self, node: Node, field: Field, target: Node) -> List<Pa
 
   root = @root(node)
   if @groups[root].targets.get(field) is some(known) {
-    return @equate(Pair { left: known, right: target, field }, proof_only(node))
+    return @equate(Pair { left: known.node, right: target, field }, proof_only(node))
   }
 
-  @groups[root].targets[field] = target
+  @groups[root].targets[field] = Target { node: target, link: id }
   []
 }
 
@@ -354,8 +360,8 @@ fn path_to(pair: Pair, merges: [Pair], origin: ProofOnly<Node>) -> List<Field> {
 
 // Adds the two targets of each field that both groups have. It only visits the smaller table.
 fn pair_targets(
-  lefts: Map<Field, Node>,
-  rights: Map<Field, Node>,
+  lefts: Map<Field, Target>,
+  rights: Map<Field, Target>,
   cause: Size?,
   edit pending: List<Pair>,
 ) {
@@ -372,7 +378,9 @@ fn pair_targets(
         }
       }
 
-      if rights.get(field) is some(right) { pending.push(Pair { left, right, field, cause }) }
+      if rights.get(field) is some(right) {
+        pending.push(Pair { left: left.node, right: right.node, field, cause })
+      }
     }
   } else {
     for field, right in rights {
@@ -383,7 +391,9 @@ fn pair_targets(
         }
       }
 
-      if lefts.get(field) is some(left) { pending.push(Pair { left, right, field, cause }) }
+      if lefts.get(field) is some(left) {
+        pending.push(Pair { left: left.node, right: right.node, field, cause })
+      }
     }
   }
 }
@@ -479,7 +489,7 @@ fn Forest.undo(edit self, take join: Join) {
 }
 
 // Adds the fields that `targets` doesn't have, after those that it does.
-fn add_missing(edit targets: Map<Field, Node>, others: Map<Field, Node>) {
+fn add_missing(edit targets: Map<Field, Target>, others: Map<Field, Target>) {
   // A join may be undone and made again any number of times, so it can't afford the larger table.
   proved require others.size <= targets.size
   claim (old targets).entry_list().is_prefix_of(targets.entry_list())
@@ -491,7 +501,7 @@ fn add_missing(edit targets: Map<Field, Node>, others: Map<Field, Node>) {
 }
 
 // Keeps the entries that were added first.
-fn truncate(edit targets: Map<Field, Node>, size: Size) {
+fn truncate(edit targets: Map<Field, Target>, size: Size) {
   proved require size <= targets.size
   claim targets.entry_list() == (old targets).entry_list()[..size]
 

@@ -26,7 +26,7 @@ pub spec fn Forest.groups_among(self, count: Int) -> Int {
 
 // Some member of the group that a field of a node's group points at.
 pub spec fn Forest.target_of(self, node: Int, field: Field) -> Node? {
-  if 0 <= node < @roots.size { @groups[@roots[node]].targets.get(field) } else { none }
+  if 0 <= node < @roots.size { @groups[@roots[node]].targets.get(field)?.node } else { none }
 }
 
 pub spec fn Forest.value_of(self, node: Int) -> Value? {
@@ -39,10 +39,10 @@ pub spec fn Forest.points(self, node: Int, field: Field, target: Int) -> Bool {
 }
 
 // Whether a node exists, and has at least this constant and these fields.
-pub spec fn Forest.has_node(self, node: Int, value: Value?, targets: Map<Field, Node>) -> Bool {
+pub spec fn Forest.has_node(self, node: Int, value: Value?, targets: Map<Field, Target>) -> Bool {
   0 <= node < @roots.size
     and (value is none or @value_of(node) == value)
-    and every field, target in targets { @points(node, field, target) }
+    and every field, target in targets { @points(node, field, target.node) }
 }
 
 // Whether the nodes that `before` has are in the same groups, with the same fields and constants.

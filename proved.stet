@@ -85,7 +85,7 @@ fn declare(edit groups: Forest, declaration: Declaration) fails forest.Clash {
 
   match declaration {
     :equal(a, b) => _ = groups.equate(Pair { left: a, right: b }, proof_only(a))
-    :link(node, field, target) => _ = groups.link(node, field, target)
+    :link(node, field, target) => _ = groups.link(node, field, target, 0)
     :constant(node, value) => groups.set_constant(node, value)
   }
 }

@@ -128,16 +128,16 @@ pub proof fn every_group_is_counted(forest: Forest) {
 // Whether the pairs are the two targets of each field that's in both tables.
 spec fn are_shared_fields(
   pairs: [Pair],
-  lefts: Map<Field, Node>,
-  rights: Map<Field, Node>,
+  lefts: Map<Field, Target>,
+  rights: Map<Field, Target>,
 ) -> Bool {
   (every pair in pairs { pair.is_shared_by(lefts, rights) }) and every field: Field {
     if lefts.has(field) and rights.has(field) { has_field(pairs, field) }
   }
 }
 
-spec fn Pair.is_shared_by(self, lefts: Map<Field, Node>, rights: Map<Field, Node>) -> Bool {
-  @field is some(field) and lefts.get(field) == @left and rights.get(field) == @right
+spec fn Pair.is_shared_by(self, lefts: Map<Field, Target>, rights: Map<Field, Target>) -> Bool {
+  @field is some(field) and lefts.get(field)?.node == @left and rights.get(field)?.node == @right
 }
 
 spec fn has_field(pairs: [Pair], field: Field) -> Bool {
@@ -197,9 +197,9 @@ spec fn Forest.is_merged_from(self, before: Forest, kept: Node, absorbed: Node) 
 
 // Whether a table has the fields of two others, each with its target from one of them.
 spec fn is_union_of(
-  both: Map<Field, Node>,
-  one: Map<Field, Node>,
-  other: Map<Field, Node>,
+  both: Map<Field, Target>,
+  one: Map<Field, Target>,
+  other: Map<Field, Target>,
 ) -> Bool {
   every field: Field {
     both.get(field) == (one.get(field) else other.get(field))
