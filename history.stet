@@ -1,7 +1,8 @@
 // How the forest came to be as it is.
 
+import ./declarations { Declaration }
 import ./forest { Field, Node, Value }
-import ./ledger { Declaration, Id, Ledger }
+import ./ledger { Id, Ledger }
 
 pub type History { pub readonly ledger: Ledger }
 

@@ -1,8 +1,7 @@
 // The declarations in force, as they were given, and how old each is.
 
-import ./forest { Field, Node, Value }
-
-pub type Declaration = equal(Node, Node) | link(Node, Field, Node) | constant(Node, Value)
+import ./declarations { Declaration }
+import ./forest { Node }
 
 // A declaration's place in the ledger. Another may get it once this one is taken back.
 pub type Id = u32
@@ -32,13 +31,8 @@ pub type Ledger {
   index: Set<Declaration> = Set(),
 }
 
-// Puts a pair's newer node first, since a pair is the same either way round.
-pub fn Declaration.sorted(self) -> Declaration {
-  if self is :equal(a, b) and a < b { :equal(b, a) } else { self }
-}
-
-fn Declaration.chain(self) -> Size {
-  match self {
+fn chain_of(declaration: Declaration) -> Size {
+  match declaration {
     :equal(a, b) => 2 * Int(max(a, b))
     :link(node, _, _) => 2 * Int(node)
     :constant(node, _) => 2 * Int(node) + 1
@@ -59,7 +53,7 @@ pub fn Ledger.next_id(self) -> Id {
 // Puts a declaration in force, as the newest. It mustn't be in force already.
 pub fn Ledger.add(edit self, declaration: Declaration) -> ignorable Id {
   id = @next_id()
-  entry = Entry { declaration, older: replace(edit @newest[declaration.chain()], id) }
+  entry = Entry { declaration, older: replace(edit @newest[chain_of(declaration)], id) }
   if @free_ids.pop() is none {
     @entries.push(entry)
   } else {
@@ -74,9 +68,9 @@ pub fn Ledger.add(edit self, declaration: Declaration) -> ignorable Id {
 pub fn Ledger.remove(edit self, id: Id) {
   declaration = @get(id)
   older = @entries[id].older
-  var at = @newest[declaration.chain()]
+  var at = @newest[chain_of(declaration)]
   if at == id {
-    @newest[declaration.chain()] = older
+    @newest[chain_of(declaration)] = older
   } else {
     while @entries[at].older != id { at = @entries[at].older }
     @entries[at].older = older
@@ -95,7 +89,7 @@ pub fn Ledger.age(self, id: Id) -> Age { @late_ages.get(id) else (Int(id), 0) }
 
 // Returns a declaration's id, if it's in force. This may go through all of one node's declarations.
 pub fn Ledger.find(self, declaration: Declaration) -> Id? {
-  var at = @newest[declaration.chain()]
+  var at = @newest[chain_of(declaration)]
   while at != no_id {
     if @get(at).sorted() == declaration.sorted() { return at }
     at = @entries[at].older
@@ -106,7 +100,7 @@ pub fn Ledger.find(self, declaration: Declaration) -> Id? {
 
 // Says whether a declaration is in force. Each entry of a long chain is only ever visited once.
 pub fn Ledger.is_repeat(edit self, declaration: Declaration) -> Bool {
-  newest = @newest[declaration.chain()]
+  newest = @newest[chain_of(declaration)]
   var at = newest
   for _ in 0..longest_scan {
     if at == no_id { return false }

@@ -1,3 +1,5 @@
+import ./forest { Field }
+
 type Sample = Int where 0 <= it < 40
 type Change = declare(Sample) | take_back(Sample)
 

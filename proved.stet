@@ -1,8 +1,7 @@
 // Laws about several calls. This file is only here for its proofs.
 import ./congruence { Groups }
-import ./forest { Field, Forest, Node, Pair, Value }
-
-pub type Declaration = equal(Node, Node) | link(Node, Field, Node) | constant(Node, Value)
+import ./declarations { Declaration, declare_all, names_known_nodes }
+import ./forest { Field, Forest, Node, Pair }
 
 // Two lists with the same declarations, in any order and with any repeats, are either both accepted
 // in full or both not. If they are, they give the same groups, fields and constants.
@@ -53,60 +52,6 @@ pub fn nothing_is_lost_or_missed(edit groups: Forest, a: Node, b: Node) fails fo
 
   _ = groups.equate(Pair { left: a, right: b }, proof_only(a))
   prove groups.includes(groups)
-}
-
-// Stops at the first declaration that's refused, and returns whether none was.
-fn declare_all(edit groups: Forest, declarations: [Declaration]) -> Bool {
-  proved require every it in declarations { names_known_nodes(groups, it) }
-  claim groups.size() == (old groups).size()
-  claim every world: Forest {
-    (result and world.includes(groups))
-      == (world.includes(old groups) and all_hold(world, declarations))
-  }
-
-  for at, declaration in declarations {
-    invariant every world: Forest {
-      world.includes(groups) == (world.includes(old groups) and all_hold(world, declarations[..at]))
-    }
-
-    declare(edit groups, declaration) catch _ { return false }
-  }
-
-  true
-}
-
-fn declare(edit groups: Forest, declaration: Declaration) fails forest.Clash {
-  proved require names_known_nodes(groups, declaration)
-  claim groups.size() == (old groups).size()
-  claim every world: Forest {
-    (succeeds and world.includes(groups))
-      == (world.includes(old groups) and holds(world, declaration))
-  }
-
-  match declaration {
-    :equal(a, b) => _ = groups.equate(Pair { left: a, right: b }, proof_only(a))
-    :link(node, field, target) => _ = groups.link(node, field, target, 0)
-    :constant(node, value) => groups.set_constant(node, value)
-  }
-}
-
-spec fn holds(world: Forest, declaration: Declaration) -> Bool {
-  match declaration {
-    :equal(a, b) => world.unites(a, b)
-    :link(node, field, target) => world.points(node, field, target)
-    :constant(node, value) => world.value_of(node) == value
-  }
-}
-
-spec fn all_hold(world: Forest, declarations: [Declaration]) -> Bool {
-  every declaration in declarations { holds(world, declaration) }
-}
-
-spec fn names_known_nodes(groups: Forest, declaration: Declaration) -> Bool {
-  match declaration {
-    :equal(a, b) | :link(a, _, b) => a < groups.size() and b < groups.size()
-    :constant(node, _) => node < groups.size()
-  }
 }
 
 spec fn agree(one: Forest, other: Forest) -> Bool {

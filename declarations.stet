@@ -1,0 +1,84 @@
+// The three kinds of declaration, in the forest's numbers.
+
+import ./forest { Field, Forest, Node, Pair, Value }
+import ./ledger { no_id }
+
+pub type Declaration = equal(Node, Node) | link(Node, Field, Node) | constant(Node, Value)
+
+// Puts a pair's newer node first, since a pair is the same either way round.
+pub fn Declaration.sorted(self) -> Declaration {
+  if self is :equal(a, b) and a < b { :equal(b, a) } else { self }
+}
+
+pub fn Declaration.with_nodes(self, replacement: fn(Node) -> Node) -> Declaration {
+  match self {
+    :equal(a, b) => :equal(replacement(a), replacement(b))
+    :link(node, field, target) => :link(replacement(node), field, replacement(target))
+    :constant(node, value) => :constant(replacement(node), value)
+  }
+}
+
+pub fn follows(groups: Forest, declaration: Declaration) -> Bool {
+  claim result == holds(groups, declaration)
+
+  match declaration {
+    :equal(a, b) => groups.same(a, b)
+    :link(node, field, target) =>
+      groups.targets(node).get(field) is some(known) and groups.same(known.node, target)
+    :constant(node, value) => groups.constant(node)?.value == value
+  }
+}
+
+// Stops at the first declaration that's refused, and returns whether none was.
+pub fn declare_all(edit groups: Forest, declarations: [Declaration]) -> Bool {
+  proved require every it in declarations { names_known_nodes(groups, it) }
+  claim groups.size() == (old groups).size()
+  claim every world: Forest {
+    (result and world.includes(groups))
+      == (world.includes(old groups) and all_hold(world, declarations))
+  }
+
+  for at, declaration in declarations {
+    invariant every world: Forest {
+      world.includes(groups) == (world.includes(old groups) and all_hold(world, declarations[..at]))
+    }
+
+    declare(edit groups, declaration) catch _ { return false }
+  }
+
+  true
+}
+
+pub fn declare(edit groups: Forest, declaration: Declaration) fails forest.Clash {
+  proved require names_known_nodes(groups, declaration)
+  claim groups.size() == (old groups).size()
+  claim every world: Forest {
+    (succeeds and world.includes(groups))
+      == (world.includes(old groups) and holds(world, declaration))
+  }
+
+  match declaration {
+    :equal(a, b) => _ = groups.equate(Pair { left: a, right: b }, proof_only(a))
+    :link(node, field, target) => _ = groups.link(node, field, target, no_id)
+    :constant(node, value) => groups.set_constant(node, value)
+  }
+}
+
+pub spec fn holds(world: Forest, declaration: Declaration) -> Bool {
+  match declaration {
+    :equal(a, b) => world.unites(a, b)
+    :link(node, field, target) => world.points(node, field, target)
+    :constant(node, value) => world.value_of(node) == value
+  }
+}
+
+pub spec fn all_hold(world: Forest, declarations: [Declaration]) -> Bool {
+  every declaration in declarations { holds(world, declaration) }
+}
+
+pub spec fn names_known_nodes(groups: Forest, declaration: Declaration) -> Bool {
+  match declaration {
+    :equal(a, b) | :link(a, _, b) => a < groups.size() and b < groups.size()
+    :constant(node, _) => node < groups.size()
+  }
+}
