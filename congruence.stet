@@ -5,7 +5,7 @@ pub module
 
 part terms, proofs/congruence
 
-import ./forest { Field, Forest, Node, Pair, Target, Value }
+import ./forest { Basis, Field, Forest, Node, Pair, Step, Target, Value }
 import ./history { History }
 
 // Nodes with keys of type K, fields named by F and constants of type V, in groups that are known
@@ -174,12 +174,13 @@ pub fn Groups.equate(edit self, a: K, b: K) -> ignorable List<Merge<K, F>>
     }
   }
 
-  declared = Pair { left: @node(a), right: @node(b) }
-  merges = @forest.equate(declared, proof_only(declared.left)) catch clash {
+  (left, right, id) = (@node(a), @node(b), @history.next_id())
+  var steps = List<Step>()
+  merges = @forest.unite(left, right, Basis { first: id, partner: id }, edit steps) catch clash {
     fail @named_clash(clash)
   }
 
-  @history.record(:equal(declared.left, declared.right))
+  @history.record(:equal(left, right), steps)
   prove @forest.includes(@forest)
   @named_merges(merges)
 }
@@ -230,11 +231,12 @@ pub fn Groups.link(edit self, key: K, field: F, target: K) -> ignorable List<Mer
 
   (node, target_node) = (@node(key), @node(target))
   number = Field(number_for(@field_names, field))
-  merges = @forest.link(node, number, target_node, @history.next_id()) catch clash {
+  var steps = List<Step>()
+  merges = @forest.link(node, number, target_node, @history.next_id(), edit steps) catch clash {
     fail @named_clash(clash)
   }
 
-  @history.record(:link(node, number, target_node))
+  @history.record(:link(node, number, target_node), steps)
   @field_names.add(field)
   prove @forest.includes(@forest)
   @named_merges(merges)
@@ -289,7 +291,7 @@ pub fn Groups.set_constant(edit self, key: K, take value: V) fails Clash<K, F, V
     }
   }
 
-  @history.record(:constant(node, number))
+  @history.record(:constant(node, number), [])
   @values.put(value)
   prove @forest.includes(@forest)
 }

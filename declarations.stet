@@ -1,7 +1,7 @@
 // The three kinds of declaration, in the forest's numbers.
 
-import ./forest { Field, Forest, Node, Pair, Value }
-import ./ledger { no_id }
+import ./forest { Basis, Field, Forest, Node, Step, Value }
+import ./ledger { Id, no_id }
 
 pub type Declaration = equal(Node, Node) | link(Node, Field, Node) | constant(Node, Value)
 
@@ -43,13 +43,14 @@ pub fn declare_all(edit groups: Forest, declarations: [Declaration]) -> Bool {
       world.includes(groups) == (world.includes(old groups) and all_hold(world, declarations[..at]))
     }
 
-    declare(edit groups, declaration) catch _ { return false }
+    _ = declare(edit groups, declaration, no_id) catch _ { return false }
   }
 
   true
 }
 
-pub fn declare(edit groups: Forest, declaration: Declaration) fails forest.Clash {
+pub fn declare(edit groups: Forest, declaration: Declaration, id: Id) -> List<Step>
+    fails forest.Clash {
   proved require names_known_nodes(groups, declaration)
   claim groups.size() == (old groups).size()
   claim every world: Forest {
@@ -57,11 +58,14 @@ pub fn declare(edit groups: Forest, declaration: Declaration) fails forest.Clash
       == (world.includes(old groups) and holds(world, declaration))
   }
 
+  var steps = List<Step>()
   match declaration {
-    :equal(a, b) => _ = groups.equate(Pair { left: a, right: b }, proof_only(a))
-    :link(node, field, target) => _ = groups.link(node, field, target, no_id)
+    :equal(a, b) => _ = groups.unite(a, b, Basis { first: id, partner: id }, edit steps)
+    :link(node, field, target) => _ = groups.link(node, field, target, id, edit steps)
     :constant(node, value) => groups.set_constant(node, value)
   }
+
+  steps
 }
 
 pub spec fn holds(world: Forest, declaration: Declaration) -> Bool {

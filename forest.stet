@@ -22,6 +22,23 @@ pub data Clash { path: List<Field>, left: Constant, right: Constant }
 // declaration itself did.
 pub data Pair { left: Node, right: Node, field: Field? = none, cause: Size? = none }
 
+// The declarations that make two nodes the same. Either both are one `equal`, or they link one
+// field of one group to each node. The group's table then keeps `partner`, and drops `first`.
+pub data Basis { first: Id, partner: Id }
+
+// Two roots that were joined, and the weight that this came to.
+pub data Joined { kept: Node, absorbed: Node, weight: Int }
+
+// A pair that a declaration led to, and what came of it. If a field points at both nodes, `source`
+// was then the root of the group with that field.
+pub data Step {
+  left: Node,
+  right: Node,
+  basis: Basis,
+  source: Node? = none,
+  joined: Joined? = none,
+}
+
 // What's known about a group. Only a root's entry is in use, and the others keep just a weight.
 type Group {
   // The number of members. The lighter of two groups is the one that's absorbed, so a node gets
@@ -35,6 +52,9 @@ type Group {
 
 // The pairs that a declaration has led to, of which those from `next` on are still to be merged.
 type Agenda { pending: List<Pair>, next: Size = 0, merges: List<Pair> = [] }
+
+// What the pairs that come from one join have in common.
+type Meeting { cause: Size?, source: Node, is_left_wider: Bool }
 
 // What it takes to undo a join.
 type Join {
@@ -126,7 +146,7 @@ pub fn Forest.add(edit self, value: Value?, take targets: Map<Field, Target>) ->
   node
 }
 
-fn Forest.root(self, node: Node) -> Node {
+pub fn Forest.root(self, node: Node) -> Node {
   claim node < @roots.size and result == @roots[node]
   claim terminates
 
@@ -140,6 +160,14 @@ fn Forest.root(self, node: Node) -> Node {
 
   at
 }
+
+// Returns the root that absorbed a node, or none if it's still a root.
+pub fn Forest.parent(self, node: Node) -> Node? {
+  if @parents[node] == node { none } else { @parents[node] }
+}
+
+// Returns the number of members in a node's group.
+pub fn Forest.weight(self, node: Node) -> Int { @groups[@root(node)].weight }
 
 pub fn Forest.same(self, a: Node, b: Node) -> Bool { @root(a) == @root(b) }
 
@@ -176,8 +204,14 @@ pub fn Forest.members(self, node: Node) -> List<Node> {
 
 // Merges the groups of two nodes, and then all that this forces. Returns the merges that fields
 // caused, nearest first. It merges as it goes, and undoes those merges if it meets a clash.
-// `origin` is the node that a clash's path starts from.
-pub fn Forest.equate(edit self, declared: Pair, origin: ProofOnly<Node>) -> List<Pair> fails Clash {
+// `origin` is the node that a clash's path starts from. `steps` starts with that of the declared
+// pair, and gains one for each further pair.
+pub fn Forest.equate(
+  edit self,
+  declared: Pair,
+  origin: ProofOnly<Node>,
+  edit steps: List<Step>,
+) -> List<Pair> fails Clash {
   proved require declared.cause is none and @explains(declared, origin, [])
   proved require declared.right < @roots.size
 
@@ -245,9 +279,22 @@ pub fn Forest.equate(edit self, declared: Pair, origin: ProofOnly<Node>) -> List
       agenda.merges.push(pair)
     }
 
-    pair_targets(@groups[left].targets, @groups[right].targets, cause, edit agenda.pending)
-    is_left_kept = @groups[left].weight >= @groups[right].weight
-    joins.push(if is_left_kept { @join(left, right) } else { @join(right, left) })
+    (kept, absorbed) = if @groups[left].weight >= @groups[right].weight {
+      (left, right)
+    } else {
+      (right, left)
+    }
+
+    meeting = Meeting { cause, source: kept, is_left_wider: @wider(kept, absorbed) == left }
+    pair_targets(
+      @groups[left].targets,
+      @groups[right].targets,
+      meeting,
+      edit agenda.pending,
+      edit steps,
+    )
+    joins.push(@join(kept, absorbed))
+    steps[agenda.next - 1].joined = Joined { kept, absorbed, weight: @groups[kept].weight }
     proof merging_stays_on_track(goal, before, self, planned, agenda)
     proof shared_fields_are_covered(
       goal.start, before, left, right, planned.pending, agenda.pending,
@@ -257,9 +304,29 @@ pub fn Forest.equate(edit self, declared: Pair, origin: ProofOnly<Node>) -> List
   agenda.merges
 }
 
+// Equates two nodes, for a reason that the caller knows.
+pub fn Forest.unite(
+  edit self,
+  left: Node,
+  right: Node,
+  basis: Basis,
+  edit steps: List<Step>,
+) -> List<Pair> fails Clash {
+  proved require left < @roots.size and right < @roots.size and steps.is_empty()
+
+  steps.push(Step { left, right, basis })
+  @equate(Pair { left, right }, proof_only(left), edit steps)
+}
+
 // Points a group's field at a node. If it already has a target, the two targets are equated.
-pub fn Forest.link(edit self, node: Node, field: Field, target: Node, id: Id) -> List<Pair>
-    fails Clash {
+pub fn Forest.link(
+  edit self,
+  node: Node,
+  field: Field,
+  target: Node,
+  id: Id,
+  edit steps: List<Step>,
+) -> List<Pair> fails Clash {
   proved require node < @roots.size and target < @roots.size
   claim every world: Forest {
     (succeeds and world.includes(self))
@@ -291,7 +358,9 @@ pub fn Forest.link(edit self, node: Node, field: Field, target: Node, id: Id) ->
 
   root = @root(node)
   if @groups[root].targets.get(field) is some(known) {
-    return @equate(Pair { left: known.node, right: target, field }, proof_only(node))
+    basis = Basis { first: id, partner: known.link }
+    steps.push(Step { left: known.node, right: target, basis, source: root })
+    return @equate(Pair { left: known.node, right: target, field }, proof_only(node), edit steps)
   }
 
   @groups[root].targets[field] = Target { node: target, link: id }
@@ -362,13 +431,15 @@ fn path_to(pair: Pair, merges: [Pair], origin: ProofOnly<Node>) -> List<Field> {
 fn pair_targets(
   lefts: Map<Field, Target>,
   rights: Map<Field, Target>,
-  cause: Size?,
+  meeting: Meeting,
   edit pending: List<Pair>,
+  edit steps: List<Step>,
 ) {
   claim (old pending).is_prefix_of(pending)
   claim are_shared_fields(pending[old pending.size..], lefts, rights)
-  claim every pair in pending[old pending.size..] { pair.cause == cause }
+  claim every pair in pending[old pending.size..] { pair.cause == meeting.cause }
 
+  cause = meeting.cause
   if lefts.size <= rights.size {
     for field, left in lefts {
       invariant every pair in pending[old pending.size..] { pair.is_shared_by(lefts, rights) }
@@ -380,6 +451,7 @@ fn pair_targets(
 
       if rights.get(field) is some(right) {
         pending.push(Pair { left: left.node, right: right.node, field, cause })
+        steps.push(meeting.step(left, right))
       }
     }
   } else {
@@ -393,9 +465,21 @@ fn pair_targets(
 
       if lefts.get(field) is some(left) {
         pending.push(Pair { left: left.node, right: right.node, field, cause })
+        steps.push(meeting.step(left, right))
       }
     }
   }
+}
+
+fn Meeting.step(self, left: Target, right: Target) -> Step {
+  (dropped, kept) = if @is_left_wider { (right, left) } else { (left, right) }
+  basis = Basis { first: dropped.link, partner: kept.link }
+  Step { left: left.node, right: right.node, basis, source: @source }
+}
+
+// Returns the root whose table of fields a join keeps.
+fn Forest.wider(self, kept: Node, absorbed: Node) -> Node {
+  if @groups[kept].targets.size >= @groups[absorbed].targets.size { kept } else { absorbed }
 }
 
 // Makes one group of two, which are given by their roots. A field that both have keeps just one of
@@ -406,7 +490,7 @@ fn Forest.join(edit self, kept: Node, absorbed: Node) -> Join {
   claim result.led_to(self) and @is_merged_from(old self, kept, absorbed)
 
   spec before = self
-  wider = if @groups[kept].targets.size >= @groups[absorbed].targets.size { kept } else { absorbed }
+  wider = @wider(kept, absorbed)
   var lighter =
     replace(edit @groups[absorbed], Group { weight: @groups[absorbed].weight, oldest: absorbed })
   edit group = @groups[kept]

@@ -1,16 +1,18 @@
 // How the forest came to be as it is.
 
+import ./causes { Causes }
 import ./declarations { Declaration }
-import ./forest { Field, Node, Value }
+import ./forest { Field, Node, Step, Value }
 import ./ledger { Id, Ledger }
 
-pub type History { pub readonly ledger: Ledger }
+pub type History { pub readonly ledger: Ledger, pub readonly causes: Causes }
 
-pub fn History.new() -> History { History { ledger: Ledger.new() } }
+pub fn History.new() -> History { History { ledger: Ledger.new(), causes: Causes.new() } }
 
 // Records a new node, with its constant. Its fields come next.
 pub fn History.add_node(edit self, node: Node, constant: Value?) {
   @ledger.add_node()
+  @causes.add_node()
   if constant is some(value) { @ledger.add(:constant(node, value)) }
 }
 
@@ -21,7 +23,14 @@ pub fn History.add_field(edit self, node: Node, field: Field, target: Node) -> I
 // Returns the id that the next declaration will get, unless it's refused or is a repeat.
 pub fn History.next_id(self) -> Id { @ledger.next_id() }
 
-// Records a declaration that the forest has accepted.
-pub fn History.record(edit self, declaration: Declaration) {
-  if not @ledger.is_repeat(declaration) { @ledger.add(declaration) }
+// Records a declaration that the forest has accepted, and the steps that it took.
+pub fn History.record(edit self, declaration: Declaration, steps: [Step]) {
+  if may_be_repeat(declaration, steps) and @ledger.is_repeat(declaration) { return }
+  @ledger.add(declaration)
+  for step in steps { @causes.record(step) }
+}
+
+// A declaration that merged two groups, or gave one a new field, can't have been in force.
+fn may_be_repeat(declaration: Declaration, steps: [Step]) -> Bool {
+  if steps.first() is some(step) { step.joined is none } else { declaration is :constant(_, _) }
 }

@@ -1,7 +1,7 @@
 // Laws about several calls. This file is only here for its proofs.
 import ./congruence { Groups }
-import ./declarations { Declaration, declare_all, names_known_nodes }
-import ./forest { Field, Forest, Node, Pair }
+import ./declarations { Declaration, declare, declare_all, names_known_nodes }
+import ./forest { Field, Forest, Node }
 
 // Two lists with the same declarations, in any order and with any repeats, are either both accepted
 // in full or both not. If they are, they give the same groups, fields and constants.
@@ -50,7 +50,7 @@ pub fn nothing_is_lost_or_missed(edit groups: Forest, a: Node, b: Node) fails fo
     }
   }
 
-  _ = groups.equate(Pair { left: a, right: b }, proof_only(a))
+  _ = declare(edit groups, :equal(a, b), 0)
   prove groups.includes(groups)
 }
 

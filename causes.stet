@@ -1,0 +1,59 @@
+// Why each join was made. A join is known by the root that it absorbed.
+//
+// Each join has a rank, which says how far it is from the declarations. It's at least the rank of
+// the earlier joins in its group. If it rests on two links, it's also higher than that of the joins
+// which put their owners in one group. So no join ever rests on itself, even around a loop.
+
+import ./forest { Basis, Forest, Node, Step }
+import ./ledger { no_id, out_of_room }
+
+pub type Rank = u32
+
+// `weight` is what the join brought its group to, so a group's later joins have more.
+pub data Cause { basis: Basis, rank: Rank, weight: u32 }
+
+pub data Join { absorbed: Node, kept: Node, cause: Cause }
+
+// A root has no join of its own, and just the highest rank in its group.
+pub type Causes { of_nodes: List<Cause> = [] }
+
+const uncaused = Cause { basis: Basis { first: no_id, partner: no_id }, rank: 0, weight: 1 }
+
+pub fn Causes.new() -> Causes { Causes {} }
+
+pub fn Causes.add_node(edit self) { @of_nodes.push(uncaused) }
+
+// Records a step's join, if it made one.
+pub fn Causes.record(edit self, step: Step) {
+  joined = step.joined else return
+  least_rank = if step.source is some(source) { above(@of_nodes[source].rank) } else { 0 }
+  rank = max(least_rank, max(@of_nodes[joined.kept].rank, @of_nodes[joined.absorbed].rank))
+  weight = u32.of(joined.weight) else out_of_room()
+  @of_nodes[joined.absorbed] = Cause { basis: step.basis, rank, weight }
+  @of_nodes[joined.kept].rank = rank
+}
+
+fn above(rank: Rank) -> Rank { rank.checked_add(1) else out_of_room() }
+
+// Returns the join that absorbed a node, or none if it's a root.
+pub fn Causes.join_of(self, forest: Forest, node: Node) -> Join? {
+  Join { absorbed: node, kept: try forest.parent(node), cause: @of_nodes[node] }
+}
+
+// Returns the join that put two members of a group together, or none if they're one node.
+pub fn last_join(a: Node, b: Node, join_of: fn(Node) -> Join?) -> Join? {
+  var left = a, right = b, last: Join? = none
+  while left != right {
+    // Climb on the side that was absorbed first.
+    (of_left, of_right) = (join_of(left), join_of(right))
+    if of_left is some(join)
+        and (of_right is not some(other) or join.cause.weight < other.cause.weight) {
+      (left, last) = (join.kept, join)
+    } else {
+      join = of_right else panic("the two nodes are in one group")
+      (right, last) = (join.kept, join)
+    }
+  }
+
+  last
+}
