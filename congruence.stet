@@ -5,8 +5,10 @@ pub module
 
 part terms, proofs/congruence
 
+import ./declarations
 import ./forest { Basis, Field, Forest, Node, Pair, Step, Target, Value }
 import ./history { History }
+import ./reasons
 
 // Nodes with keys of type K, fields named by F and constants of type V, in groups that are known
 // to be the same.
@@ -40,6 +42,17 @@ pub data Clash<K: Owned, F: Owned, V: Owned> {
   right: Constant<K, V>,
 }
 
+// What `equate`, `link` or `set_constant` declares. It's printed as `a = b`, `a.f -> b` or
+// `a is 1`.
+pub type Declaration<K: Owned, F: Owned, V: Owned> = equal(K, K) | link(K, F, K) | constant(K, V)
+
+// What would come of a declaration. Reasons are declarations in force, as they were given and
+// oldest first. They're enough by themselves, and wouldn't be without any one of them.
+pub type Answer<K: Owned, F: Owned, V: Owned> =
+  | follows(List<Declaration<K, F, V>>)
+  | refused(List<Declaration<K, F, V>>)
+  | neither
+
 // No node has this key.
 pub data UnknownKey<K: Owned> { key: K }
 
@@ -53,6 +66,16 @@ Clash<K: Shown + Owned, F: Shown + Owned, V: Shown + Owned> is Shown {
   fn text(self) -> Text {
     place = if @path.is_empty() { "" } else { " at {@path.map(field => "{field}").join(".")}" }
     "constants clash{place}: {@left.key} is {@left.value}, but {@right.key} is {@right.value}"
+  }
+}
+
+Declaration<K: Shown + Owned, F: Shown + Owned, V: Shown + Owned> is Shown {
+  fn text(self) -> Text {
+    match self {
+      :equal(a, b) => "{a} = {b}"
+      :link(key, field, target) => "{key}.{field} -> {target}"
+      :constant(key, value) => "{key} is {value}"
+    }
   }
 }
 
@@ -296,6 +319,16 @@ pub fn Groups.set_constant(edit self, key: K, take value: V) fails Clash<K, F, V
   prove @forest.includes(@forest)
 }
 
+// Says whether a declaration follows already or would be refused, and why, without making it.
+pub fn Groups.why(self, declaration: Declaration<K, F, V>) -> Answer<K, F, V> fails UnknownKey<K> {
+  (verdict, found) = reasons.why(@forest, @history, @numbered(declaration)) else return :neither
+  named = found.map(reason => @named(reason))
+  match verdict {
+    :follows => :follows(named)
+    :refused => :refused(named)
+  }
+}
+
 pub fn Groups.has(self, key: K) -> Bool {
   claim result == (@node_of(key) >= 0)
 
@@ -452,6 +485,25 @@ fn Groups.leader_key(self, node: Node) -> K {
 fn Groups.field_name(self, field: Field) -> F { @field_names.key_at(field) }
 
 fn Groups.value(self, value: Value) -> V { @values.key_at(value) }
+
+// A name or a value that's never been used gets a number that nothing has.
+fn Groups.numbered(self, declaration: Declaration<K, F, V>) -> declarations.Declaration
+    fails UnknownKey<K> {
+  match declaration {
+    :equal(a, b) => :equal(@node(a), @node(b))
+    :link(key, field, target) =>
+      :link(@node(key), Field(number_for(@field_names, field)), @node(target))
+    :constant(key, value) => :constant(@node(key), Value(number_for(@values, value)))
+  }
+}
+
+fn Groups.named(self, declaration: declarations.Declaration) -> Declaration<K, F, V> {
+  match declaration {
+    :equal(a, b) => :equal(@key(a), @key(b))
+    :link(node, field, target) => :link(@key(node), @field_name(field), @key(target))
+    :constant(node, value) => :constant(@key(node), @value(value))
+  }
+}
 
 fn Groups.named_constant(self, constant: forest.Constant) -> Constant<K, V> {
   Constant { key: @key(constant.holder), value: @value(constant.value) }

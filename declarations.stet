@@ -10,6 +10,22 @@ pub fn Declaration.sorted(self) -> Declaration {
   if self is :equal(a, b) and a < b { :equal(b, a) } else { self }
 }
 
+// Returns the node that a declaration names first.
+pub fn Declaration.subject(self) -> Node {
+  match self {
+    :equal(node, _) | :link(node, _, _) | :constant(node, _) => node
+  }
+}
+
+// Returns the two nodes that the declarations of a basis make the same.
+pub fn Declaration.pair_with(self, partner: Declaration) -> (Node, Node) {
+  match (self, partner) {
+    (:equal(a, b), _) => (a, b)
+    (:link(_, _, a), :link(_, _, b)) => (a, b)
+    else => panic("a basis is one `equal` or two links")
+  }
+}
+
 pub fn Declaration.with_nodes(self, replacement: fn(Node) -> Node) -> Declaration {
   match self {
     :equal(a, b) => :equal(replacement(a), replacement(b))

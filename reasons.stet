@@ -1,0 +1,91 @@
+// Finds the declarations that make another follow, or get it refused.
+
+import ./causes { last_join }
+import ./declarations { Declaration }
+import ./forest { Basis, Constant, Forest, Node }
+import ./history { History }
+import ./ledger { Id, Ledger, no_id }
+import ./pruning { Verdict, needed }
+import ./trial { Pair, Trial }
+
+// The reasons that have been found so far. The question stands among them as `no_id`.
+type Evidence {
+  ledger: read Ledger,
+  question: Declaration,
+  cited: Set<Id> = Set(),
+  // Pairs that are in one group, for reasons that are still to be found.
+  unexplained: List<(Node, Node)> = [],
+}
+
+// Returns the verdict on a declaration and its reasons, oldest first, or none if it would be new.
+pub fn why(
+  forest: Forest,
+  history: History,
+  question: Declaration,
+) -> (Verdict, List<Declaration>)? {
+  ledger = history.ledger
+  var trial = Trial.new(forest, history.causes), evidence = Evidence { ledger, question }
+  verdict = try evidence.judge(forest, edit trial)
+  evidence.explain_all(trial)
+
+  // The joins that were really made are enough, but may not all be needed.
+  ids = evidence.cited.filter(id => id != no_id).keys().sorted_by(id => ledger.age(id))
+  (verdict, needed(ids.map(id => ledger.get(id)), question, verdict))
+}
+
+// Decides the question, and cites what the verdict directly rests on.
+fn Evidence.judge(edit self, forest: Forest, edit trial: Trial) -> Verdict? {
+  pair = match @question {
+    :equal(a, b) => Pair { left: a, right: b, basis: Basis { first: no_id, partner: no_id } }
+    :link(node, field, target) => {
+      known = try forest.targets(node).get(field)
+      Pair { left: target, right: known.node, basis: Basis { first: no_id, partner: known.link } }
+    }
+    :constant(node, value) => {
+      known = try forest.constant(node)
+      @cite_constant(known, node)
+      return if known.value == value { :follows } else { :refused }
+    }
+  }
+
+  if forest.same(pair.left, pair.right) {
+    @unexplained.push(@cite(pair.basis))
+    return :follows
+  }
+
+  conflict = try trial.equate(pair)
+  _ = @cite(conflict.pair.basis)
+  @cite_constant(conflict.left, conflict.pair.left)
+  @cite_constant(conflict.right, conflict.pair.right)
+  :refused
+}
+
+// Cites the reasons that a node has a constant.
+fn Evidence.cite_constant(edit self, constant: Constant, node: Node) {
+  id = @ledger.find(:constant(constant.holder, constant.value))
+  @cited.add(id else panic("a group's constant is in force"))
+  @unexplained.push((constant.holder, node))
+}
+
+// Cites the reasons for a basis, and returns the two nodes that it makes the same.
+fn Evidence.cite(edit self, basis: Basis) -> (Node, Node) {
+  @cited.extend([basis.first, basis.partner])
+  first = if basis.first == no_id { @question } else { @ledger.get(basis.first) }
+  partner = if basis.partner == no_id { @question } else { @ledger.get(basis.partner) }
+  @unexplained.push((first.subject(), partner.subject()))
+  first.pair_with(partner)
+}
+
+// Cites the joins on the way between each pair, and in turn whatever those rest on.
+fn Evidence.explain_all(edit self, trial: Trial) {
+  var ends = Map<Node, (Node, Node)>()  // These are the joins that have been cited.
+  while @unexplained.pop() is some((a, b)) {
+    join = last_join(a, b, node => trial.join_of(node)) else continue
+    (one, other) = ends.get_or_insert_by(join.absorbed, () => @cite(join.cause.basis))
+    if last_join(a, one, node => trial.join_of(node)) == join {
+      @unexplained.extend([(a, other), (one, b)])
+    } else {
+      @unexplained.extend([(a, one), (other, b)])
+    }
+  }
+}

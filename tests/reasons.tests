@@ -1,0 +1,77 @@
+// Examples of asking why, and of taking back.
+import congruence { Declaration, Groups, UnknownKey }
+
+type Records = Groups<Text, Text, Int>
+
+fn with_nodes(keys: [Str]) -> Records {
+  var groups = Records.new()
+  for key in keys { groups.add(key) }
+  groups
+}
+
+fn why(groups: Records, declaration: Declaration<Text, Text, Int>) -> Text {
+  match groups.why(declaration) {
+    :follows(reasons) => "follows: {reasons.map(reason => "{reason}").join(", ")}"
+    :refused(reasons) => "refused: {reasons.map(reason => "{reason}").join(", ")}"
+    :neither => "neither"
+  }
+}
+
+// A and B are matched, and C's office has another constant than theirs.
+fn three_companies() -> Records {
+  var groups = Records.new()
+  groups.add("p", 1)
+  groups.add("q")
+  groups.add("r", 2)
+  for (company, office) in [("A", "p"), ("B", "q"), ("C", "r")] {
+    groups.add(company, fields: [("office", office)])
+  }
+
+  groups.equate("A", "B")
+  groups
+}
+
+test "a declaration follows, would be refused, or is neither" {
+  groups = three_companies()
+  expect why(groups, :equal("B", "C"))
+    == "refused: p is 1, r is 2, A.office -> p, C.office -> r, A = B"
+  expect why(groups, :constant("q", 1)) == "follows: p is 1, A.office -> p, B.office -> q, A = B"
+  expect groups.why(:equal("A", "A")) == :follows([])
+  expect why(groups, :link("A", "owner", "C")) == "neither"
+  expect groups.follow("A", ["owner"]) is none
+}
+
+test "links and constants can be asked about, even with a value that's never been used" {
+  groups = three_companies()
+  expect why(groups, :link("B", "office", "q")) == "follows: B.office -> q"
+  expect why(groups, :link("B", "office", "p")) == "follows: A.office -> p, A = B"
+  expect why(groups, :link("C", "office", "p")) == "refused: p is 1, r is 2, C.office -> r"
+  expect why(groups, :link("C", "office", "A")) == "neither"
+  expect why(groups, :constant("p", 3)) == "refused: p is 1"
+  expect why(groups, :constant("A", 3)) == "neither"
+}
+
+test "asking about an unknown key fails" {
+  groups = three_companies()
+  expect groups.why(:equal("y", "z")) fails UnknownKey { key: "y" }
+  expect groups.why(:link("A", "owner", "z")) fails UnknownKey { key: "z" }
+  expect groups.why(:constant("z", 1)) fails UnknownKey { key: "z" }
+}
+
+test "a reason is as it was first given" {
+  var groups = with_nodes(["a", "b", "c"])
+  groups.equate("c", "b")
+  groups.equate("a", "b")
+  groups.equate("b", "c")
+  expect why(groups, :equal("a", "c")) == "follows: c = b, a = b"
+}
+
+test "the reasons for a refusal tell what no one path does" {
+  var groups = with_nodes(["x"])
+  groups.add("u", 1)
+  groups.add("v", 2)
+  groups.add("a", fields: [("f", "x"), ("g", "x")])
+  groups.add("b", fields: [("f", "u"), ("g", "v")])
+  expect why(groups, :equal("a", "b"))
+    == "refused: u is 1, v is 2, a.f -> x, a.g -> x, b.f -> u, b.g -> v"
+}

@@ -1,0 +1,101 @@
+// Merges that are tried on top of a forest, which is only read. Nothing is copied but the smaller
+// table of each join, so a trial costs what the declaration itself would.
+
+import ./causes { Cause, Causes, Join }
+import ./forest { Basis, Constant, Field, Forest, Node, Target }
+
+// A group's fields are those that the forest has for the root `widest`, and `gained`.
+type Group { weight: Int, constant: Constant?, widest: Node, gained: Map<Field, Target> = Map() }
+
+pub type Trial {
+  forest: read Forest,
+  causes: read Causes,
+  // These are by the root that was absorbed, and by the root that was kept.
+  joins: Map<Node, Join> = Map(),
+  groups: Map<Node, Group> = Map(),
+}
+
+// A pair that would have to be the same, and the different constants of its two groups.
+pub data Conflict { pair: Pair, left: Constant, right: Constant }
+
+pub data Pair { left: Node, right: Node, basis: Basis }
+
+pub fn Trial.new(forest: read Forest, causes: read Causes) -> Trial { Trial { forest, causes } }
+
+// Returns the join that absorbed a node, in the forest or in this trial.
+pub fn Trial.join_of(self, node: Node) -> Join? {
+  @causes.join_of(@forest, node) else @joins.get(node)
+}
+
+// Merges a pair and all that this forces, and stops at the first conflict.
+pub fn Trial.equate(edit self, declared: Pair) -> Conflict? {
+  var pending = Deque<Pair>()
+  pending.push_back(declared)
+  while pending.pop_front() is some(pair) {
+    (left, right) = (@root(pair.left), @root(pair.right))
+    if left == right { continue }
+
+    (lefts, rights) = (@take_group(left), @take_group(right))
+    if lefts.constant is some(ours)
+        and rights.constant is some(theirs)
+        and ours.value != theirs.value {
+      return Conflict { pair, left: ours, right: theirs }
+    }
+
+    (kept, absorbed) = if lefts.weight >= rights.weight { (left, right) } else { (right, left) }
+    group = if @field_count(lefts) >= @field_count(rights) {
+      @merged(lefts, rights, edit pending)
+    } else {
+      @merged(rights, lefts, edit pending)
+    }
+
+    // Only taking back needs ranks.
+    cause = Cause { basis: pair.basis, rank: 0, weight: u32(group.weight) }
+    @joins[absorbed] = Join { absorbed, kept, cause }
+    @groups[kept] = group
+  }
+
+  none
+}
+
+fn Trial.root(self, node: Node) -> Node {
+  var root = @forest.root(node)
+  while @joins.get(root) is some(join) { root = join.kept }
+  root
+}
+
+fn Trial.take_group(edit self, root: Node) -> Group {
+  @groups.swap_remove(root)
+    else Group { weight: @forest.weight(root), constant: @forest.constant(root), widest: root }
+}
+
+fn Trial.field_count(self, group: Group) -> Int {
+  @forest.targets(group.widest).size + group.gained.size
+}
+
+// Makes one group of two, and adds the two targets of each field that both have to `pending`.
+fn Trial.merged(self, take wider: Group, narrower: Group, edit pending: Deque<Pair>) -> Group {
+  wider.weight += narrower.weight
+  wider.constant = wider.constant else narrower.constant
+  for field, target in @forest.targets(narrower.widest) {
+    @add_field(edit wider, field, target, edit pending)
+  }
+
+  for field, target in narrower.gained { @add_field(edit wider, field, target, edit pending) }
+  wider
+}
+
+fn Trial.add_field(
+  self,
+  edit group: Group,
+  field: Field,
+  target: Target,
+  edit pending: Deque<Pair>,
+) {
+  if (@forest.targets(group.widest).get(field) else group.gained.get(field)) is some(known) {
+    basis = Basis { first: target.link, partner: known.link }
+    pending.push_back(Pair { left: target.node, right: known.node, basis })
+  } else {
+    group.gained[field] = target
+  }
+}
