@@ -4,15 +4,19 @@ import ./causes { Causes }
 import ./declarations { Declaration }
 import ./forest { Field, Node, Step, Value }
 import ./ledger { Id, Ledger }
+import ./ties { Ties }
 
-pub type History { pub readonly ledger: Ledger, pub readonly causes: Causes }
+pub type History { pub readonly ledger: Ledger, pub readonly causes: Causes, ties: Ties }
 
-pub fn History.new() -> History { History { ledger: Ledger.new(), causes: Causes.new() } }
+pub fn History.new() -> History {
+  History { ledger: Ledger.new(), causes: Causes.new(), ties: Ties.new() }
+}
 
 // Records a new node, with its constant. Its fields come next.
 pub fn History.add_node(edit self, node: Node, constant: Value?) {
   @ledger.add_node()
   @causes.add_node()
+  @ties.add_node()
   if constant is some(value) { @ledger.add(:constant(node, value)) }
 }
 
@@ -27,7 +31,14 @@ pub fn History.next_id(self) -> Id { @ledger.next_id() }
 pub fn History.record(edit self, declaration: Declaration, steps: [Step]) {
   if may_be_repeat(declaration, steps) and @ledger.is_repeat(declaration) { return }
   @ledger.add(declaration)
-  for step in steps { @causes.record(step) }
+  @record_steps(steps)
+}
+
+fn History.record_steps(edit self, steps: [Step]) {
+  for step in steps {
+    @causes.record(step)
+    @ties.record(step)
+  }
 }
 
 // A declaration that merged two groups, or gave one a new field, can't have been in force.

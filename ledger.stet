@@ -1,7 +1,7 @@
 // The declarations in force, as they were given, and how old each is.
 
 import ./declarations { Declaration }
-import ./forest { Node }
+import ./forest { Basis, Node }
 
 // A declaration's place in the ledger. Another may get it once this one is taken back.
 pub type Id = u32
@@ -83,6 +83,11 @@ pub fn Ledger.remove(edit self, id: Id) {
 
 pub fn Ledger.get(self, id: Id) -> Declaration {
   @entries[id].declaration else panic("nothing keeps the id of what was taken back")
+}
+
+// Returns the two nodes that a basis makes the same.
+pub fn Ledger.ends(self, basis: Basis) -> (Node, Node) {
+  @get(basis.first).pair_with(@get(basis.partner))
 }
 
 pub fn Ledger.age(self, id: Id) -> Age { @late_ages.get(id) else (Int(id), 0) }

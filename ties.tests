@@ -1,0 +1,28 @@
+import ./declarations { declare }
+
+test "ties between the same two nodes make one bundle, which lasts until the last is removed" {
+  var groups = Forest.new(), entries = Ledger.new(), ties = Ties.new()
+  for _ in 0..6 {
+    _ = groups.add(none, Map())
+    entries.add_node()
+    ties.add_node()
+  }
+
+  // Nodes 2 and 3 tie 0 to 1, and so do 4 and 5.
+  for owner in 2..6 {
+    link = entries.add(:link(Node(owner), 9, Node(owner % 2)))
+    _ = declare(edit groups, entries.get(link), link)
+  }
+
+  for match_id in [entries.add(:equal(2, 3)), entries.add(:equal(5, 4))] {
+    for step in declare(edit groups, entries.get(match_id), match_id) { ties.record(step) }
+  }
+
+  for node in 0..2 { ties.bundle(Node(node), groups, entries) }
+  expect ties.starting_at(0) == [Basis { first: 1, partner: 0 }]
+  expect ties.starting_at(1).is_empty()
+  for link in 0..2 { ties.remove(Id(link), entries) }
+  expect ties.between(1, 0) == Basis { first: 2, partner: 3 }
+  for link in 2..4 { ties.remove(Id(link), entries) }
+  expect ties.bundles.is_empty() and ties.partners.is_empty()
+}
