@@ -23,14 +23,25 @@ pub fn Causes.new() -> Causes { Causes {} }
 
 pub fn Causes.add_node(edit self) { @of_nodes.push(uncaused) }
 
-// Records a step's join, if it made one.
-pub fn Causes.record(edit self, step: Step) {
+// Records a step's join, if it made one. `floor` is the least rank of a step that has no source.
+pub fn Causes.record(edit self, step: Step, floor: Rank = 0) {
   joined = step.joined else return
-  least_rank = if step.source is some(source) { above(@of_nodes[source].rank) } else { 0 }
+  least_rank = if step.source is some(source) { above(@of_nodes[source].rank) } else { floor }
   rank = max(least_rank, max(@of_nodes[joined.kept].rank, @of_nodes[joined.absorbed].rank))
   weight = u32.of(joined.weight) else out_of_room()
   @of_nodes[joined.absorbed] = Cause { basis: step.basis, rank, weight }
   @of_nodes[joined.kept].rank = rank
+}
+
+// Has a join rest on another tie between the same two nodes.
+pub fn Causes.rebase(edit self, absorbed: Node, tie: Basis) { @of_nodes[absorbed].basis = tie }
+
+// Records that a node is in a group of its own again.
+pub fn Causes.forget(edit self, node: Node) { @of_nodes[node] = uncaused }
+
+// Returns the least rank of a join that rests on links from these two members of a group.
+pub fn Causes.least_rank(self, forest: Forest, a: Node, b: Node) -> Rank {
+  above(@between(forest, a, b)?.cause.rank else 0)
 }
 
 fn above(rank: Rank) -> Rank { rank.checked_add(1) else out_of_room() }
@@ -38,6 +49,10 @@ fn above(rank: Rank) -> Rank { rank.checked_add(1) else out_of_room() }
 // Returns the join that absorbed a node, or none if it's a root.
 pub fn Causes.join_of(self, forest: Forest, node: Node) -> Join? {
   Join { absorbed: node, kept: try forest.parent(node), cause: @of_nodes[node] }
+}
+
+pub fn Causes.between(self, forest: Forest, a: Node, b: Node) -> Join? {
+  last_join(a, b, node => @join_of(forest, node))
 }
 
 // Returns the join that put two members of a group together, or none if they're one node.

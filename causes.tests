@@ -14,7 +14,7 @@ fn cause_between(a: Node, b: Node, declared: [Declaration]) -> Cause? {
     for step in declare(edit groups, declaration, Id(id)) { causes.record(step) }
   }
 
-  last_join(a, b, node => causes.join_of(groups, node))?.cause
+  causes.between(groups, a, b)?.cause
 }
 
 test "two nodes were put together by the latest join between them" {

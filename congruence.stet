@@ -56,6 +56,9 @@ pub type Answer<K: Owned, F: Owned, V: Owned> =
 // No node has this key.
 pub data UnknownKey<K: Owned> { key: K }
 
+// A declaration can't be taken back, since it isn't in force, even if it follows from others.
+pub data NotInForce<K: Owned, F: Owned, V: Owned> { declaration: Declaration<K, F, V> }
+
 // A node already has this key.
 pub data DuplicateKey<K: Owned> { key: K }
 
@@ -81,6 +84,10 @@ Declaration<K: Shown + Owned, F: Shown + Owned, V: Shown + Owned> is Shown {
 
 UnknownKey<K: Shown + Owned> is Shown {
   fn text(self) -> Text { "no node has the key {@key}" }
+}
+
+NotInForce<K: Shown + Owned, F: Shown + Owned, V: Shown + Owned> is Shown {
+  fn text(self) -> Text { "the declaration {@declaration} isn't in force" }
 }
 
 DuplicateKey<K: Shown + Owned> is Shown {
@@ -327,6 +334,15 @@ pub fn Groups.why(self, declaration: Declaration<K, F, V>) -> Answer<K, F, V> fa
     :follows => :follows(named)
     :refused => :refused(named)
   }
+}
+
+// Withdraws a declaration, and all that no longer follows without it. Returns the leaders of the
+// parts of each group that came apart. Groups and parts are in the order that those were added.
+pub fn Groups.take_back(edit self, declaration: Declaration<K, F, V>) -> ignorable List<List<K>>
+    fails NotInForce<K, F, V> | UnknownKey<K> {
+  id = @history.ledger.find(@numbered(declaration)) else fail NotInForce { declaration }
+  splits = @history.take_back(edit @forest, id)
+  splits.map(leaders => leaders.map(leader => @key(leader)))
 }
 
 pub fn Groups.has(self, key: K) -> Bool {

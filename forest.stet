@@ -26,6 +26,10 @@ pub data Pair { left: Node, right: Node, field: Field? = none, cause: Size? = no
 // field of one group to each node. The group's table then keeps `partner`, and drops `first`.
 pub data Basis { first: Id, partner: Id }
 
+pub fn Basis.is_tie(self) -> Bool { @first != @partner }
+
+pub fn Basis.has(self, id: Id) -> Bool { @first == id or @partner == id }
+
 // Two roots that were joined, and the weight that this came to.
 pub data Joined { kept: Node, absorbed: Node, weight: Int }
 
@@ -384,6 +388,18 @@ pub fn Forest.set_constant(edit self, node: Node, value: Value) fails Clash {
   } else {
     @groups[root].constant = declared
   }
+}
+
+// Leaves each member of a node's group in a group of its own, with no fields and no constant.
+pub fn Forest.dissolve(edit self, node: Node) {
+  members = @members(node)
+  for member in members {
+    @parents[member] = member
+    @next_members[member] = member
+    @groups[member] = Group { weight: 1, oldest: member }
+  }
+
+  @group_count += members.size - 1
 }
 
 // Returns the fields that led from the declaration to a pair.

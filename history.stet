@@ -1,8 +1,10 @@
 // How the forest came to be as it is.
 
-import ./causes { Causes }
-import ./declarations { Declaration }
-import ./forest { Field, Node, Step, Value }
+part withdrawal
+
+import ./causes { Causes, Join, Rank }
+import ./declarations { Declaration, declare }
+import ./forest { Basis, Field, Forest, Node, Step, Value }
 import ./ledger { Id, Ledger }
 import ./ties { Ties }
 

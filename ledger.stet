@@ -90,6 +90,11 @@ pub fn Ledger.ends(self, basis: Basis) -> (Node, Node) {
   @get(basis.first).pair_with(@get(basis.partner))
 }
 
+// Returns the two nodes that have to be in one group for a basis to hold.
+pub fn Ledger.owners(self, basis: Basis) -> (Node, Node) {
+  (@get(basis.first).subject(), @get(basis.partner).subject())
+}
+
 pub fn Ledger.age(self, id: Id) -> Age { @late_ages.get(id) else (Int(id), 0) }
 
 // Returns a declaration's id, if it's in force. This may go through all of one node's declarations.

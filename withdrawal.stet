@@ -1,0 +1,132 @@
+// Takes a declaration back, by dissolving just the groups that have a join which rested on it.
+//
+// The joins in doubt are settled lowest rank first, and each may only rest on lower ones, so a loop
+// can't hold itself together. That can lose merges which still follow by a longer way. Those come
+// back at the end, when the dissolved groups get their ties and their fields again.
+
+part of history
+
+type Withdrawal {
+  id: Id,
+  // The members that each dissolved group had, oldest first, and all of those together.
+  groups: List<List<Node>> = [],
+  members: Set<Node> = Set(),
+  // Their links and constants. Until these are put back, joining them causes nothing further.
+  set_aside: List<Id> = [],
+  doubts: Heap<Join> = Heap(),
+}
+
+// Returns the leaders of the parts of each group that came apart.
+pub fn History.take_back(edit self, edit forest: Forest, id: Id) -> List<List<Node>> {
+  var work = Withdrawal { id }
+  if not @is_idle_pair(forest, id) { @dissolve(edit forest, edit work, @ledger.get(id).subject()) }
+  while work.doubts.pop(ranks_lower) is some(join) { @settle(edit forest, edit work, join) }
+
+  // The ties that are left all come from groups that stayed whole.
+  for node in work.members { @ties.bundle(node, forest, @ledger) }
+  for node in work.members {
+    for tie in @ties.starting_at(node) { @rejoin(edit forest, tie) }
+  }
+
+  for kept in work.set_aside { @replay(edit forest, kept) }
+  @ledger.remove(id)
+
+  var splits = work.groups.map(members => members.filter(node => forest.oldest(node) == node))
+  splits.retain(leaders => leaders.size > 1)
+  splits.sort_by(leaders => leaders[0])
+  splits
+}
+
+// Says whether a declaration is an `equal` that made no join, so that nothing rests on it.
+fn History.is_idle_pair(self, forest: Forest, id: Id) -> Bool {
+  @ledger.get(id) is :equal(a, b) and @causes.between(forest, a, b)?.cause.basis.first != id
+}
+
+// Breaks up a node's group, joins what was declared equal again, and puts in doubt the group's
+// other joins and those that rest on its links.
+fn History.dissolve(edit self, edit forest: Forest, edit work: Withdrawal, node: Node) {
+  members = forest.members(node)
+  declared = @ledger.declared_of(members)
+  links = declared.filter_map(id => if @ledger.get(id) is :link(_, _, target) {
+    (id, target)
+  } else {
+    none
+  })
+
+  for (_, target) in links { @ties.bundle(target, forest, @ledger) }
+  for (link, _) in links { @ties.remove(link, @ledger) }
+
+  for member in members {
+    if @causes.join_of(forest, member) is some(join) and join.cause.basis.is_tie() {
+      work.doubts.push(join, ranks_lower)
+    }
+
+    @causes.forget(member)
+  }
+
+  forest.dissolve(node)
+
+  // One end of a join is always under the root that it absorbed, so one of its links leads up to
+  // it.
+  for (link, target) in links {
+    var at = target
+    while @causes.join_of(forest, at) is some(join) {
+      if join.cause.basis.has(link) { work.doubts.push(join, ranks_lower) }
+      at = join.kept
+    }
+  }
+
+  for id in declared {
+    if id == work.id { continue }
+    if @ledger.get(id) is :equal(_, _) { @replay(edit forest, id) } else { work.set_aside.push(id) }
+  }
+
+  work.members.extend(members)
+  work.groups.push(members)
+}
+
+// Keeps a join if its own tie still holds, or another between the same nodes does.
+fn History.settle(edit self, edit forest: Forest, edit work: Withdrawal, join: Join) {
+  (own, rank) = (join.cause.basis, join.cause.rank)
+  (a, b) = @ledger.ends(own)
+  basis: Basis? = if not own.has(work.id) and @holds_at(forest, own, rank) {
+    own
+  } else if @ties.between(a, b) is some(other) and @holds_at(forest, other, rank) {
+    other
+  } else {
+    none
+  }
+
+  is_dissolved = work.members.has(a)
+  if basis is some(tie) {
+    if is_dissolved { @rejoin(edit forest, tie) } else { @causes.rebase(join.absorbed, tie) }
+  } else if not is_dissolved {
+    @dissolve(edit forest, edit work, a)
+  }
+}
+
+// Says whether a join of this rank could rest on a tie.
+fn History.holds_at(self, forest: Forest, tie: Basis, rank: Rank) -> Bool {
+  (a, b) = @ledger.owners(tie)
+  forest.same(a, b) and @causes.least_rank(forest, a, b) <= rank
+}
+
+// Joins the ends of a tie that holds.
+fn History.rejoin(edit self, edit forest: Forest, tie: Basis) {
+  ((a, b), (owner, other_owner)) = (@ledger.ends(tie), @ledger.owners(tie))
+  var steps = List<Step>()
+  _ = forest.unite(a, b, tie, edit steps) catch _ { panic("dissolved groups have no constants") }
+  for step in steps {
+    @causes.record(step, @causes.least_rank(forest, owner, other_owner))
+  }
+}
+
+fn History.replay(edit self, edit forest: Forest, id: Id) {
+  steps = declare(edit forest, @ledger.get(id), id) catch _ {
+    panic("the declarations in force never clash")
+  }
+
+  @record_steps(steps)
+}
+
+fn ranks_lower(a: Join, b: Join) -> Bool { a.cause.rank < b.cause.rank }
