@@ -1,18 +1,31 @@
-// Compares the package with a plain model, which keeps only what was declared and works out the
-// groups from scratch each time.
-import congruence { Clash, Groups, Merge }
+// Compares the package with a plain model, which keeps only the declarations in force and works out
+// the groups from scratch each time.
+import congruence { Clash, Groups, Merge, NotInForce }
 import random
 
 type Name = f | g | h
 type Subject = Groups<Size, Name, u8>
 
 // Nodes are numbered from 0.
-type Declaration = equal(Size, Size) | link(Size, Name, Size) | constant(Size, u8)
+type Declaration = congruence.Declaration<Size, Name, u8>
 
 type Model { size: Size = 0, declarations: List<Declaration> = [] }
 
+fn are_alike(one: Declaration, other: Declaration) -> Bool {
+  one == other or (one is :equal(a, b) and other == :equal(b, a))
+}
+
+fn Model.has(self, declaration: Declaration) -> Bool {
+  @declarations.any(it => are_alike(it, declaration))
+}
+
 fn Model.plus(self, declaration: Declaration) -> Model {
+  if @has(declaration) { return self }
   Model { ..self, declarations: @declarations + [declaration] }
+}
+
+fn Model.minus(self, declaration: Declaration) -> Model {
+  Model { ..self, declarations: @declarations.filter(it => not are_alike(it, declaration)) }
 }
 
 fn Model.links(self) -> List<(Size, Name, Size)> {
@@ -79,6 +92,17 @@ fn Model.is_contradictory(self) -> Bool {
   labels = @labels()
   labels.any(node => @constants(labels, node).size > 1)
 }
+
+fn Model.implies(self, declaration: Declaration) -> Bool {
+  labels = @labels()
+  match declaration {
+    :equal(a, b) => labels[a] == labels[b]
+    :link(node, name, target) => @targets(labels, node, name).has(labels[target])
+    :constant(node, value) => @constants(labels, node).has(value)
+  }
+}
+
+fn Model.refuses(self, declaration: Declaration) -> Bool { @plus(declaration).is_contradictory() }
 
 fn expect_same_answers(groups: Subject, model: Model) {
   labels = model.labels()
@@ -163,6 +187,40 @@ fn declare_in_both(edit groups: Subject, edit model: Model, declaration: Declara
   expect not model.is_contradictory()
 }
 
+fn expect_right_reasons(model: Model, reasons: [Declaration], are_enough: fn(Model) -> Bool) {
+  // They're in force, as they were given, and oldest first.
+  expect model.declarations.filter(it => reasons.has(it)) == reasons
+  alone = Model { ..model, declarations: reasons }
+  expect are_enough(alone)
+  for reason in reasons { expect not are_enough(alone.minus(reason)) }
+}
+
+fn expect_right_answer(groups: Subject, model: Model, question: Declaration) {
+  match groups.why(question) {
+    :follows(reasons) => expect_right_reasons(model, reasons, it => it.implies(question))
+    :refused(reasons) => expect_right_reasons(model, reasons, it => it.refuses(question))
+    :neither => {
+      expect not model.implies(question) and not model.refuses(question)
+    }
+  }
+}
+
+fn take_back_in_both(edit groups: Subject, edit model: Model, declaration: Declaration) {
+  before = copy groups
+  splits = groups.take_back(declaration) catch NotInForce(missing) {
+    expect not model.has(declaration) and missing.declaration == declaration and groups == before
+    return
+  }
+
+  expect model.has(declaration)
+  old_labels = model.labels()
+  model = model.minus(declaration)
+  labels = model.labels()
+  leaders = List<Size>.filled_by(model.size, node => node).filter(node => labels[node] == node)
+  parts = leaders.map(leader => leaders.filter(other => old_labels[other] == leader))
+  expect splits == parts.filter(it => it.size > 1)
+}
+
 fn add_to_both(edit groups: Subject, edit model: Model, edit rng: random.Rng) {
   node = model.size
   model.size += 1
@@ -203,6 +261,69 @@ fn random_history(edit rng: random.Rng) -> (Subject, Model) {
 test "every answer, list of merges and clash agrees with the model" (seed: u64) {
   var rng = random.new(seed)
   _ = random_history(edit rng)
+}
+
+// Makes, takes back and asks about declarations, in any order.
+fn revise(edit groups: Subject, edit model: Model, edit rng: random.Rng, declaration: Declaration) {
+  match rng.below(8) {
+    0..=3 => declare_in_both(edit groups, edit model, declaration)
+    4 => take_back_in_both(edit groups, edit model, declaration)
+    else =>
+      take_back_in_both(edit groups, edit model, rng.choice(model.declarations) else declaration)
+  }
+
+  expect_same_answers(groups, model)
+  expect_right_answer(groups, model, declaration)
+  expect_right_answer(groups, model, random_declaration(edit rng, model.size))
+}
+
+test "asking why and taking back agree with the model" (seed: u64) {
+  var rng = random.new(seed)
+  (started, first_model) = random_history(edit rng)
+  var groups = started, model = first_model
+  for _ in 0..40 {
+    if rng.below(8) == 0 { add_to_both(edit groups, edit model, edit rng) }
+    revise(edit groups, edit model, edit rng, random_declaration(edit rng, model.size))
+  }
+
+  // With nothing in force, nothing is left.
+  while rng.choice(model.declarations) is some(declaration) {
+    take_back_in_both(edit groups, edit model, copy declaration)
+    expect_same_answers(groups, model)
+  }
+}
+
+// Random declarations soon make one large group. Copies of one graph keep many small ones, in long
+// chains and loops, which are held together in several ways at once.
+test "matching the copies of a graph, and taking matches back, agrees with the model" (seed: u64) {
+  var rng = random.new(seed), groups = Subject.new(), model = Model {}
+  (copies, size) = (2 + rng.below(2), 3 + rng.below(6))
+  model.size = copies * size
+  for node in 0..model.size { groups.add(node) }
+  for node in 0..size {
+    for name in Name.all[..1 + rng.below(2)] {
+      target = rng.below(size)
+      for at in 0..copies {
+        declare_in_both(edit groups, edit model, :link(at * size + node, name, at * size + target))
+      }
+    }
+  }
+
+  var matches = List<Declaration>()
+  for _ in 0..40 {
+    node = rng.below(size)
+    matches.push(:equal(rng.below(copies) * size + node, rng.below(copies) * size + node))
+    declare_in_both(edit groups, edit model, matches[matches.size - 1])
+    while rng.below(6) < matches.size {
+      take_back_in_both(edit groups, edit model, matches.swap_remove(rng.below(matches.size)))
+      expect_same_answers(groups, model)
+    }
+
+    expect_right_answer(groups, model, :equal(node, size + node))
+    if rng.below(8) == 0 {
+      revise(edit groups, edit model, edit rng, random_declaration(edit rng, model.size))
+    }
+  }
 }
 
 test "the declarations that were accepted give the same answers in any order" (seed: u64) {
