@@ -456,6 +456,8 @@ fn pair_targets(
   claim every pair in pending[old pending.size..] { pair.cause == meeting.cause }
 
   cause = meeting.cause
+  pending.reserve(min(lefts.size, rights.size))
+  steps.reserve(min(lefts.size, rights.size))
   if lefts.size <= rights.size {
     for field, left in lefts {
       invariant every pair in pending[old pending.size..] { pair.is_shared_by(lefts, rights) }

@@ -13,7 +13,7 @@ pub const no_id: Id = 0xffff_ffff
 pub type Age = (Size, Int)
 
 // A chain that's longer than this is searched through the index.
-const longest_scan = 8
+const longest_scan = 16
 
 type Entry { declaration: Declaration?, older: Id }
 

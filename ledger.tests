@@ -20,7 +20,7 @@ fn with_two_nodes() -> Ledger {
 
 test "a ledger agrees with a plain list of declarations, oldest first" (changes: List<Change>) {
   var ledger = with_two_nodes(), model = List<Declaration>()
-  for change in List.filled_by(12, at => Change.declare(3 * at)) + changes {
+  for change in List.filled_by(20, at => Change.declare(2 * at)) + changes {
     match change {
       :declare(number) => {
         is_repeat = model.any(it => it.sorted() == sample(number).sorted())
