@@ -1,13 +1,14 @@
 // Runs the shapes that would show up a quadratic step or a deep recursion, at a million nodes each.
-import congruence { Clash, Groups }
+import congruence { Answer, Clash, Groups }
 import random
 import tasks
 
 const size = 1_000_000
 
 // Each shape is stopped if it goes over these. The slowest takes about a second and the largest
-// about 350 MB, while a quadratic step would take hours at this size.
-const limits = tasks.Limits { cpu: :total(15s), memory: 400 << 20 }
+// about 500 MB, while a quadratic step would take hours at this size.
+const most_time = 15s
+const most_memory = 600 << 20
 
 type Numbered = Groups<Int, Int, Int>
 
@@ -194,9 +195,134 @@ fn merge_duplicate_records() {
   verify(merged > 0 and groups.group_count() == half)
 }
 
-fn timed<E>(name: Str, run: concurrent fn() fails E) {
+// Each declaration is about one node with a million of them, and mustn't go through the others.
+fn repeat_declarations() {
+  var groups = Numbered.new()
+  for node in 0..size { groups.add(node) }
+  groups.add(-1)
+  for _ in 0..2 {
+    for node in 0..size {
+      groups.link(-1, 0, node)
+      groups.equate(-1, node)
+    }
+  }
+
+  verify(groups.group_count() == 1)
+}
+
+// Returns the number of reasons why a declaration follows, or minus that of why it's refused.
+fn reason_count(answer: Answer<Int, Int, Int>) -> Int {
+  match answer {
+    :follows(reasons) => reasons.size
+    :refused(reasons) => -reasons.size
+    :neither => 0
+  }
+}
+
+// A million records are matched in pairs. Record n has the office `size + n`, which has its pair's
+// number as its constant. With cities, that's in -1 or -2 in the first half, and else in -3 or -4.
+fn matched_records(has_cities: Bool) -> Numbered {
+  var groups = Numbered.new()
+  for city in 1..=4 { groups.add(-city) }
+  for record in 0..size {
+    groups.add(size + record, record / 2)
+    if has_cities {
+      groups.link(size + record, 1, -1 - record % 2 - 2 * (2 * record / size))
+    }
+
+    groups.add(record, fields: [(0, size + record)])
+  }
+
+  for record in 0..size by 2 { groups.equate(record, record + 1) }
+  groups
+}
+
+// None of these calls may pay for the other records, even if they all tie the same two cities.
+fn revise_matches(has_cities: Bool) {
+  var groups = matched_records(has_cities)
+  for record in 0..20_000 by 2 {
+    office = size + record
+    verify(reason_count(groups.why(:equal(office, office + 1))) == 3)
+    verify(reason_count(groups.why(:equal(record, record + 2))) == -4)
+    verify(
+      groups.take_back(:equal(record, record + 1)) == [[office, office + 1], [record, record + 1]]
+    )
+  }
+
+  verify(groups.same(-1, -2) == has_cities)
+}
+
+// Two pairs of cities come apart again and again, each with half a million offices.
+fn split_two_cities() {
+  var groups = matched_records(has_cities: true)
+  for _ in 0..10_000 {
+    groups.equate(-2, -4)
+    verify(reason_count(groups.why(:equal(-1, -4))) == 6)
+    verify(groups.take_back(:equal(-2, -4)) == [[-1, -3]])
+  }
+}
+
+// Two matches each merge the same two long chains, so neither can be taken back at their expense.
+fn keep_merged_chains() {
+  half = size / 2
+  var groups = Numbered.new()
+  add_chain(edit groups, 0, half, none)
+  add_chain(edit groups, half, half, none)
+  for owner in size..size + 4 {
+    groups.add(owner, fields: [(0, half - 1 + owner % 2 * half)])
+  }
+
+  for owner in [size, size + 2] { groups.equate(owner, owner + 1) }
+  for round in 0..10_000 {
+    owner = size + round % 2 * 2
+    verify(groups.take_back(:equal(owner, owner + 1)) == [[owner, owner + 1]])
+    groups.equate(owner, owner + 1)
+  }
+
+  groups.take_back(:equal(size, size + 1))
+  verify(groups.take_back(:equal(size + 2, size + 3)).size == half + 1)
+}
+
+fn unfold_two_loops() {
+  half = size / 2
+  var groups = Numbered.new()
+  add_chain(edit groups, 0, half, none)
+  add_chain(edit groups, half, half + 1, none)
+  groups.link(0, 0, half - 1)
+  groups.link(half, 0, size)
+  groups.equate(0, half)
+  verify(groups.take_back(:equal(0, half))[0].size == size + 1)
+}
+
+fn give_a_thousand_reasons() {
+  var groups = matched_records(has_cities: false)
+  add_chain(edit groups, 2 * size, 500, 1)
+  add_chain(edit groups, 3 * size, 500, 2)
+  verify(reason_count(groups.why(:equal(2 * size + 499, 3 * size + 499))) == -1000)
+  for node in 0..=1000 { groups.add(4 * size + node) }
+  for node in 0..1000 { groups.equate(4 * size + node, 4 * size + node + 1) }
+  verify(reason_count(groups.why(:equal(4 * size, 4 * size + 1000))) == 1000)
+}
+
+// This has to fit in a megabyte, so it can't leak even a few bytes in each round.
+fn make_and_take_back() {
+  var groups = Numbered.new()
+  for node in 0..4 { groups.add(node, fields: [(0, node / 2)]) }
+  for _ in 0..size / 2 {
+    groups.equate(1, 2)
+    groups.link(2, 0, 3)
+    groups.set_constant(3, 7)
+    groups.take_back(:equal(1, 2))
+    groups.take_back(:link(2, 0, 3))
+    groups.take_back(:constant(3, 7))
+  }
+
+  verify(groups.group_count() == 4)
+}
+
+fn timed<E>(name: Str, run: concurrent fn() fails E, memory: Int = most_memory) {
   start = Clock.monotonic()
-  tasks.isolated(limits, () => {
+  tasks.isolated(tasks.Limits { cpu: :total(most_time), memory }, () => {
     run() catch _ { panic("a call was refused") }
   })
 
@@ -217,4 +343,12 @@ fn main() {
   timed("clash after growing, absorbed", () => clash_after_growing(duplicates: 5))
   timed("look up small groups", look_up_small_groups)
   timed("merge duplicate records", merge_duplicate_records)
+  timed("repeat declarations", repeat_declarations)
+  timed("revise matches", () => revise_matches(has_cities: false))
+  timed("revise matches that share cities", () => revise_matches(has_cities: true))
+  timed("split two cities", split_two_cities)
+  timed("keep merged chains", keep_merged_chains)
+  timed("unfold two loops", unfold_two_loops)
+  timed("give a thousand reasons", give_a_thousand_reasons)
+  timed("make and take back", make_and_take_back, memory: 1 << 20)
 }
