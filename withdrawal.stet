@@ -114,11 +114,10 @@ fn History.holds_at(self, forest: Forest, tie: Basis, rank: Rank) -> Bool {
 // Joins the ends of a tie that holds.
 fn History.rejoin(edit self, edit forest: Forest, tie: Basis) {
   ((a, b), (owner, other_owner)) = (@ledger.ends(tie), @ledger.owners(tie))
+  floor = @causes.least_rank(forest, owner, other_owner)
   var steps = List<Step>()
   _ = forest.unite(a, b, tie, edit steps) catch _ { panic("dissolved groups have no constants") }
-  for step in steps {
-    @causes.record(step, @causes.least_rank(forest, owner, other_owner))
-  }
+  for step in steps { @causes.record(step, floor) }
 }
 
 fn History.replay(edit self, edit forest: Forest, id: Id) {
