@@ -19,6 +19,8 @@ pub type Causes { of_nodes: List<Cause> = [] }
 
 const uncaused = Cause { basis: Basis { first: no_id, partner: no_id }, rank: 0, weight: 1 }
 
+pub spec fn Causes.node_count(self) -> Int { @of_nodes.size }
+
 pub fn Causes.new() -> Causes { Causes {} }
 
 pub fn Causes.add_node(edit self) { @of_nodes.push(uncaused) }

@@ -8,6 +8,7 @@ part terms, proofs/congruence
 import ./declarations
 import ./forest { Basis, Field, Forest, Node, Pair, Step, Target, Value }
 import ./history { History }
+import ./ledger { out_of_room }
 import ./reasons
 
 // Nodes with keys of type K, fields named by F and constants of type V, in groups that are known
@@ -20,9 +21,10 @@ pub type Groups<K: Key + Copy + Owned, F: Key + Copy + Owned, V: Key + Copy + Ow
   forest: Forest,
   history: History,
 }
-  claim @keys.size == @forest.size()
+  claim @keys.size == @forest.size() and @keys.size == @history.ledger.node_count()
   // Every number that's in use has a name, so a new name never gets another's fields or constant.
   claim @forest.has_fields_below(@field_names.size) and @forest.has_values_below(@values.size)
+  claim @history.ledger.has_numbers_below(@field_names.size, @values.size)
 
 // A further merge that a declaration caused. `left` and `right` were in different groups, and
 // `field` had come to point at both. `cause` is the position of the earlier merge in the same list
@@ -114,7 +116,7 @@ pub fn Groups.new() -> Groups<K, F, V> {
 // Use `link` to point at a later one.
 pub fn Groups.add(edit self, take key: K, constant: V? = none, fields: [(F, K)] = [])
     fails DuplicateKey<K> | DuplicateField<F> | UnknownKey<K> {
-  claim never panics
+  claim never panics except [out_of_room]
   claim terminates
   claim succeeds == (not (old self).has(old key) and (old self).are_valid_fields(old key, fields))
   claim if fails { identical(self, old self) }
@@ -138,6 +140,13 @@ pub fn Groups.add(edit self, take key: K, constant: V? = none, fields: [(F, K)] 
 
   claim if succeeds { @leaves_alone(old self) }
 
+  // Its constant and its fields are now in force, as is all that was.
+  claim if succeeds {
+    every other: declarations.Declaration {
+      @history.ledger.has(other) == ((old @history).ledger.has(other) or @describes(other, added))
+    }
+  }
+
   if @keys.has(key) { fail DuplicateKey { key } }
   if first_repeat(fields) is some(field) { fail DuplicateField { field } }
   nodes = fields.map(((_, target)) => if target == key { Node(@keys.size) } else { @node(target) })
@@ -146,12 +155,22 @@ pub fn Groups.add(edit self, take key: K, constant: V? = none, fields: [(F, K)] 
   value = constant.map(given => Value(number_for(@values, given)))
   @history.add_node(node, value)
 
+  spec started = @history.ledger
   var targets = Map<Field, Target>()
   targets.reserve(fields.size)
   for at, (name, _) in fields {
     invariant @field_names.size >= old @field_names.size
     invariant every field, _ in targets { field < @field_names.size }
     invariant extends(@field_names, old @field_names)
+    invariant @history.ledger.node_count() == node + 1
+    invariant every other: declarations.Declaration {
+      @history.ledger.has(other)
+        == (started.has(other)
+          or (other is :link(owner, field, target)
+            and owner == node
+            and targets.get(field)?.node == target))
+    }
+
     invariant every done in 0..at {
       @field_names.position(fields[done].0) is some(number)
         and targets.get(Field(number))?.node == nodes[done]
@@ -174,7 +193,7 @@ pub fn Groups.add(edit self, take key: K, constant: V? = none, fields: [(F, K)] 
 // Declares that two nodes are the same. Returns the further merges that this caused, nearest first.
 pub fn Groups.equate(edit self, a: K, b: K) -> ignorable List<Merge<K, F>>
     fails Clash<K, F, V> | UnknownKey<K> {
-  claim never panics
+  claim never panics except [out_of_room]
   claim terminates
   claim fails UnknownKey == not (@has(a) and @has(b))
   claim if fails UnknownKey(unknown) { @is_missing(unknown, [a, b]) }
@@ -194,6 +213,7 @@ pub fn Groups.equate(edit self, a: K, b: K) -> ignorable List<Merge<K, F>>
 
   claim if succeeds { @unites(a, b) and @includes(old self) }
   claim if succeeds { @lists_merges(old self, a, b, result) }
+  claim if succeeds { @has_put_in_force(old self, :equal(a, b)) }
 
   // However the declaration were met, a clash's path would lead to both of its constants.
   claim if fails Clash(clash) {
@@ -220,7 +240,7 @@ pub fn Groups.equate(edit self, a: K, b: K) -> ignorable List<Merge<K, F>>
 // the merges that this caused, nearest first.
 pub fn Groups.link(edit self, key: K, field: F, target: K) -> ignorable List<Merge<K, F>>
     fails Clash<K, F, V> | UnknownKey<K> {
-  claim never panics
+  claim never panics except [out_of_room]
   claim terminates
   claim fails UnknownKey == not (@has(key) and @has(target))
   claim if fails UnknownKey(unknown) { @is_missing(unknown, [key, target]) }
@@ -250,6 +270,7 @@ pub fn Groups.link(edit self, key: K, field: F, target: K) -> ignorable List<Mer
   }
 
   claim if succeeds { @lists_merges(old self, key, none, result) }
+  claim if succeeds { @has_put_in_force(old self, :link(key, field, target)) }
   claim if fails Clash(clash) {
     (old self).has_both(clash) and every world: Forest {
       if world.has_shape_of(old @forest)
@@ -274,7 +295,7 @@ pub fn Groups.link(edit self, key: K, field: F, target: K) -> ignorable List<Mer
 
 // Declares a node's constant. It's refused if the node's group has a different one.
 pub fn Groups.set_constant(edit self, key: K, take value: V) fails Clash<K, F, V> | UnknownKey<K> {
-  claim never panics
+  claim never panics except [out_of_room]
   claim terminates
   claim fails UnknownKey == not @has(key)
   claim if fails UnknownKey(unknown) { unknown.key == key }
@@ -299,6 +320,8 @@ pub fn Groups.set_constant(edit self, key: K, take value: V) fails Clash<K, F, V
   claim if succeeds {
     @has_constant(@node_of(key), old value) and @includes(old self)
   }
+
+  claim if succeeds { @has_put_in_force(old self, :constant(key, old value)) }
 
   // A clash sets the group's constant against the one that was declared.
   claim if fails Clash(clash) {
@@ -328,6 +351,16 @@ pub fn Groups.set_constant(edit self, key: K, take value: V) fails Clash<K, F, V
 
 // Says whether a declaration follows already or would be refused, and why, without making it.
 pub fn Groups.why(self, declaration: Declaration<K, F, V>) -> Answer<K, F, V> fails UnknownKey<K> {
+  claim fails == not @has_keys_of(declaration)
+  claim if fails UnknownKey(unknown) { @is_missing(unknown, keys_of(declaration)) }
+  claim if succeeds {
+    (result is :follows(_)) == declarations.holds(@forest, @in_numbers(declaration))
+  }
+
+  claim if succeeds {
+    every reason in result.reasons() { @history.ledger.has_as_given(@in_numbers(reason)) }
+  }
+
   (verdict, found) = reasons.why(@forest, @history, @numbered(declaration)) else return :neither
   named = found.map(reason => @named(reason))
   match verdict {
@@ -340,6 +373,19 @@ pub fn Groups.why(self, declaration: Declaration<K, F, V>) -> Answer<K, F, V> fa
 // parts of each group that came apart. Groups and parts are in the order that those were added.
 pub fn Groups.take_back(edit self, declaration: Declaration<K, F, V>) -> ignorable List<List<K>>
     fails NotInForce<K, F, V> | UnknownKey<K> {
+  claim fails UnknownKey == not @has_keys_of(declaration)
+  claim if fails UnknownKey(unknown) { @is_missing(unknown, keys_of(declaration)) }
+  claim succeeds == (old self).is_in_force(declaration)
+  claim if fails NotInForce(missing) { identical(missing.declaration, declaration) }
+  claim if fails { identical(self, old self) }
+
+  // The nodes stay, no other declaration goes, and none is made.
+  claim identical(self, Groups { ..old self, forest: @forest, history: @history })
+  claim every other: declarations.Declaration {
+    declarations.are_alike(other, @in_numbers(declaration))
+      or @history.ledger.has(other) == (old @history).ledger.has(other)
+  }
+
   id = @history.ledger.find(@numbered(declaration)) else fail NotInForce { declaration }
   splits = @history.take_back(edit @forest, id)
   splits.map(leaders => leaders.map(leader => @key(leader)))
@@ -514,6 +560,8 @@ fn Groups.numbered(self, declaration: Declaration<K, F, V>) -> declarations.Decl
 }
 
 fn Groups.named(self, declaration: declarations.Declaration) -> Declaration<K, F, V> {
+  claim @in_numbers(result) == declaration
+
   match declaration {
     :equal(a, b) => :equal(@key(a), @key(b))
     :link(node, field, target) => :link(@key(node), @field_name(field), @key(target))
@@ -526,7 +574,9 @@ fn Groups.named_constant(self, constant: forest.Constant) -> Constant<K, V> {
 }
 
 fn Groups.named_clash(self, clash: forest.Clash) -> Clash<K, F, V> {
+  proved require @can_name_clash(clash)
   claim @numbered_clash(result) == clash
+  claim never panics
 
   Clash {
     path: clash.path.map(field => @field_name(field)),
@@ -536,7 +586,9 @@ fn Groups.named_clash(self, clash: forest.Clash) -> Clash<K, F, V> {
 }
 
 fn Groups.named_merges(self, pairs: [Pair]) -> List<Merge<K, F>> {
+  proved require @can_name_merges(pairs)
   claim result.map(merge => @numbered_merge(merge)) == pairs
+  claim never panics
 
   pairs.map(pair => @named_merge(pair))
 }

@@ -17,6 +17,13 @@ pub fn Declaration.subject(self) -> Node {
   }
 }
 
+pub fn Declaration.nodes(self) -> [Node; 2] {
+  match self {
+    :equal(a, b) | :link(a, _, b) => [a, b]
+    :constant(node, _) => [node, node]
+  }
+}
+
 // Returns the two nodes that the declarations of a basis make the same.
 pub fn Declaration.pair_with(self, partner: Declaration) -> (Node, Node) {
   match (self, partner) {
@@ -69,6 +76,17 @@ pub fn declare(edit groups: Forest, declaration: Declaration, id: Id) -> List<St
     fails forest.Clash {
   proved require names_known_nodes(groups, declaration)
   claim groups.size() == (old groups).size()
+  claim if succeeds { forest.are_within(result, groups.size()) }
+  claim every field_count: Size {
+    every value_count: Size {
+      if succeeds
+          and (old groups).has_numbers_below(field_count, value_count)
+          and has_numbers_below(declaration, field_count, value_count) {
+        groups.has_numbers_below(field_count, value_count)
+      }
+    }
+  }
+
   claim every world: Forest {
     (succeeds and world.includes(groups))
       == (world.includes(old groups) and holds(world, declaration))
@@ -97,8 +115,29 @@ pub spec fn all_hold(world: Forest, declarations: [Declaration]) -> Bool {
 }
 
 pub spec fn names_known_nodes(groups: Forest, declaration: Declaration) -> Bool {
+  has_nodes_below(declaration, groups.size())
+}
+
+pub spec fn has_nodes_below(declaration: Declaration, limit: Int) -> Bool {
   match declaration {
-    :equal(a, b) | :link(a, _, b) => a < groups.size() and b < groups.size()
-    :constant(node, _) => node < groups.size()
+    :equal(a, b) | :link(a, _, b) => a < limit and b < limit
+    :constant(node, _) => node < limit
   }
+}
+
+pub spec fn has_numbers_below(
+  declaration: Declaration,
+  field_count: Int,
+  value_count: Int,
+) -> Bool {
+  match declaration {
+    :equal(_, _) => true
+    :link(_, field, _) => field < field_count
+    :constant(_, value) => value < value_count
+  }
+}
+
+// Whether two declarations are one, since a pair is the same either way round.
+pub spec fn are_alike(one: Declaration, other: Declaration) -> Bool {
+  one == other or (one is :equal(a, b) and other == :equal(b, a))
 }

@@ -86,7 +86,7 @@ pub type Forest {
   roots: ProofOnly<List<Node>> = proof_only([]),
   places: ProofOnly<Places> = proof_only(Places { steps: [] }),
 }
-  claim @parents.size == @roots.size and @groups.size == @roots.size
+  claim @parents.size == @roots.size and @groups.size == @roots.size and @roots.size <= 1 << 32
   claim @next_members.size == @roots.size and @places.steps.size == @roots.size
   // Each circle goes through every member of one group, and nothing else.
   claim are_circles(@next_members, @roots, @places.steps)
@@ -190,6 +190,7 @@ pub fn Forest.constant(self, node: Node) -> Constant? { @groups[@root(node)].con
 pub fn Forest.members(self, node: Node) -> List<Node> {
   claim every member: Node { result.has(member) == @unites(member, node) }
   claim every at in 1..result.size { result[at - 1] < result[at] }
+  claim result.all_distinct(member => member)
   claim terminates
 
   var members: List<Node> = [node], at = @next_members[node]
@@ -218,6 +219,7 @@ pub fn Forest.equate(
 ) -> List<Pair> fails Clash {
   proved require declared.cause is none and @explains(declared, origin, [])
   proved require declared.right < @roots.size
+  proved require steps.size == 1 and are_within(steps, @size())
 
   // It makes every merge that the declaration forces, and no others. It's refused only if there's
   // no way to meet it, and then it changes nothing.
@@ -250,7 +252,7 @@ pub fn Forest.equate(
     every field in clash.path { (old self).covers(field) }
   }
 
-  claim @roots.size == old @roots.size
+  claim @roots.size == old @roots.size and are_within(steps, @size())
   claim never panics
   claim terminates
 
@@ -259,6 +261,7 @@ pub fn Forest.equate(
   while agenda.next < agenda.pending.size {
     invariant goal.is_on_track(self, agenda) and were_made(goal.start, joins, self)
     invariant goal.start.covers_all(agenda.pending) and goal.start.covers_all(agenda.merges)
+    invariant steps.size == agenda.pending.size and are_within(steps, goal.start.size())
     decreases (@group_count, agenda.pending.size - agenda.next)
 
     spec before = self
@@ -309,7 +312,7 @@ pub fn Forest.equate(
 }
 
 // Equates two nodes, for a reason that the caller knows.
-pub fn Forest.unite(
+pub inline fn Forest.unite(
   edit self,
   left: Node,
   right: Node,
@@ -331,7 +334,7 @@ pub fn Forest.link(
   id: Id,
   edit steps: List<Step>,
 ) -> List<Pair> fails Clash {
-  proved require node < @roots.size and target < @roots.size
+  proved require node < @roots.size and target < @roots.size and steps.is_empty()
   claim every world: Forest {
     (succeeds and world.includes(self))
       == (world.includes(old self) and world.points(node, field, target))
@@ -356,7 +359,7 @@ pub fn Forest.link(
     every step in clash.path { (old self).covers(step) }
   }
 
-  claim @roots.size == old @roots.size
+  claim @roots.size == old @roots.size and are_within(steps, @size())
   claim never panics
   claim terminates
 
@@ -373,6 +376,8 @@ pub fn Forest.link(
 
 // Gives a node's group a constant, unless it has one already.
 pub fn Forest.set_constant(edit self, node: Node, value: Value) fails Clash {
+  proved require node < @roots.size
+  claim never panics
   claim every world: Forest {
     (succeeds and world.includes(self))
       == (world.includes(old self) and world.value_of(node) == value)
@@ -392,14 +397,53 @@ pub fn Forest.set_constant(edit self, node: Node, value: Value) fails Clash {
 
 // Leaves each member of a node's group in a group of its own, with no fields and no constant.
 pub fn Forest.dissolve(edit self, node: Node) {
+  proved require node < @size()
+  claim @size() == (old self).size() and @has_numbers_of(old self, none)
+
+  spec before = self
   members = @members(node)
-  for member in members {
+  prove members.has(node)
+  for at, member in members {
+    invariant @parents.size == before.size()
+      and @next_members.size == before.size()
+      and @groups.size == before.size()
+    invariant every other in 0..before.size() {
+      if members[..at].any(done => done == other) {
+        @parents[other] == other and @next_members[other] == other and @groups[other].is_bare(other)
+      } else {
+        @parents[other] == before.parents[other]
+          and @next_members[other] == before.next_members[other]
+          and identical(@groups[other], before.groups[other])
+      }
+    }
+
+    invariant root_count(@parents)
+      == before.group_count + at - if members[..at].has(before.roots[node]) { 1 } else { 0 }
+
+    proof one_root_more(@parents, member)
     @parents[member] = member
     @next_members[member] = member
     @groups[member] = Group { weight: 1, oldest: member }
   }
 
   @group_count += members.size - 1
+  @roots = proof_only(before.scattered_roots(node))
+  @places = proof_only(before.scattered_places(node))
+  proof scattering_keeps_sizes(before.roots, @roots, before.roots[node])
+  proof scattering_keeps_circles(before, node, @next_members)
+  prove every other, root in before.roots {
+    if root == before.roots[node] {
+      @roots[other] == other and @parents[other] == other and @groups[other].is_bare(other)
+    } else {
+      @roots[other] == root
+        and @parents[other] == before.parents[other]
+        and identical(@groups[other], before.groups[other])
+    }
+  }
+
+  prove every root in @roots { @groups[root].weight == size_of_group(@roots, root) } by {
+    only_roots_have_members(before.roots, root)
+  }
 }
 
 // Returns the fields that led from the declaration to a pair.
@@ -454,6 +498,9 @@ fn pair_targets(
   claim (old pending).is_prefix_of(pending)
   claim are_shared_fields(pending[old pending.size..], lefts, rights)
   claim every pair in pending[old pending.size..] { pair.cause == meeting.cause }
+  claim (old steps).is_prefix_of(steps)
+    and steps.size - old steps.size == pending.size - old pending.size
+  claim every step in steps[old steps.size..] { step.comes_from(lefts, meeting) }
 
   cause = meeting.cause
   pending.reserve(min(lefts.size, rights.size))
@@ -461,6 +508,8 @@ fn pair_targets(
   if lefts.size <= rights.size {
     for field, left in lefts {
       invariant every pair in pending[old pending.size..] { pair.is_shared_by(lefts, rights) }
+      invariant steps.size - old steps.size == pending.size - old pending.size
+      invariant every step in steps[old steps.size..] { step.comes_from(lefts, meeting) }
       invariant every done: Field {
         if lefts.has(done) and rights.has(done) and not _rest.has(done) {
           has_field(pending[old pending.size..], done)
@@ -475,6 +524,8 @@ fn pair_targets(
   } else {
     for field, right in rights {
       invariant every pair in pending[old pending.size..] { pair.is_shared_by(lefts, rights) }
+      invariant steps.size - old steps.size == pending.size - old pending.size
+      invariant every step in steps[old steps.size..] { step.comes_from(lefts, meeting) }
       invariant every done: Field {
         if lefts.has(done) and rights.has(done) and not _rest.has(done) {
           has_field(pending[old pending.size..], done)

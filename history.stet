@@ -3,12 +3,13 @@
 part withdrawal
 
 import ./causes { Causes, Join, Rank }
-import ./declarations { Declaration, declare }
-import ./forest { Basis, Field, Forest, Node, Step, Value }
+import ./declarations { Declaration, declare, has_nodes_below }
+import ./forest { Basis, Field, Forest, Node, Step, Value, are_within }
 import ./ledger { Id, Ledger }
 import ./ties { Ties }
 
 pub type History { pub readonly ledger: Ledger, pub readonly causes: Causes, ties: Ties }
+  claim @causes.node_count() == @ledger.node_count() and @ties.node_count() == @ledger.node_count()
 
 pub fn History.new() -> History {
   History { ledger: Ledger.new(), causes: Causes.new(), ties: Ties.new() }
@@ -16,6 +17,8 @@ pub fn History.new() -> History {
 
 // Records a new node, with its constant. Its fields come next.
 pub fn History.add_node(edit self, node: Node, constant: Value?) {
+  proved require node == @ledger.node_count()
+
   @ledger.add_node()
   @causes.add_node()
   @ties.add_node()
@@ -23,6 +26,8 @@ pub fn History.add_node(edit self, node: Node, constant: Value?) {
 }
 
 pub fn History.add_field(edit self, node: Node, field: Field, target: Node) -> Id {
+  proved require node < @ledger.node_count() and target < @ledger.node_count()
+
   @ledger.add(:link(node, field, target))
 }
 
@@ -31,13 +36,26 @@ pub fn History.next_id(self) -> Id { @ledger.next_id() }
 
 // Records a declaration that the forest has accepted, and the steps that it took.
 pub fn History.record(edit self, declaration: Declaration, steps: [Step]) {
+  proved require has_nodes_below(declaration, @ledger.node_count())
+    and are_within(steps, @ledger.node_count())
+  claim @ledger.has_gained(old @ledger, declaration)
+    and @ledger.node_count() == (old @ledger).node_count()
+  claim never panics except [ledger.out_of_room]
+  claim terminates
+
   if may_be_repeat(declaration, steps) and @ledger.is_repeat(declaration) { return }
   @ledger.add(declaration)
   @record_steps(steps)
 }
 
 fn History.record_steps(edit self, steps: [Step]) {
+  proved require are_within(steps, @ledger.node_count())
+  claim identical(@ledger, old @ledger)
+
   for step in steps {
+    invariant @causes.node_count() == @ledger.node_count()
+      and @ties.node_count() == @ledger.node_count()
+
     @causes.record(step)
     @ties.record(step)
   }

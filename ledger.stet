@@ -1,6 +1,8 @@
 // The declarations in force, as they were given, and how old each is.
 
-import ./declarations { Declaration }
+part proofs/ledger
+
+import ./declarations { Declaration, are_alike, has_nodes_below }
 import ./forest { Basis, Node }
 
 // A declaration's place in the ledger. Another may get it once this one is taken back.
@@ -29,6 +31,25 @@ pub type Ledger {
   reuse_count: Int = 0,
   // The long chains that have been searched for a repeat. If an entry is here, so are older ones.
   index: Set<Declaration> = Set(),
+  turns: ProofOnly<Turns> = proof_only(Turns { of_ids: [], count: 0 }),
+}
+  claim @entries.size <= no_id and @newest.size % 2 == 0
+  claim every id in 0..@entries.size {
+    @at(id) is not some(found) or has_nodes_below(found, @node_count())
+  }
+  claim @has_sound_chains() and @has_whole_chains()
+  claim @free_ids.all_distinct(id => id)
+    and every id in @free_ids { id < @entries.size and @at(id) is none }
+  claim every declaration in @index { declaration.sorted() == declaration and @has(declaration) }
+
+// Compares all that's stored. Without this, the proof-only field would leave tests with no `==`.
+Ledger is Equal {
+  fn equals(self, other: Ledger) -> Bool {
+    (@entries, @newest, @free_ids, @reuse_count)
+        == (other.entries, other.newest, other.free_ids, other.reuse_count)
+      and @late_ages == other.late_ages
+      and @index == other.index
+  }
 }
 
 fn chain_of(declaration: Declaration) -> Size {
@@ -41,7 +62,11 @@ fn chain_of(declaration: Declaration) -> Size {
 
 pub fn Ledger.new() -> Ledger { Ledger {} }
 
-pub fn Ledger.add_node(edit self) { @newest.grow_by(2, no_id) }
+pub fn Ledger.add_node(edit self) {
+  claim @node_count() == (old self).node_count() + 1 and identical(@entries, old @entries)
+
+  @newest.grow_by(2, no_id)
+}
 
 // Returns the id that the next declaration will get.
 pub fn Ledger.next_id(self) -> Id {
@@ -52,6 +77,13 @@ pub fn Ledger.next_id(self) -> Id {
 
 // Puts a declaration in force, as the newest. It mustn't be in force already.
 pub fn Ledger.add(edit self, declaration: Declaration) -> ignorable Id {
+  proved require has_nodes_below(declaration, @node_count())
+  claim (old self).at(result) is none
+    and @at(result) == declaration
+    and @differs_only_at(old self, result)
+  claim @has_gained(old self, declaration)
+  claim never panics except [out_of_room]
+
   id = @next_id()
   entry = Entry { declaration, older: replace(edit @newest[chain_of(declaration)], id) }
   if @free_ids.pop() is none {
@@ -62,17 +94,29 @@ pub fn Ledger.add(edit self, declaration: Declaration) -> ignorable Id {
     @late_ages[id] = (@entries.size - 1, @reuse_count)
   }
 
+  @turns = proof_only(@turns.with_newest(id))
   id
 }
 
 pub fn Ledger.remove(edit self, id: Id) {
+  claim @at(id) is none and @differs_only_at(old self, id)
+
   declaration = @get(id)
   older = @entries[id].older
   var at = @newest[chain_of(declaration)]
   if at == id {
     @newest[chain_of(declaration)] = older
   } else {
-    while @entries[at].older != id { at = @entries[at].older }
+    while @entries[at].older != id {
+      invariant at == no_id or @is_in_chain(at, chain_of(declaration))
+
+      at = @entries[at].older
+    }
+
+    prove every other in 0..@entries.size {
+      other == at or @at(other) is none or @entries[other].older != id
+    }
+
     @entries[at].older = older
   }
 
@@ -99,8 +143,16 @@ pub fn Ledger.age(self, id: Id) -> Age { @late_ages.get(id) else (Int(id), 0) }
 
 // Returns a declaration's id, if it's in force. This may go through all of one node's declarations.
 pub fn Ledger.find(self, declaration: Declaration) -> Id? {
+  claim (result is not none) == @has(declaration)
+  claim if result is some(id) { @at(id) is some(found) and are_alike(found, declaration) }
+
   var at = @newest[chain_of(declaration)]
   while at != no_id {
+    invariant at == no_id or @is_in_chain(at, chain_of(declaration))
+    invariant every id in 0..@entries.size {
+      if @at(id) is some(found) and are_alike(found, declaration) { @comes_by(at, id) }
+    }
+
     if @get(at).sorted() == declaration.sorted() { return at }
     at = @entries[at].older
   }
@@ -110,16 +162,31 @@ pub fn Ledger.find(self, declaration: Declaration) -> Id? {
 
 // Says whether a declaration is in force. Each entry of a long chain is only ever visited once.
 pub fn Ledger.is_repeat(edit self, declaration: Declaration) -> Bool {
+  proved require has_nodes_below(declaration, @node_count())
+  claim if result { @has(declaration) }
+  claim identical(self, Ledger { ..old self, index: @index })
+  claim never panics
+  claim terminates
+
   newest = @newest[chain_of(declaration)]
   var at = newest
   for _ in 0..longest_scan {
+    invariant at == no_id or @at(at) is not none
+
     if at == no_id { return false }
     if @get(at).sorted() == declaration.sorted() { return true }
     at = @entries[at].older
   }
 
   at = newest
-  while at != no_id and @index.add(@get(at).sorted()) { at = @entries[at].older }
+  while at != no_id and @index.add(@get(at).sorted()) {
+    invariant at == no_id or @at(at) is not none
+    invariant every indexed in @index { indexed.sorted() == indexed and @has(indexed) }
+    decreases if at == no_id { 0 } else { (@turns.of_ids.get(at) else 0) + 1 }
+
+    at = @entries[at].older
+  }
+
   @index.has(declaration.sorted())
 }
 

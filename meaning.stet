@@ -91,6 +91,10 @@ pub spec fn Forest.has_values_below(self, limit: Int) -> Bool {
   every node in 0..@size() { @value_of(node) is not some(value) or value < limit }
 }
 
+pub spec fn Forest.has_numbers_below(self, field_count: Int, value_count: Int) -> Bool {
+  @has_fields_below(field_count) and @has_values_below(value_count)
+}
+
 // Whether a field's number is no higher than one that's in use, so that it has a name too.
 pub spec fn Forest.covers(self, field: Field) -> Bool { not @has_fields_below(field) }
 

@@ -1,7 +1,7 @@
 // Finds the declarations that make another follow, or get it refused.
 
 import ./causes { last_join }
-import ./declarations { Declaration }
+import ./declarations { Declaration, holds }
 import ./forest { Basis, Constant, Forest, Node }
 import ./history { History }
 import ./ledger { Id, Ledger, no_id }
@@ -23,6 +23,11 @@ pub fn why(
   history: History,
   question: Declaration,
 ) -> (Verdict, List<Declaration>)? {
+  claim (result is some((:follows, _))) == holds(forest, question)
+  claim if result is some((_, reasons)) {
+    every reason in reasons { history.ledger.has_as_given(reason) }
+  }
+
   ledger = history.ledger
   var trial = Trial.new(forest, history.causes), evidence = Evidence { ledger, question }
   verdict = try evidence.judge(forest, edit trial)
@@ -35,6 +40,8 @@ pub fn why(
 
 // Decides the question, and cites what the verdict directly rests on.
 fn Evidence.judge(edit self, forest: Forest, edit trial: Trial) -> Verdict? {
+  claim (result == :follows) == holds(forest, old @question)
+
   pair = match @question {
     :equal(a, b) => Pair { left: a, right: b, basis: Basis { first: no_id, partner: no_id } }
     :link(node, field, target) => {

@@ -167,3 +167,59 @@ spec fn Groups.has_both(self, clash: Clash<K, F, V>) -> Bool {
 spec fn Groups.leads_to_both(self, world: Forest, start: K, clash: Clash<K, F, V>) -> Bool {
   world.leads_to_both(Node(number_of(@keys, start)), @numbered_clash(clash))
 }
+
+spec fn keys_of<K: Owned + Copy, F: Owned + Copy, V: Owned + Copy>(
+  declaration: Declaration<K, F, V>,
+) -> [K] {
+  match declaration {
+    :equal(a, b) | :link(a, _, b) => [a, b]
+    :constant(key, _) => [key]
+  }
+}
+
+spec fn Groups.has_keys_of(self, declaration: Declaration<K, F, V>) -> Bool {
+  every key in keys_of(declaration) { @node_of(key) >= 0 }
+}
+
+// A declaration in the forest's numbers. An unknown key, name or value gets one that nothing has.
+spec fn Groups.in_numbers(self, declaration: Declaration<K, F, V>) -> declarations.Declaration {
+  match declaration {
+    :equal(a, b) => :equal(Node(number_of(@keys, a)), Node(number_of(@keys, b)))
+    :link(key, field, target) => :link(
+      Node(number_of(@keys, key)),
+      Field(number_of(@field_names, field)),
+      Node(number_of(@keys, target)),
+    )
+    :constant(key, value) =>
+      :constant(Node(number_of(@keys, key)), Value(number_of(@values, value)))
+  }
+}
+
+spec fn Groups.is_in_force(self, declaration: Declaration<K, F, V>) -> Bool {
+  @history.ledger.has(@in_numbers(declaration))
+}
+
+// Whether the declarations in force are those of `before` and this one.
+spec fn Groups.has_put_in_force(
+  self,
+  before: Groups<K, F, V>,
+  declaration: Declaration<K, F, V>,
+) -> Bool {
+  @history.ledger.has_gained(before.history.ledger, @in_numbers(declaration))
+}
+
+// Whether a declaration gives a new node its constant, or one of its fields.
+spec fn Groups.describes(self, declaration: declarations.Declaration, node: Int) -> Bool {
+  match declaration {
+    :equal(_, _) => false
+    :link(owner, field, target) => owner == node and @forest.target_of(node, field) == target
+    :constant(holder, value) => holder == node and @forest.value_of(node) == value
+  }
+}
+
+spec fn Answer.reasons(self) -> [Declaration<K, F, V>] {
+  match self {
+    :follows(given) | :refused(given) => given
+    :neither => []
+  }
+}

@@ -19,6 +19,8 @@ pub type Ties {
   bundles: Map<Node, Map<Node, Set<Id>>> = Map(),
 }
 
+pub spec fn Ties.node_count(self) -> Int { @first_loose.size }
+
 pub fn Ties.new() -> Ties { Ties {} }
 
 pub fn Ties.add_node(edit self) { @first_loose.push(no_id) }

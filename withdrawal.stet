@@ -18,17 +18,36 @@ type Withdrawal {
 
 // Returns the leaders of the parts of each group that came apart.
 pub fn History.take_back(edit self, edit forest: Forest, id: Id) -> List<List<Node>> {
+  proved require forest.size() == @ledger.node_count()
+  claim (old self).keeps_numbers(old forest, forest)
+  claim @ledger.at(id) is none and @ledger.differs_only_at(old @ledger, id)
+
   var work = Withdrawal { id }
   if not @is_idle_pair(forest, id) { @dissolve(edit forest, edit work, @ledger.get(id).subject()) }
-  while work.doubts.pop(ranks_lower) is some(join) { @settle(edit forest, edit work, join) }
+  while work.doubts.pop(ranks_lower) is some(join) {
+    invariant identical(@ledger, old @ledger) and @keeps_numbers(old forest, forest)
+
+    @settle(edit forest, edit work, join)
+  }
 
   // The ties that are left all come from groups that stayed whole.
   for node in work.members { @ties.bundle(node, forest, @ledger) }
   for node in work.members {
-    for tie in @ties.starting_at(node) { @rejoin(edit forest, tie) }
+    invariant identical(@ledger, old @ledger) and @keeps_numbers(old forest, forest)
+
+    for tie in @ties.starting_at(node) {
+      invariant identical(@ledger, old @ledger) and @keeps_numbers(old forest, forest)
+
+      @rejoin(edit forest, tie)
+    }
   }
 
-  for kept in work.set_aside { @replay(edit forest, kept) }
+  for kept in work.set_aside {
+    invariant identical(@ledger, old @ledger) and @keeps_numbers(old forest, forest)
+
+    @replay(edit forest, kept)
+  }
+
   @ledger.remove(id)
 
   var splits = work.groups.map(members => members.filter(node => forest.oldest(node) == node))
@@ -45,6 +64,9 @@ fn History.is_idle_pair(self, forest: Forest, id: Id) -> Bool {
 // Breaks up a node's group, joins what was declared equal again, and puts in doubt the group's
 // other joins and those that rest on its links.
 fn History.dissolve(edit self, edit forest: Forest, edit work: Withdrawal, node: Node) {
+  proved require forest.size() == @ledger.node_count() and node < forest.size()
+  claim identical(@ledger, old @ledger) and @keeps_numbers(old forest, forest)
+
   members = forest.members(node)
   declared = @ledger.declared_of(members)
   links = declared.filter_map(id => if @ledger.get(id) is :link(_, _, target) {
@@ -77,6 +99,8 @@ fn History.dissolve(edit self, edit forest: Forest, edit work: Withdrawal, node:
   }
 
   for id in declared {
+    invariant identical(@ledger, old @ledger) and @keeps_numbers(old forest, forest)
+
     if id == work.id { continue }
     if @ledger.get(id) is :equal(_, _) { @replay(edit forest, id) } else { work.set_aside.push(id) }
   }
@@ -87,6 +111,9 @@ fn History.dissolve(edit self, edit forest: Forest, edit work: Withdrawal, node:
 
 // Keeps a join if its own tie still holds, or another between the same nodes does.
 fn History.settle(edit self, edit forest: Forest, edit work: Withdrawal, join: Join) {
+  proved require forest.size() == @ledger.node_count()
+  claim identical(@ledger, old @ledger) and @keeps_numbers(old forest, forest)
+
   (own, rank) = (join.cause.basis, join.cause.rank)
   (a, b) = @ledger.ends(own)
   basis: Basis? = if not own.has(work.id) and @holds_at(forest, own, rank) {
@@ -113,6 +140,9 @@ fn History.holds_at(self, forest: Forest, tie: Basis, rank: Rank) -> Bool {
 
 // Joins the ends of a tie that holds.
 fn History.rejoin(edit self, edit forest: Forest, tie: Basis) {
+  proved require forest.size() == @ledger.node_count()
+  claim identical(@ledger, old @ledger) and @keeps_numbers(old forest, forest)
+
   ((a, b), (owner, other_owner)) = (@ledger.ends(tie), @ledger.owners(tie))
   floor = @causes.least_rank(forest, owner, other_owner)
   var steps = List<Step>()
@@ -121,6 +151,9 @@ fn History.rejoin(edit self, edit forest: Forest, tie: Basis) {
 }
 
 fn History.replay(edit self, edit forest: Forest, id: Id) {
+  proved require forest.size() == @ledger.node_count()
+  claim identical(@ledger, old @ledger) and @keeps_numbers(old forest, forest)
+
   steps = declare(edit forest, @ledger.get(id), id) catch _ {
     panic("the declarations in force never clash")
   }
@@ -129,3 +162,15 @@ fn History.replay(edit self, edit forest: Forest, id: Id) {
 }
 
 fn ranks_lower(a: Join, b: Join) -> Bool { a.cause.rank < b.cause.rank }
+
+// Whether a forest has the nodes that it had, and no field or value but its own and the ledger's.
+pub spec fn History.keeps_numbers(self, before: Forest, after: Forest) -> Bool {
+  after.size() == before.size() and every field_count: Size {
+    every value_count: Size {
+      if before.has_numbers_below(field_count, value_count)
+          and @ledger.has_numbers_below(field_count, value_count) {
+        after.has_numbers_below(field_count, value_count)
+      }
+    }
+  }
+}

@@ -71,6 +71,28 @@ proof fn splicing_keeps_circles(
   claim are_circles(nexts, roots, before.spliced_places(kept, absorbed).steps)
 }
 
+// Each member of a dissolved group is a circle by itself.
+spec fn Forest.scattered_places(self, node: Node) -> Places {
+  claim result.steps.size == @size()
+  claim every other, steps in @places.steps {
+    result.steps[other] == if @unites(other, node) { 0 } else { steps }
+  }
+
+  Places {
+    steps: range_list(0, @size())
+      .map(other => if @unites(other, node) { 0 } else { @places.steps[other] }),
+  }
+}
+
+proof fn scattering_keeps_circles(before: Forest, node: Node, nexts: [Node]) {
+  require nexts.size == before.size()
+  require every other, next in before.next_members {
+    nexts[other] == if before.unites(other, node) { other } else { next }
+  }
+
+  claim are_circles(nexts, before.scattered_roots(node), before.scattered_places(node).steps)
+}
+
 // How many steps around their circle it is from one member to another.
 spec fn Forest.steps_between(self, from: Int, to: Int) -> Int {
   steps = (@places.steps.get(from) else 0) - (@places.steps.get(to) else 0)

@@ -54,6 +54,12 @@ spec fn size_of_group(roots: [Node], root: Node) -> Int {
   size_of_group(roots[..roots.size - 1], root) + if last == root { 1 } else { 0 }
 }
 
+proof fn only_roots_have_members(roots: [Node], node: Node) {
+  claim roots.has(node) or size_of_group(roots, node) == 0
+
+  if not roots.is_empty() { only_roots_have_members(roots[..roots.size - 1], node) }
+}
+
 proof fn adding_keeps_sizes(roots: [Node], node: Node) {
   require not roots.has(node)
 
@@ -82,6 +88,38 @@ proof fn sizes_add_up(before: [Node], after: [Node], kept: Node, absorbed: Node)
   }
 }
 
+spec fn Group.is_bare(self, node: Int) -> Bool {
+  @weight == 1 and @oldest == node and @constant is none and @targets.is_empty()
+}
+
+// The roots once a node's group has been dissolved.
+spec fn Forest.scattered_roots(self, node: Node) -> [Node] {
+  claim result.size == @size()
+  claim every other, root in @roots {
+    result[other] == if @unites(other, node) { other } else { root }
+  }
+
+  range_list(0, @size())
+    .map(other => if @unites(other, node) { Node.of(other) else 0 } else { @roots[other] })
+}
+
+proof fn scattering_keeps_sizes(before: [Node], after: [Node], dissolved: Node) {
+  require after.size == before.size
+  require every node, root in before {
+    after[node] == if root == dissolved { node } else { root }
+  }
+
+  claim every root: Node {
+    size_of_group(after, root)
+      == (if root == dissolved { 0 } else { size_of_group(before, root) })
+        + if before.get(root) == dissolved { 1 } else { 0 }
+  }
+
+  if not before.is_empty() {
+    scattering_keeps_sizes(before[..before.size - 1], after[..after.size - 1], dissolved)
+  }
+}
+
 spec fn root_count(parents: [Node]) -> Int {
   last = parents.last() else return 0
   root_count(parents[..parents.size - 1]) + if last == parents.size - 1 { 1 } else { 0 }
@@ -93,6 +131,15 @@ proof fn one_root_fewer(parents: [Node], kept: Node, absorbed: Node) {
   claim root_count(parents.with_item_at(absorbed, kept)) == root_count(parents) - 1
 
   if absorbed < parents.size - 1 { one_root_fewer(parents[..parents.size - 1], kept, absorbed) }
+}
+
+proof fn one_root_more(parents: [Node], node: Node) {
+  require node < parents.size
+
+  claim root_count(parents.with_item_at(node, node))
+    == root_count(parents) + if parents[node] == node { 0 } else { 1 }
+
+  if node < parents.size - 1 { one_root_more(parents[..parents.size - 1], node) }
 }
 
 proof fn roots_are_counted(parents: [Node], count: Int) {
@@ -138,6 +185,21 @@ spec fn are_shared_fields(
 
 spec fn Pair.is_shared_by(self, lefts: Map<Field, Target>, rights: Map<Field, Target>) -> Bool {
   @field is some(field) and lefts.get(field)?.node == @left and rights.get(field)?.node == @right
+}
+
+spec fn Step.comes_from(self, lefts: Map<Field, Target>, meeting: Meeting) -> Bool {
+  @source == meeting.source and @joined is none and any _, target in lefts { target.node == @left }
+}
+
+// Whether the nodes by which steps are recorded all exist.
+pub spec fn are_within(steps: [Step], size: Int) -> Bool {
+  every step in steps { step.is_within(size) }
+}
+
+pub spec fn Step.is_within(self, size: Int) -> Bool {
+  @left < size
+    and (@source is not some(source) or source < size)
+    and (@joined is not some(joined) or (joined.kept < size and joined.absorbed < size))
 }
 
 spec fn has_field(pairs: [Pair], field: Field) -> Bool {
