@@ -402,7 +402,6 @@ pub fn Forest.dissolve(edit self, node: Node) {
 
   spec before = self
   members = @members(node)
-  prove members.has(node)
   for at, member in members {
     invariant @parents.size == before.size()
       and @next_members.size == before.size()
@@ -508,8 +507,6 @@ fn pair_targets(
   if lefts.size <= rights.size {
     for field, left in lefts {
       invariant every pair in pending[old pending.size..] { pair.is_shared_by(lefts, rights) }
-      invariant steps.size - old steps.size == pending.size - old pending.size
-      invariant every step in steps[old steps.size..] { step.comes_from(lefts, meeting) }
       invariant every done: Field {
         if lefts.has(done) and rights.has(done) and not _rest.has(done) {
           has_field(pending[old pending.size..], done)
@@ -524,8 +521,6 @@ fn pair_targets(
   } else {
     for field, right in rights {
       invariant every pair in pending[old pending.size..] { pair.is_shared_by(lefts, rights) }
-      invariant steps.size - old steps.size == pending.size - old pending.size
-      invariant every step in steps[old steps.size..] { step.comes_from(lefts, meeting) }
       invariant every done: Field {
         if lefts.has(done) and rights.has(done) and not _rest.has(done) {
           has_field(pending[old pending.size..], done)

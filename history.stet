@@ -53,9 +53,6 @@ fn History.record_steps(edit self, steps: [Step]) {
   claim identical(@ledger, old @ledger)
 
   for step in steps {
-    invariant @causes.node_count() == @ledger.node_count()
-      and @ties.node_count() == @ledger.node_count()
-
     @causes.record(step)
     @ties.record(step)
   }

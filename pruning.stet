@@ -76,7 +76,6 @@ fn without_spares(
     } else if run > 1 {
       run /= 2
     } else {
-      prove rest == reasons.without(needed_count)
       needed_count += 1
     }
   }

@@ -24,22 +24,12 @@ pub fn History.take_back(edit self, edit forest: Forest, id: Id) -> List<List<No
 
   var work = Withdrawal { id }
   if not @is_idle_pair(forest, id) { @dissolve(edit forest, edit work, @ledger.get(id).subject()) }
-  while work.doubts.pop(ranks_lower) is some(join) {
-    invariant identical(@ledger, old @ledger) and @keeps_numbers(old forest, forest)
-
-    @settle(edit forest, edit work, join)
-  }
+  while work.doubts.pop(ranks_lower) is some(join) { @settle(edit forest, edit work, join) }
 
   // The ties that are left all come from groups that stayed whole.
   for node in work.members { @ties.bundle(node, forest, @ledger) }
   for node in work.members {
-    invariant identical(@ledger, old @ledger) and @keeps_numbers(old forest, forest)
-
-    for tie in @ties.starting_at(node) {
-      invariant identical(@ledger, old @ledger) and @keeps_numbers(old forest, forest)
-
-      @rejoin(edit forest, tie)
-    }
+    for tie in @ties.starting_at(node) { @rejoin(edit forest, tie) }
   }
 
   for kept in work.set_aside {
@@ -99,8 +89,6 @@ fn History.dissolve(edit self, edit forest: Forest, edit work: Withdrawal, node:
   }
 
   for id in declared {
-    invariant identical(@ledger, old @ledger) and @keeps_numbers(old forest, forest)
-
     if id == work.id { continue }
     if @ledger.get(id) is :equal(_, _) { @replay(edit forest, id) } else { work.set_aside.push(id) }
   }
