@@ -17,6 +17,8 @@ pub type Age = (Size, Int)
 // A chain that's longer than this is searched through the index.
 const longest_scan = 16
 
+pub type Glance = found(Id) | missing | unsure
+
 type Entry { declaration: Declaration?, older: Id }
 
 // There's an entry for every field of every node, so this is laid out to be small, and recording a
@@ -160,7 +162,24 @@ pub fn Ledger.find(self, declaration: Declaration) -> Id? {
   none
 }
 
-// Says whether a declaration is in force. Each entry of a long chain is only ever visited once.
+// Looks for a declaration among the newest few of its chain, which is usually all of them.
+pub fn Ledger.glance(self, declaration: Declaration) -> Glance {
+  claim if result is :found(id) { @at(id) is some(found) and are_alike(found, declaration) }
+  claim terminates
+
+  var at = @newest[chain_of(declaration)]
+  for _ in 0..longest_scan {
+    invariant at == no_id or @at(at) is not none
+
+    if at == no_id { return :missing }
+    if @get(at).sorted() == declaration.sorted() { return :found(at) }
+    at = @entries[at].older
+  }
+
+  :unsure
+}
+
+// Says whether a declaration is in force. Each entry of a long chain is only indexed once.
 pub fn Ledger.is_repeat(edit self, declaration: Declaration) -> Bool {
   proved require has_nodes_below(declaration, @node_count())
   claim if result { @has(declaration) }
@@ -168,17 +187,10 @@ pub fn Ledger.is_repeat(edit self, declaration: Declaration) -> Bool {
   claim never panics
   claim terminates
 
-  newest = @newest[chain_of(declaration)]
-  var at = newest
-  for _ in 0..longest_scan {
-    invariant at == no_id or @at(at) is not none
+  glance = @glance(declaration)
+  if glance is not :unsure { return glance is :found(_) }
 
-    if at == no_id { return false }
-    if @get(at).sorted() == declaration.sorted() { return true }
-    at = @entries[at].older
-  }
-
-  at = newest
+  var at = @newest[chain_of(declaration)]
   while at != no_id and @index.add(@get(at).sorted()) {
     invariant at == no_id or @at(at) is not none
     invariant every indexed in @index { indexed.sorted() == indexed and @has(indexed) }

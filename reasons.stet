@@ -56,39 +56,56 @@ fn Evidence.judge(edit self, forest: Forest, edit trial: Trial) -> Verdict? {
   }
 
   if forest.same(pair.left, pair.right) {
-    @unexplained.push(@cite(pair.basis))
+    if not @cite_if_declared(@question) {
+      @cite(pair.basis)
+      @unexplained.push((pair.left, pair.right))
+    }
+
     return :follows
   }
 
   conflict = try trial.equate(pair)
-  _ = @cite(conflict.pair.basis)
+  @cite(conflict.pair.basis)
   @cite_constant(conflict.left, conflict.pair.left)
   @cite_constant(conflict.right, conflict.pair.right)
   :refused
 }
 
+// A fact may have come about by a very long way, and have been declared outright as well.
+fn Evidence.cite_if_declared(edit self, fact: Declaration) -> Bool {
+  :found(id) = @ledger.glance(fact) else return false
+  @cited.add(id)
+  true
+}
+
 // Cites the reasons that a node has a constant.
 fn Evidence.cite_constant(edit self, constant: Constant, node: Node) {
+  if @cite_if_declared(:constant(node, constant.value)) { return }
   id = @ledger.find(:constant(constant.holder, constant.value))
   @cited.add(id else panic("a group's constant is in force"))
   @unexplained.push((constant.holder, node))
 }
 
-// Cites the reasons for a basis, and returns the two nodes that it makes the same.
-fn Evidence.cite(edit self, basis: Basis) -> (Node, Node) {
+// Cites the reasons that a basis holds.
+fn Evidence.cite(edit self, basis: Basis) {
   @cited.extend([basis.first, basis.partner])
-  first = if basis.first == no_id { @question } else { @ledger.get(basis.first) }
-  partner = if basis.partner == no_id { @question } else { @ledger.get(basis.partner) }
-  @unexplained.push((first.subject(), partner.subject()))
-  first.pair_with(partner)
+  @unexplained.push((@get(basis.first).subject(), @get(basis.partner).subject()))
+}
+
+fn Evidence.get(self, id: Id) -> Declaration {
+  if id == no_id { @question } else { @ledger.get(id) }
 }
 
 // Cites the joins on the way between each pair, and in turn whatever those rest on.
 fn Evidence.explain_all(edit self, trial: Trial) {
-  var ends = Map<Node, (Node, Node)>()  // These are the joins that have been cited.
+  var cited_joins = Set<Node>()
   while @unexplained.pop() is some((a, b)) {
     join = last_join(a, b, node => trial.join_of(node)) else continue
-    (one, other) = ends.get_or_insert_by(join.absorbed, () => @cite(join.cause.basis))
+    if @cite_if_declared(:equal(a, b)) { continue }
+
+    basis = join.cause.basis
+    (one, other) = @get(basis.first).pair_with(@get(basis.partner))
+    if cited_joins.add(join.absorbed) and not @cite_if_declared(:equal(one, other)) { @cite(basis) }
     if last_join(a, one, node => trial.join_of(node)) == join {
       @unexplained.extend([(a, other), (one, b)])
     } else {

@@ -304,6 +304,21 @@ fn give_a_thousand_reasons() {
   verify(reason_count(groups.why(:equal(4 * size, 4 * size + 1000))) == 1000)
 }
 
+// The first match merges two whole chains, but the later ones are much shorter reasons.
+fn explain_later_matches() {
+  half = size / 2
+  var groups = Numbered.new()
+  add_chain(edit groups, 0, half, none)
+  add_chain(edit groups, half, half, none)
+  for node in reverse 0..half {
+    if node % 2 == 1 { groups.equate(node, half + node) }
+  }
+
+  for node in 0..10_000 {
+    verify(reason_count(groups.why(:equal(node, half + node))) == 3 - node % 2 * 2)
+  }
+}
+
 // This has to fit in a megabyte, so it can't leak even a few bytes in each round.
 fn make_and_take_back() {
   var groups = Numbered.new()
@@ -350,5 +365,6 @@ fn main() {
   timed("keep merged chains", keep_merged_chains)
   timed("unfold two loops", unfold_two_loops)
   timed("give a thousand reasons", give_a_thousand_reasons)
+  timed("explain later matches", explain_later_matches)
   timed("make and take back", make_and_take_back, memory: 1 << 20)
 }

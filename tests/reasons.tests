@@ -66,6 +66,14 @@ test "a reason is as it was first given" {
   expect why(groups, :equal("a", "c")) == "follows: c = b, a = b"
 }
 
+test "a fact that was also declared outright is its own reason" {
+  var groups = three_companies()
+  groups.equate("q", "p")
+  expect why(groups, :constant("q", 1)) == "follows: p is 1, q = p"
+  groups.set_constant("q", 1)
+  expect why(groups, :constant("q", 1)) == "follows: q is 1"
+}
+
 test "the reasons for a refusal tell what no one path does" {
   var groups = with_nodes(["x"])
   groups.add("u", 1)
@@ -148,4 +156,26 @@ test "a declaration that's made again is the newest" {
 test "a declaration that isn't in force is named" {
   missing = NotInForce<Text, Text, Int> { declaration: :link("a", "f", "b") }
   expect "{missing}" == "the declaration a.f -> b isn't in force"
+}
+
+test "the README's example finds the wrong match, and takes it back" {
+  var records = Records.new()
+  records.add("Mill St", constant: 113)
+  records.add("somewhere")
+  records.add("Minster Yard", constant: 1904)
+  records.add("Acme", fields: [("office", "Mill St")])
+  records.add("AB Ltd", fields: [("office", "somewhere")])
+  records.add("Bakery", fields: [("office", "Minster Yard")])
+  records.equate("Acme", "AB Ltd")
+
+  :refused(reasons) = records.why(:equal("AB Ltd", "Bakery")) else panic("it's refused")
+  expect reasons.map(reason => "{reason}") == [
+    "Mill St is 113",
+    "Minster Yard is 1904",
+    "Acme.office -> Mill St",
+    "Bakery.office -> Minster Yard",
+    "Acme = AB Ltd",
+  ]
+  expect records.take_back(reasons[4]) == [["Mill St", "somewhere"], ["Acme", "AB Ltd"]]
+  expect records.equate("AB Ltd", "Bakery").size == 1
 }
