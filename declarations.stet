@@ -17,6 +17,11 @@ pub fn Declaration.subject(self) -> Node {
   }
 }
 
+// Returns the node that a link points at.
+pub fn Declaration.target(self) -> Node? {
+  if self is :link(_, _, node) { node } else { none }
+}
+
 pub fn Declaration.nodes(self) -> [Node; 2] {
   match self {
     :equal(a, b) | :link(a, _, b) => [a, b]

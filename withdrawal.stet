@@ -59,12 +59,7 @@ fn History.dissolve(edit self, edit forest: Forest, edit work: Withdrawal, node:
 
   members = forest.members(node)
   declared = @ledger.declared_of(members)
-  links = declared.filter_map(id => if @ledger.get(id) is :link(_, _, target) {
-    (id, target)
-  } else {
-    none
-  })
-
+  links = declared.filter_map(id => (id, try @ledger.get(id).target()))
   for (_, target) in links { @ties.bundle(target, forest, @ledger) }
   for (link, _) in links { @ties.remove(link, @ledger) }
 
@@ -78,8 +73,7 @@ fn History.dissolve(edit self, edit forest: Forest, edit work: Withdrawal, node:
 
   forest.dissolve(node)
 
-  // One end of a join is always under the root that it absorbed, so one of its links leads up to
-  // it.
+  // One end of a join is under the root that it absorbed, so one of its links leads up to it.
   for (link, target) in links {
     var at = target
     while @causes.join_of(forest, at) is some(join) {
