@@ -1,7 +1,7 @@
 # Notes
 
 ## Open questions
-None.
+- **Is a little over twice the memory acceptable for some loads?** Asking why and taking back were allowed to double the existing calls' time and memory, and most loads take 1.1 to 1.7 times. Matching records whose fields point all over the container takes close to twice the time. A million records with integer keys and 7 or 8 fields each take 2.1 to 2.25 times the memory, since those tables used to be exactly full. Some other widths reach 2.1 times if they're loaded by `link`. Declarations that already follow used to cost no memory, and now have to be kept: two million about one node, each made twice, take 2.2 times the memory and 2.7 times the time. Keeping only a declaration's number in each table would bring the records just under twice, but would add a step to every lookup.
 
 ## Rules that must always hold
 Rules 1 to 6 hold of the declarations in force.

@@ -1,5 +1,5 @@
 # congruence
-Disjoint sets whose members have named fields that point at other members. Declaring two nodes the same also merges whatever their matching fields point at, even around loops, and tells you which merges followed. If two records are one company, their head offices are one place.
+Disjoint sets whose members have named fields that point at other members. Declaring two nodes the same also merges whatever their matching fields point at, even around loops, and tells you which merges followed. If two records are one company, their head offices are one place. You can ask why a match would be refused, and take a wrong one back.
 
 Add it to a project with `stet add PATH_TO_THIS_FOLDER local/congruence`.
 
@@ -37,6 +37,8 @@ demo/main.stet is a longer program, with a loop, and a variant for its fields. K
 | `equate(a, b)` | Declares two nodes the same, and returns the further merges. |
 | `link(key, field, target)` | Declares a field, which may close a loop. If the group has that field already, the two targets are merged. Returns the merges. |
 | `set_constant(key, value)` | Declares a constant. |
+| `why(declaration)` | Says whether a declaration follows already, would be refused, or neither, with the reasons. |
+| `take_back(declaration)` | Withdraws a declaration. Returns the leaders of the parts of each group that came apart. |
 | `same(a, b)` | Says whether two nodes are in one group. |
 | `leader(key)` | Returns the key that stands for a group, which is its first member to have been added. |
 | `follow(key, path)` | Returns the leader at the end of a path of fields, or none if a field is missing. |
@@ -45,9 +47,57 @@ demo/main.stet is a longer program, with a loop, and a variant for its fields. K
 
 Merges are listed nearest first. A `Merge` has two keys, the `field` that had come to point at both, and its `cause`: the position of the merge that brought that about, or none if the declaration did.
 
-A declaration that would equate two different constants fails with a `Clash`. It has both constants, the keys that hold them, and the `path` that would have led from the declaration's first key to the group with both. Between two separate trees, you can `follow` that path from each to its constant. A `link`'s path begins with the linked field, so leave that off to follow it from the new target. Where nodes are shared, it may rest on merges that were undone. The other failures are `UnknownKey`, `DuplicateKey` and `DuplicateField`. A call that fails changes nothing.
+A declaration that would equate two different constants fails with a `Clash`. It has both constants, the keys that hold them, and the `path` that would have led from the declaration's first key to the group with both. Between two separate trees, you can `follow` that path from each to its constant. A `link`'s path begins with the linked field, so leave that off to follow it from the new target. Where nodes are shared, it may rest on merges that were undone. The other failures are `UnknownKey`, `DuplicateKey`, `DuplicateField` and `NotInForce`. A call that fails changes nothing.
 
-A lookup takes logarithmic time for each step or each item that it lists, and `leaders` for each node. With n nodes and fields, all the accepted declarations together take O(n log n). A refused one pays for the merges that it tried, every time, and a merge's cost goes by whichever of its two groups has fewer fields. Until it returns, a declaration holds what it would take to undo it, which can be O(n log n) too. Refusals don't pile up memory, and nothing recurses. Loading a million records with text keys, and merging them in pairs, takes about a second and under 350 MB.
+## Finding a wrong match
+A `Declaration` is `:equal(a, b)`, `:link(key, field, target)` or `:constant(key, value)`, and prints as `a = b`, `a.f -> b` or `a is 1`. A new node's constant and fields count as declarations too. Each is known by the very keys that you gave, and a pair is the same either way round. It's in force from when it's accepted until you take it back, even if it already followed from others.
+
+```stet
+import local/congruence { Groups }
+
+fn main() {
+  var records = Groups<Text, Text, Int>.new()
+  records.add("Mill St", constant: 113)
+  records.add("somewhere")
+  records.add("Minster Yard", constant: 1904)
+  records.add("Acme", fields: [("office", "Mill St")])
+  records.add("AB Ltd", fields: [("office", "somewhere")])
+  records.add("Bakery", fields: [("office", "Minster Yard")])
+  records.equate("Acme", "AB Ltd")  // This is wrong, but nothing contradicts it yet.
+
+  :refused(reasons) = records.why(:equal("AB Ltd", "Bakery")) else return
+  for reason in reasons { Console.print("{reason}") }
+  // Mill St is 113
+  // Minster Yard is 1904
+  // Acme.office -> Mill St
+  // Bakery.office -> Minster Yard
+  // Acme = AB Ltd
+
+  for leaders in records.take_back(reasons[4]) { Console.print(leaders.join(" | ")) }
+  // Mill St | somewhere
+  // Acme | AB Ltd
+
+  records.equate("AB Ltd", "Bakery")  // Now this is accepted.
+}
+```
+`why` changes nothing, and answers `:follows(reasons)`, `:refused(reasons)` or `:neither`. The reasons are declarations in force, as you gave them and oldest first. They're enough by themselves, and wouldn't be without any one of them. Another list may qualify too, so a match can still be refused after you take one of its reasons back.
+
+After `take_back`, every lookup and every later declaration goes as if you had made only those still in force. Nodes stay, and refused declarations aren't tried again. Groups and their parts are listed in the order that their leaders were added. A declaration that isn't in force fails with `NotInForce`, even if it follows from others.
+
+## Costs
+A lookup takes logarithmic time for each step or each item that it lists, and `leaders` for each node. With n nodes and declarations, all the accepted declarations together take O(n log n). A refused one pays for the merges that it tried, every time, and a merge's cost goes by whichever of its two groups has fewer fields. Until it returns, a declaration holds what it would take to undo it, which can be O(n log n) too. Nothing recurses. Loading a million records with text keys, and merging them in pairs, takes about a second and under 350 MB.
+
+`why` pays for the merges that the declaration would try, and then for its reasons. `take_back` rebuilds the declaration's own group, and each group with a merge that rested on it. It pays for their members and their declarations, but not for all that points at them. Among a million records matched in pairs, each with its own office, 10,000 of each call take under 0.1 s together.
+
+Refusals don't pile up memory, and nor does making and taking back the same declarations. Each declaration in force takes some tens of bytes, even one that already followed. A field name or a value is kept once it's been accepted, even if it's taken back. There's room for about four billion declarations in force.
+
+These are the worst cases.
+- **Many reasons.** `why` collects the k declarations behind the merges that were really made, and tries leaving each out, in O(k² log k). 1,000 take 0.03 s and 10,000 take 2.5 s, so 100,000 would take minutes.
+- **Taking back from a large group.** It's rebuilt even if it stays whole, unless the declaration is an `equal` that merged nothing. A million members or fields take about 0.1 s each time. Looking for a declaration that isn't in force can go through all of one node's.
+- **A long run of merges that rested on the declaration.** Those groups are rebuilt even if they come together again by a longer way, so the whole container can be, in O(n log n). Splitting a million nodes takes about 0.5 s.
+- **The first `take_back` near a much-used target.** If many matches have tied the same two cities, say, it sorts those ties, in up to a microsecond each. Later calls don't pay for them again.
+- **Refusals between two groups that both have many fields.** They're compared afresh each time, so 20,000 refusals with 20,000 fields on each side take about 5 s.
+- **One very large declaration.** One that merges 260,000 nodes with a million fields, in pairs of equal size, takes the container to about 850 MB until it returns.
 
 ## What's proved
 These are proved of the public calls, with the keys, names and values that you pass and get back.
@@ -57,17 +107,23 @@ These are proved of the public calls, with the keys, names and values that you p
 - The merges that are listed all happened, none is missing or repeated, and they come nearest first. Each one's field and cause are true of the result.
 - A clash from `equate` or `link` has two different constants, each with a key whose group has it. However the declaration were met, its path would lead to the group with both. One from `set_constant` has the group's constant, the refused one and an empty path.
 - Every lookup in the table gives the answer that's described there, and `members` and `leaders` list each key once, in the order that they were added. Those that take a key, apart from `has`, fail exactly when it's unknown.
+- An accepted `add`, `equate`, `link` or `set_constant` puts in force just what it declared, and all that was in force stays so.
+- `why` changes nothing, and fails exactly when a key is unknown. It answers `:follows` exactly when the groups, fields and constants bear the declaration out. Every reason is in force, the same way round as it was recorded.
+- `take_back` is accepted exactly when the declaration is in force, and otherwise changes nothing and names it, or first an unknown key. The nodes stay in their order, no other declaration goes, and none is made. What it does to the groups is only tested.
 - An `UnknownKey` names a key that you passed and no node has. A `DuplicateKey` names the new key, which a node has already, and a `DuplicateField` names a field that's listed twice.
-- `add`, `equate`, `link`, `set_constant`, `leaders` and the lookups that can fail always end, and never panic, so long as memory and the room for about four billion keys, names or values don't run out.
+- `add`, `equate`, `link`, `set_constant`, `leaders` and the lookups that can fail, apart from `why`, always end, and never panic, so long as memory and the room for about four billion keys, names, values or declarations don't run out.
 
-These are proved only of the core, forest.stet, which knows keys, field names and constants by number.
+These are proved only of the core, forest.stet and pruning.stet, which knows keys, field names and constants by number.
+- The list of reasons that's left after pruning is enough, and has none to spare. That the list which was collected is enough is checked on every call. Numbering the nodes afresh for that step, and handing on its list and its verdict, are only tested.
 - Order doesn't matter. If a list of declarations about existing nodes is accepted in full, so is any reordering of it, with the same groups, fields and constants.
 - A group's weight is the number of its members, and the lighter of two groups is the one that's absorbed. Weights at least double with each step toward a group's root, so the way there is logarithmic in the group's size.
 - The step that copies one group's fields into another's is only ever given the smaller table to copy.
 
-terms.stet and meaning.stet define the claims' terms, and proved.stet has the laws about several calls. The public claims are proved for `Groups<Text, Text, Int>`, `Groups<Int, Int, Int>` and the demo's types, as far as this package's programs call them. To have one proved for your own types, make a claim of your own that relies on it.
+terms.stet, meaning.stet and proofs/ledger.stet define the claims' terms, and proved.stet has the laws about several calls. The public claims are proved for `Groups<Text, Text, Int>`, `Groups<Int, Int, Int>` and the demo's types, as far as this package's programs call them. To have one proved for your own types, make a claim of your own that relies on it.
 
 ## What's only tested
-- **The costs.** No bound on total time or memory is proved. test/scale.stet runs costly shapes, most at a million nodes, and fails if one takes 15 s of CPU time or 400 MB. That catches a quadratic step or a leak, but not a call that gets a few times slower. It leaves out the two shapes in NOTES.md that go over those limits.
+- **The groups after `take_back`.** That they're as if only the declarations in force had been made, that the right parts are listed, and that the declaration is then no longer in force. The proofs above take the groups as they find them. tests/model.tests compares random histories with a plain model, which works everything out from the declarations in force, and history.tests checks that no merge comes to rest on itself.
+- **The rest of `why`.** That it answers `:neither` only for what would be accepted, that reasons come oldest first, and that a repeat adds nothing to them. The model checks those, and that each list is enough and has none to spare. Neither `why` nor `take_back` is proved to end, or never to panic.
+- **The costs.** No bound on total time or memory is proved. test/scale.stet runs costly shapes, most at a million nodes, and fails if one takes 15 s of CPU time or 600 MB. That catches a quadratic step or a leak, but not a call that gets a few times slower. It leaves out the last two worst cases above, and answers with over 1,000 reasons.
 - **Order, through the public calls,** where it also changes the numbers that names and values get. tests/model.tests shuffles random histories, and compares them with a plain model.
 - **Some details of a result.** A clash's keys are the very nodes that were given its constants. Between two trees, its path is a shortest one and can be followed from both. A merge's cause had already happened, and made its field point at both keys. The model checks those, and examples check the messages.
