@@ -90,16 +90,20 @@ pub fn lookups_agree(groups: Records, a: Text, b: Text, field: Text) -> Bool {
 
 // Whatever a call has said, a lookup then finds.
 pub fn what_is_said_is_found(edit groups: Records, call: Call) {
-  claim if succeeds {
-    match call {
-      :add(key, constant, fields) => groups.leader(key) == key
-        and groups.constant(key) == constant
-        and every field in fields { groups.follow(key, [field.0]) == groups.leader(field.1) }
-      :equate(a, b) => groups.same(a, b)
-      :link(key, field, target) => groups.follow(key, [field]) == groups.leader(target)
-      :set_constant(key, value) => groups.constant(key) == value
-    }
+  claim if succeeds and call is :add(key, constant, _) {
+    groups.leader(key) == key and groups.constant(key) == constant
   }
+
+  claim if succeeds and call is :add(key, _, fields) {
+    every field in fields { groups.follow(key, [field.0]) == groups.leader(field.1) }
+  }
+
+  claim if succeeds and call is :equate(a, b) { groups.same(a, b) }
+  claim if succeeds and call is :link(key, field, target) {
+    groups.follow(key, [field]) == groups.leader(target)
+  }
+
+  claim if succeeds and call is :set_constant(key, value) { groups.constant(key) == value }
 
   make(edit groups, call)
 }
