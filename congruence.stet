@@ -387,7 +387,7 @@ pub fn Groups.take_back(edit self, declaration: Declaration<K, F, V>) -> ignorab
   }
 
   id = @history.ledger.find(@numbered(declaration)) else fail NotInForce { declaration }
-  splits = @history.take_back(edit @forest, id)
+  splits = @history.take_back(edit @forest, [id])
   splits.map(leaders => leaders.map(leader => @key(leader)))
 }
 

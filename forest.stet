@@ -30,6 +30,8 @@ pub fn Basis.is_tie(self) -> Bool { @first != @partner }
 
 pub fn Basis.has(self, id: Id) -> Bool { @first == id or @partner == id }
 
+pub fn Basis.has_any(self, ids: Set<Id>) -> Bool { ids.has(@first) or ids.has(@partner) }
+
 // Two roots that were joined, and the weight that this came to.
 pub data Joined { kept: Node, absorbed: Node, weight: Int }
 

@@ -34,9 +34,22 @@ test "no join comes to rest on itself, whatever is taken back" (seed: u64) {
     }
 
     while made.size > size + rng.below(size) {
-      _ = history.take_back(edit groups, made.swap_remove(rng.below(made.size)))
+      _ = history.take_back(edit groups, [made.swap_remove(rng.below(made.size))])
     }
 
     expect_sound_joins(history, groups, size)
   }
+}
+
+test "several links of one node are taken back together" {
+  var groups = Forest.new(), history = History.new()
+  for _ in 0..5 { history.add_node(groups.add(none, Map()), none) }
+  for target in 1..5 {
+    link: Declaration = :link(0, 0, Node(target))
+    history.record(link, declare(edit groups, link, history.next_id()))
+  }
+
+  expect history.take_back(edit groups, [0, 2]) == [[1, 2, 3]]
+  expect groups.members(2) == [2, 4] and history.ledger.declared_of([0]) == [1, 3]
+  expect_sound_joins(history, groups, 5)
 }

@@ -100,15 +100,31 @@ pub fn Ledger.add(edit self, declaration: Declaration) -> ignorable Id {
   id
 }
 
-pub fn Ledger.remove(edit self, id: Id) {
+// Removes some entries of one chain, in one walk along it. They're given oldest first.
+pub fn Ledger.remove_all(edit self, ids: [Id]) {
+  claim @has_lost(old self, ids)
+
+  var newer = no_id
+  for at, id in reverse ids {
+    invariant @has_lost(old self, ids[at..])
+
+    newer = @remove(id, from: newer)
+  }
+}
+
+// Returns the next newer entry of the chain, or `no_id`. The search for it can start `from` any
+// newer one.
+pub fn Ledger.remove(edit self, id: Id, from: Id = no_id) -> ignorable Id {
+  require from == no_id or chain_of(@get(from)) == chain_of(@get(id))
   claim @at(id) is none and @differs_only_at(old self, id)
 
   declaration = @get(id)
   older = @entries[id].older
-  var at = @newest[chain_of(declaration)]
-  if at == id {
+  var at = no_id
+  if @newest[chain_of(declaration)] == id {
     @newest[chain_of(declaration)] = older
   } else {
+    at = if from == no_id { @newest[chain_of(declaration)] } else { from }
     while @entries[at].older != id {
       invariant at == no_id or @is_in_chain(at, chain_of(declaration))
 
@@ -125,6 +141,7 @@ pub fn Ledger.remove(edit self, id: Id) {
   @entries[id] = Entry { declaration: none, older: no_id }
   @free_ids.push(id)
   @index.swap_remove(declaration.sorted())
+  at
 }
 
 pub fn Ledger.get(self, id: Id) -> Declaration {

@@ -45,3 +45,10 @@ test "making and taking back one declaration uses one entry" {
   for _ in 0..100 { ledger.remove(ledger.add(:equal(0, 1))) }
   expect ledger.entries.size == 1 and ledger.late_ages.size == 1
 }
+
+test "any of a chain's entries can be removed together" (is_removed: [Bool; 8]) {
+  var ledger = with_two_nodes()
+  ids = List<Id>.filled_by(8, field => ledger.add(:link(1, Field(field), 0)))
+  ledger.remove_all(ids.filter(id => is_removed[id]))
+  expect ledger.declared_of([1]) == ids.filter(id => not is_removed[id])
+}

@@ -1,4 +1,4 @@
-// Takes a declaration back, by dissolving just the groups that have a join which rested on it.
+// Takes declarations back, by dissolving just the groups that have a join which rested on them.
 //
 // The joins in doubt are settled lowest rank first, and each may only rest on lower ones, so a loop
 // can't hold itself together. That can lose merges which still follow by a longer way. Those come
@@ -7,7 +7,7 @@
 part of history
 
 type Withdrawal {
-  id: Id,
+  ids: Set<Id>,
   // The members that each dissolved group had, oldest first, and all of those together.
   groups: List<List<Node>> = [],
   members: Set<Node> = Set(),
@@ -16,14 +16,18 @@ type Withdrawal {
   doubts: Heap<Join> = Heap(),
 }
 
-// Returns the leaders of the parts of each group that came apart.
-pub fn History.take_back(edit self, edit forest: Forest, id: Id) -> List<List<Node>> {
+// Takes back one declaration, or several links of one node, which are given oldest first. Returns
+// the leaders of the parts of each group that came apart.
+pub fn History.take_back(edit self, edit forest: Forest, ids: [Id]) -> List<List<Node>> {
   proved require forest.size() == @ledger.node_count()
   claim (old self).keeps_numbers(old forest, forest)
-  claim @ledger.at(id) is none and @ledger.differs_only_at(old @ledger, id)
+  claim @ledger.has_lost(old @ledger, ids)
 
-  var work = Withdrawal { id }
-  if not @is_idle_pair(forest, id) { @dissolve(edit forest, edit work, @ledger.get(id).subject()) }
+  var work = Withdrawal { ids: Set.of(ids) }
+  if ids.first() is some(id) and not @is_idle_pair(forest, id) {
+    @dissolve(edit forest, edit work, @ledger.get(id).subject())
+  }
+
   while work.doubts.pop(ranks_lower) is some(join) { @settle(edit forest, edit work, join) }
 
   // The ties that are left all come from groups that stayed whole.
@@ -38,7 +42,7 @@ pub fn History.take_back(edit self, edit forest: Forest, id: Id) -> List<List<No
     @replay(edit forest, kept)
   }
 
-  @ledger.remove(id)
+  @ledger.remove_all(ids)
 
   var splits = work.groups.map(members => members.filter(node => forest.oldest(node) == node))
   splits.retain(leaders => leaders.size > 1)
@@ -83,7 +87,7 @@ fn History.dissolve(edit self, edit forest: Forest, edit work: Withdrawal, node:
   }
 
   for id in declared {
-    if id == work.id { continue }
+    if work.ids.has(id) { continue }
     if @ledger.get(id) is :equal(_, _) { @replay(edit forest, id) } else { work.set_aside.push(id) }
   }
 
@@ -98,7 +102,7 @@ fn History.settle(edit self, edit forest: Forest, edit work: Withdrawal, join: J
 
   (own, rank) = (join.cause.basis, join.cause.rank)
   (a, b) = @ledger.ends(own)
-  basis: Basis? = if not own.has(work.id) and @holds_at(forest, own, rank) {
+  basis: Basis? = if not own.has_any(work.ids) and @holds_at(forest, own, rank) {
     own
   } else if @ties.between(a, b) is some(other) and @holds_at(forest, other, rank) {
     other

@@ -32,6 +32,13 @@ pub spec fn Ledger.differs_only_at(self, before: Ledger, id: Id) -> Bool {
     and every other: Id { other == id or @at(other) == before.at(other) }
 }
 
+// Whether these ids are now free, and every other is as it was.
+pub spec fn Ledger.has_lost(self, before: Ledger, ids: [Id]) -> Bool {
+  @node_count() == before.node_count() and every id: Id {
+    @at(id) == if ids.has(id) { none } else { before.at(id) }
+  }
+}
+
 // Whether the declarations in force use only these many field names and values.
 pub spec fn Ledger.has_numbers_below(self, field_count: Int, value_count: Int) -> Bool {
   every declaration: Declaration {
