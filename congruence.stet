@@ -10,6 +10,7 @@ import ./forest { Basis, Field, Forest, Node, Pair, Step, Target, Value }
 import ./history { History }
 import ./ledger { out_of_room }
 import ./reasons
+import ./rehearsal
 
 // Nodes with keys of type K, fields named by F and constants of type V, in groups that are known
 // to be the same.
@@ -335,15 +336,7 @@ pub fn Groups.set_constant(edit self, key: K, take value: V) fails Clash<K, F, V
 
   node = @node(key)
   number = Value(number_for(@values, value))
-  @forest.set_constant(node, number) catch clash {
-    // The refused value may have no number, so `named_clash` can't look it up.
-    fail Clash<K, F, V> {
-      path: [],
-      left: @named_constant(clash.left),
-      right: Constant { key, value },
-    }
-  }
-
+  @forest.set_constant(node, number) catch clash { fail @constant_clash(clash.left, key, value) }
   @history.record(:constant(node, number), [])
   @values.put(value)
   prove @forest.includes(@forest)
@@ -389,6 +382,30 @@ pub fn Groups.take_back(edit self, declaration: Declaration<K, F, V>) -> ignorab
   id = @history.ledger.find(@numbered(declaration)) else fail NotInForce { declaration }
   splits = @history.take_back(edit @forest, [id])
   splits.map(leaders => leaders.map(leader => @key(leader)))
+}
+
+// Takes back the constant that was declared for this very key, unless it's this value, and declares
+// the value. Returns what it took back. If another member's constant clashes, nothing changes.
+pub fn Groups.correct_constant(
+  edit self,
+  key: K,
+  take value: V,
+) -> ignorable List<Declaration<K, F, V>> fails Clash<K, F, V> | UnknownKey<K> {
+  node = @node(key)
+  rivals = @history.ledger.rivals(:constant(node, Value(number_for(@values, value))))
+  if rivals.is_empty() {
+    @set_constant(key, value)
+    return []
+  }
+
+  if rehearsal.constant_of_others(@forest, @history, node) is some(held) {
+    fail @constant_clash(held, key, value)
+  }
+
+  taken_back = rivals.map(id => @named(@history.ledger.get(id)))
+  _ = @history.take_back(edit @forest, rivals)
+  @set_constant(key, value) catch _ { panic("no other member has a constant") }
+  taken_back
 }
 
 pub fn Groups.has(self, key: K) -> Bool {
@@ -571,6 +588,11 @@ fn Groups.named(self, declaration: declarations.Declaration) -> Declaration<K, F
 
 fn Groups.named_constant(self, constant: forest.Constant) -> Constant<K, V> {
   Constant { key: @key(constant.holder), value: @value(constant.value) }
+}
+
+// A refused value may have no number, so `named_clash` can't look it up.
+fn Groups.constant_clash(self, held: forest.Constant, key: K, take value: V) -> Clash<K, F, V> {
+  Clash { path: [], left: @named_constant(held), right: Constant { key, value } }
 }
 
 fn Groups.named_clash(self, clash: forest.Clash) -> Clash<K, F, V> {

@@ -38,6 +38,16 @@ pub fn Declaration.pair_with(self, partner: Declaration) -> (Node, Node) {
   }
 }
 
+// Says whether two declarations give one node different constants, or different targets for a
+// field.
+pub fn Declaration.is_rival_of(self, other: Declaration) -> Bool {
+  match (self, other) {
+    (:link(a, a_field, _), :link(b, b_field, _)) => a == b and a_field == b_field and self != other
+    (:constant(a, _), :constant(b, _)) => a == b and self != other
+    else => false
+  }
+}
+
 pub fn Declaration.with_nodes(self, replacement: fn(Node) -> Node) -> Declaration {
   match self {
     :equal(a, b) => :equal(replacement(a), replacement(b))

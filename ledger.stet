@@ -179,6 +179,18 @@ pub fn Ledger.find(self, declaration: Declaration) -> Id? {
   none
 }
 
+// Returns what a correction has to take back, oldest first. This goes through the whole chain.
+pub fn Ledger.rivals(self, declaration: Declaration) -> List<Id> {
+  var ids = List<Id>(), at = @newest[chain_of(declaration)]
+  while at != no_id {
+    if @get(at).is_rival_of(declaration) { ids.push(at) }
+    at = @entries[at].older
+  }
+
+  ids.reverse()
+  ids
+}
+
 // Looks for a declaration among the newest few of its chain, which is usually all of them.
 pub fn Ledger.glance(self, declaration: Declaration) -> Glance {
   claim if result is :found(id) { @at(id) is some(found) and are_alike(found, declaration) }

@@ -213,12 +213,42 @@ fn take_back_in_both(edit groups: Subject, edit model: Model, declaration: Decla
   }
 
   expect model.has(declaration)
-  old_labels = model.labels()
+  expect splits == model.minus(declaration).splits_since(model)
   model = model.minus(declaration)
-  labels = model.labels()
-  leaders = List<Size>.filled_by(model.size, node => node).filter(node => labels[node] == node)
+}
+
+fn Model.splits_since(self, before: Model) -> List<List<Size>> {
+  (old_labels, labels) = (before.labels(), @labels())
+  leaders = List<Size>.filled_by(@size, node => node).filter(node => labels[node] == node)
   parts = leaders.map(leader => leaders.filter(other => old_labels[other] == leader))
-  expect splits == parts.filter(it => it.size > 1)
+  parts.filter(it => it.size > 1)
+}
+
+// Returns what a correction takes back, and the model without that.
+fn Model.cleared_for(self, correction: Declaration) -> (List<Declaration>, Model) {
+  taken_back = @declarations.filter(
+    it => it != correction and match correction {
+      :constant(node, _) => it is :constant(holder, _) and holder == node
+      :link(node, name, _) => it is :link(owner, field, _) and (owner, field) == (node, name)
+      :equal(_, _) => false
+    }
+  )
+  (taken_back, Model { ..self, declarations: @declarations.filter(it => not taken_back.has(it)) })
+}
+
+fn correct_in_both(edit groups: Subject, edit model: Model, correction: Declaration) {
+  before = copy groups
+  (taken_back, cleared) = model.cleared_for(correction)
+  :constant(node, value) = correction else return
+  answer = groups.correct_constant(node, value) catch Clash(clash) {
+    expect cleared.refuses(correction) and groups == before
+    expect_right_clash(cleared, correction, clash)
+    return
+  }
+
+  expect answer == taken_back
+  model = cleared.plus(correction)
+  expect not model.is_contradictory()
 }
 
 fn add_to_both(edit groups: Subject, edit model: Model, edit rng: random.Rng) {
@@ -290,6 +320,30 @@ test "asking why and taking back agree with the model" (seed: u64) {
   while rng.choice(model.declarations) is some(declaration) {
     take_back_in_both(edit groups, edit model, copy declaration)
     expect_same_answers(groups, model)
+  }
+}
+
+// Usually gives something that's in force another value or target.
+fn random_correction(edit rng: random.Rng, model: Model) -> Declaration {
+  fresh = random_declaration(edit rng, model.size)
+  match rng.choice(model.declarations + [fresh]) else fresh {
+    :constant(node, _) => :constant(node, u8(rng.below(4)))
+    :link(node, name, _) => :link(node, name, rng.below(model.size))
+    :equal(_, _) => fresh
+  }
+}
+
+test "corrections agree with the model, among all the other calls" (seed: u64) {
+  var rng = random.new(seed)
+  (started, first_model) = random_history(edit rng)
+  var groups = started, model = first_model
+  for _ in 0..30 {
+    if rng.below(8) == 0 { add_to_both(edit groups, edit model, edit rng) }
+    correction = random_correction(edit rng, model)
+    correct_in_both(edit groups, edit model, correction)
+    expect_same_answers(groups, model)
+    expect_right_answer(groups, model, correction)
+    revise(edit groups, edit model, edit rng, random_declaration(edit rng, model.size))
   }
 }
 

@@ -1,15 +1,15 @@
 // Examples of asking why, and of taking back.
 import congruence { Clash, Constant, Declaration, Groups, Merge, NotInForce, UnknownKey }
 
-type Records = Groups<Text, Text, Int>
+pub type Records = Groups<Text, Text, Int>
 
-fn with_nodes(keys: [Str]) -> Records {
+pub fn with_nodes(keys: [Str]) -> Records {
   var groups = Records.new()
   for key in keys { groups.add(key) }
   groups
 }
 
-fn why(groups: Records, declaration: Declaration<Text, Text, Int>) -> Text {
+pub fn why(groups: Records, declaration: Declaration<Text, Text, Int>) -> Text {
   match groups.why(declaration) {
     :follows(reasons) => "follows: {reasons.map(reason => "{reason}").join(", ")}"
     :refused(reasons) => "refused: {reasons.map(reason => "{reason}").join(", ")}"
