@@ -5,7 +5,7 @@
 // which put their owners in one group. So no join ever rests on itself, even around a loop.
 
 import ./forest { Basis, Forest, Node, Step }
-import ./ledger { no_id, out_of_room }
+import ./ledger { Id, no_id, out_of_room }
 
 pub type Rank = u32
 
@@ -52,6 +52,18 @@ fn above(rank: Rank) -> Rank { rank.checked_add(1) else out_of_room() }
 pub fn Causes.join_of(self, forest: Forest, node: Node) -> Join? {
   Join { absorbed: node, kept: try forest.parent(node), cause: @of_nodes[node] }
 }
+
+// Puts in doubt the joins on the way up from a link's target that rest on it. One end of a join is
+// under the root that it absorbed, so one of its two links leads up to it.
+pub fn Causes.doubt(self, forest: Forest, link: Id, target: Node, edit doubts: Heap<Join>) {
+  var at = target
+  while @join_of(forest, at) is some(join) {
+    if join.cause.basis.has(link) { doubts.push(join, ranks_lower) }
+    at = join.kept
+  }
+}
+
+pub fn ranks_lower(a: Join, b: Join) -> Bool { a.cause.rank < b.cause.rank }
 
 pub fn Causes.between(self, forest: Forest, a: Node, b: Node) -> Join? {
   last_join(a, b, node => @join_of(forest, node))

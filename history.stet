@@ -2,13 +2,17 @@
 
 part withdrawal
 
-import ./causes { Causes, Join, Rank }
+import ./causes { Causes, Join, Rank, ranks_lower }
 import ./declarations { Declaration, declare, has_nodes_below }
 import ./forest { Basis, Field, Forest, Node, Step, Value, are_within }
 import ./ledger { Id, Ledger }
 import ./ties { Ties }
 
-pub type History { pub readonly ledger: Ledger, pub readonly causes: Causes, ties: Ties }
+pub type History {
+  pub readonly ledger: Ledger,
+  pub readonly causes: Causes,
+  pub readonly ties: Ties,
+}
   claim @causes.node_count() == @ledger.node_count() and @ties.node_count() == @ledger.node_count()
 
 pub fn History.new() -> History {

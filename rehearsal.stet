@@ -1,8 +1,26 @@
 // Finds the clash that a correction would meet, before anything is taken back. It only reads, so a
 // refusal has nothing to undo.
+//
+// For a field, it takes the steps of withdrawal.stet in a trial. It only has to learn which joins
+// are still true, and not to record why. So it gives no ranks, and a join that's kept stays true.
 
-import ./forest { Constant, Forest, Node }
+import ./causes { Join, Rank, ranks_lower }
+import ./forest { Basis, Constant, Forest, Node, Target }
 import ./history { History }
+import ./ledger { Id }
+import ./ties { Survey }
+import ./trial { Pair, Trial }
+
+type Rehearsal {
+  forest: read Forest,
+  history: read History,
+  withdrawn: Set<Id>,
+  trial: Trial,
+  survey: Survey,
+  // The links and constants of the dissolved groups.
+  set_aside: List<Id> = [],
+  doubts: Heap<Join> = Heap(),
+}
 
 // Returns the oldest constant that was declared for another member of a node's group.
 pub fn constant_of_others(forest: Forest, history: History, node: Node) -> Constant? {
@@ -13,4 +31,82 @@ pub fn constant_of_others(forest: Forest, history: History, node: Node) -> Const
   }
 
   none
+}
+
+// Returns a trial whose groups are what the forest's would be without some links of one node.
+fn without(forest: read Forest, history: read History, node: Node, links: [Id]) -> Trial {
+  var work = Rehearsal {
+    forest,
+    history,
+    withdrawn: Set.of(links),
+    trial: Trial.new(forest, history.causes),
+    survey: Survey.new(history.ties, forest, history.ledger),
+  }
+
+  work.dissolve(node)
+  while work.doubts.pop(ranks_lower) is some(join) { work.settle(join) }
+  for member in work.trial.dissolved.keys() {
+    if work.trial.is_reunited(member) { continue }
+    for tie in work.survey.kept_with(member, work.trial.dissolved) { work.rejoin(tie) }
+  }
+
+  for id in replace(edit work.set_aside, []) { work.replay(id) }
+  work.trial
+}
+
+fn Rehearsal.dissolve(edit self, node: Node) {
+  members = @forest.members(node)
+  @trial.dissolve(members)
+  for member in members {
+    if @history.causes.join_of(@forest, member) is some(join) and join.cause.basis.is_tie() {
+      @doubts.push(join, ranks_lower)
+    }
+  }
+
+  for id in @history.ledger.declared_of(members) {
+    declaration = @history.ledger.get(id)
+    if declaration.target() is some(target) {
+      @history.causes.doubt(@forest, id, target, edit @doubts)
+    }
+
+    if @withdrawn.has(id) { continue }
+    if declaration is :equal(_, _) { @replay(id) } else { @set_aside.push(id) }
+  }
+}
+
+// Keeps a join if its own tie still holds, or another between the same nodes does.
+fn Rehearsal.settle(edit self, join: Join) {
+  (own, rank) = (join.cause.basis, join.cause.rank)
+  (a, b) = @history.ledger.ends(own)
+  is_kept = @holds_at(own, rank)
+    or (@survey.between(a, b, @trial.dissolved) is some(other) and @holds_at(other, rank))
+  if @trial.dissolved.has(a) {
+    if is_kept { @rejoin(own) }
+  } else if not is_kept {
+    @dissolve(a)
+  }
+}
+
+// Says whether a tie is known to hold, once all the joins below a rank have been settled.
+fn Rehearsal.holds_at(self, tie: Basis, rank: Rank) -> Bool {
+  (a, b) = @history.ledger.owners(tie)
+  if @trial.dissolved.has(a) { return not tie.has_any(@withdrawn) and @trial.same(a, b) }
+  @history.causes.least_rank(@forest, a, b) <= rank
+}
+
+fn Rehearsal.rejoin(edit self, basis: Basis) {
+  (left, right) = @history.ledger.ends(basis)
+  conflict = @trial.equate(Pair { left, right, basis })
+  if conflict is not none { panic("dissolved groups have no constants") }
+}
+
+fn Rehearsal.replay(edit self, id: Id) {
+  match @history.ledger.get(id) {
+    :equal(_, _) => @rejoin(Basis { first: id, partner: id })
+    :link(node, field, target) => {
+      conflict = @trial.link(node, field, Target { node: target, link: id })
+      if conflict is not none { panic("the declarations in force never clash") }
+    }
+    :constant(holder, value) => @trial.give(Constant { holder, value })
+  }
 }

@@ -73,3 +73,73 @@ pub fn Ties.starting_at(self, node: Node) -> List<Basis> {
 fn Ties.sample(self, bundle: Set<Id>) -> Basis {
   Basis { first: bundle.key_at(0), partner: @partners[bundle.key_at(0)] }
 }
+
+// Finds ties without bundling or removing any, and passes over those that dissolved nodes made.
+pub type Survey {
+  ties: read Ties,
+  forest: read Forest,
+  ledger: read Ledger,
+  // Where the search of each chain of loose ties has got to, and the last that it met by its ends.
+  unread: Map<Node, Id> = Map(),
+  met: Map<(Node, Node), Basis> = Map(),
+}
+
+pub fn Survey.new(ties: read Ties, forest: read Forest, ledger: read Ledger) -> Survey {
+  Survey { ties, forest, ledger }
+}
+
+// Returns a tie between two nodes. It reads no loose tie twice, and no more of them than it has to.
+pub fn Survey.between(edit self, a: Node, b: Node, dissolved: Set<Node>) -> Basis? {
+  ends = (min(a, b), max(a, b))
+  if @ties.bundles.get(ends.0) is some(of_lower)
+      and of_lower.get(ends.1) is some(bundle)
+      and @sample(bundle, dissolved) is some(tie) {
+    return tie
+  }
+
+  if @met.get(ends) is some(tie) and @stands(tie.first, dissolved) { return tie }
+  for node in [a, b] {
+    var link = @unread.get(node) else @ties.first_loose[node]
+    while link != no_id {
+      found = @loose_tie(link, dissolved)
+      link = @ties.next_loose[link]
+      @unread[node] = link
+      tie = found else continue
+      (one, other) = @ledger.ends(tie)
+      @met[(min(one, other), max(one, other))] = tie
+      if (min(one, other), max(one, other)) == ends { return tie }
+    }
+  }
+
+  none
+}
+
+// Returns a node's loose ties, and one from each bundle whose lower end it is.
+pub fn Survey.kept_with(self, node: Node, dissolved: Set<Node>) -> List<Basis> {
+  var found = List<Basis>(), link = @ties.first_loose[node]
+  while link != no_id {
+    if @loose_tie(link, dissolved) is some(tie) { found.push(tie) }
+    link = @ties.next_loose[link]
+  }
+
+  of_lower = @ties.bundles.get(node) else return found
+  found + of_lower.filter_map((_, bundle) => @sample(bundle, dissolved))
+}
+
+fn Survey.stands(self, link: Id, dissolved: Set<Node>) -> Bool {
+  not dissolved.has(@ledger.get(link).subject())
+}
+
+fn Survey.sample(self, bundle: Set<Id>, dissolved: Set<Node>) -> Basis? {
+  for link in bundle {
+    if @stands(link, dissolved) { return Basis { first: link, partner: @ties.partners[link] } }
+  }
+
+  none
+}
+
+fn Survey.loose_tie(self, link: Id, dissolved: Set<Node>) -> Basis? {
+  :link(owner, field, _) = @ledger.get(link) else panic("a tie is made of links")
+  if dissolved.has(owner) { return none }
+  Basis { first: link, partner: @forest.targets(owner)[field].link }
+}

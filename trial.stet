@@ -4,8 +4,10 @@
 import ./causes { Cause, Causes, Join }
 import ./forest { Basis, Constant, Field, Forest, Node, Target }
 
-// A group's fields are those that the forest has for the root `widest`, and `gained`.
-type Group { weight: Int, constant: Constant?, widest: Node, gained: Map<Field, Target> = Map() }
+// A group's fields are those that the forest has for the root `widest`, if any, and `gained`.
+type Group { weight: Int, constant: Constant?, widest: Node?, gained: Map<Field, Target> = Map() }
+
+const no_fields: Map<Field, Target> = Map()
 
 pub type Trial {
   forest: read Forest,
@@ -13,6 +15,8 @@ pub type Trial {
   // These are by the root that was absorbed, and by the root that was kept.
   joins: Map<Node, Join> = Map(),
   groups: Map<Node, Group> = Map(),
+  // These start on their own, with no fields and no constant, whatever the forest says.
+  pub readonly dissolved: Set<Node> = Set(),
 }
 
 // A pair that would have to be the same, and the different constants of its two groups.
@@ -24,7 +28,35 @@ pub fn Trial.new(forest: read Forest, causes: read Causes) -> Trial { Trial { fo
 
 // Returns the join that absorbed a node, in the forest or in this trial.
 pub fn Trial.join_of(self, node: Node) -> Join? {
+  if @dissolved.has(node) { return @joins.get(node) }
   @causes.join_of(@forest, node) else @joins.get(node)
+}
+
+pub fn Trial.same(self, a: Node, b: Node) -> Bool { @root(a) == @root(b) }
+
+// Breaks up a group that the trial hasn't touched yet, given all of its members.
+pub fn Trial.dissolve(edit self, members: [Node]) { @dissolved.extend(members) }
+
+// Says whether a dissolved node has all of its group back.
+pub fn Trial.is_reunited(self, node: Node) -> Bool {
+  (@groups.get(@root(node))?.weight else 1) == @forest.weight(node)
+}
+
+// Gives a node's group a constant, unless it has one.
+pub fn Trial.give(edit self, constant: Constant) {
+  root = @root(constant.holder)
+  var group = @take_group(root)
+  group.constant = group.constant else constant
+  @groups[root] = group
+}
+
+// Points a group's field at a target, and equates that with any that it had.
+pub fn Trial.link(edit self, node: Node, field: Field, target: Target) -> Conflict? {
+  root = @root(node)
+  var group = @take_group(root), pending = Deque<Pair>()
+  @add_field(edit group, field, target, edit pending)
+  @groups[root] = group
+  @equate(try pending.pop_front())
 }
 
 // Merges a pair and all that this forces, and stops at the first conflict.
@@ -59,25 +91,28 @@ pub fn Trial.equate(edit self, declared: Pair) -> Conflict? {
 }
 
 fn Trial.root(self, node: Node) -> Node {
-  var root = @forest.root(node)
+  var root = if @dissolved.has(node) { node } else { @forest.root(node) }
   while @joins.get(root) is some(join) { root = join.kept }
   root
 }
 
 fn Trial.take_group(edit self, root: Node) -> Group {
-  @groups.swap_remove(root)
-    else Group { weight: @forest.weight(root), constant: @forest.constant(root), widest: root }
+  if @groups.swap_remove(root) is some(group) { return group }
+  if @dissolved.has(root) { return Group { weight: 1, constant: none, widest: none } }
+  Group { weight: @forest.weight(root), constant: @forest.constant(root), widest: root }
 }
 
-fn Trial.field_count(self, group: Group) -> Int {
-  @forest.targets(group.widest).size + group.gained.size
+fn Trial.table_of(self, root: Node?) -> read Map<Field, Target> {
+  @forest.targets(root else return no_fields)
 }
+
+fn Trial.field_count(self, group: Group) -> Int { @table_of(group.widest).size + group.gained.size }
 
 // Makes one group of two, and adds the two targets of each field that both have to `pending`.
 fn Trial.merged(self, take wider: Group, narrower: Group, edit pending: Deque<Pair>) -> Group {
   wider.weight += narrower.weight
   wider.constant = wider.constant else narrower.constant
-  for field, target in @forest.targets(narrower.widest) {
+  for field, target in @table_of(narrower.widest) {
     @add_field(edit wider, field, target, edit pending)
   }
 
@@ -92,7 +127,7 @@ fn Trial.add_field(
   target: Target,
   edit pending: Deque<Pair>,
 ) {
-  if (@forest.targets(group.widest).get(field) else group.gained.get(field)) is some(known) {
+  if (@table_of(group.widest).get(field) else group.gained.get(field)) is some(known) {
     basis = Basis { first: target.link, partner: known.link }
     pending.push_back(Pair { left: target.node, right: known.node, basis })
   } else {

@@ -77,14 +77,7 @@ fn History.dissolve(edit self, edit forest: Forest, edit work: Withdrawal, node:
 
   forest.dissolve(node)
 
-  // One end of a join is under the root that it absorbed, so one of its links leads up to it.
-  for (link, target) in links {
-    var at = target
-    while @causes.join_of(forest, at) is some(join) {
-      if join.cause.basis.has(link) { work.doubts.push(join, ranks_lower) }
-      at = join.kept
-    }
-  }
+  for (link, target) in links { @causes.doubt(forest, link, target, edit work.doubts) }
 
   for id in declared {
     if work.ids.has(id) { continue }
@@ -146,8 +139,6 @@ fn History.replay(edit self, edit forest: Forest, id: Id) {
 
   @record_steps(steps)
 }
-
-fn ranks_lower(a: Join, b: Join) -> Bool { a.cause.rank < b.cause.rank }
 
 // Whether a forest has the nodes that it had, and no field or value but its own and the ledger's.
 pub spec fn History.keeps_numbers(self, before: Forest, after: Forest) -> Bool {
