@@ -56,6 +56,15 @@ pub type Answer<K: Owned, F: Owned, V: Owned> =
   | refused(List<Declaration<K, F, V>>)
   | neither
 
+// What correcting a field did. `taken_back` is as it was given, and oldest first. `splits` is what
+// came apart once all of that was gone, as `take_back` lists it, and `merges` is what the new
+// target then caused, as `link` lists it.
+pub data Correction<K: Owned, F: Owned, V: Owned> {
+  taken_back: List<Declaration<K, F, V>> = [],
+  splits: List<List<K>> = [],
+  merges: List<Merge<K, F>> = [],
+}
+
 // No node has this key.
 pub data UnknownKey<K: Owned> { key: K }
 
@@ -381,7 +390,7 @@ pub fn Groups.take_back(edit self, declaration: Declaration<K, F, V>) -> ignorab
 
   id = @history.ledger.find(@numbered(declaration)) else fail NotInForce { declaration }
   splits = @history.take_back(edit @forest, [id])
-  splits.map(leaders => leaders.map(leader => @key(leader)))
+  @named_splits(splits)
 }
 
 // Takes back the constant that was declared for this very key, unless it's this value, and declares
@@ -406,6 +415,25 @@ pub fn Groups.correct_constant(
   _ = @history.take_back(edit @forest, rivals)
   @set_constant(key, value) catch _ { panic("no other member has a constant") }
   taken_back
+}
+
+// Takes back every other target that was declared for this field of this very key, and declares
+// this one. If that would clash even without them, nothing changes.
+pub fn Groups.correct_field(edit self, key: K, field: F, target: K) -> ignorable Correction<K, F, V>
+    fails Clash<K, F, V> | UnknownKey<K> {
+  (node, target_node) = (@node(key), @node(target))
+  number = Field(number_for(@field_names, field))
+  rivals = @history.ledger.rivals(:link(node, number, target_node))
+  if rivals.is_empty() { return Correction { merges: @link(key, field, target) } }
+
+  if rehearsal.clash_of_link(@forest, @history, node, number, target_node, rivals) is some(clash) {
+    fail @named_clash(clash)
+  }
+
+  taken_back = rivals.map(id => @named(@history.ledger.get(id)))
+  splits = @history.take_back(edit @forest, rivals)
+  merges = @link(key, field, target) catch _ { panic("the rehearsal met no clash") }
+  Correction { taken_back, splits: @named_splits(splits), merges }
 }
 
 pub fn Groups.has(self, key: K) -> Bool {
@@ -605,6 +633,10 @@ fn Groups.named_clash(self, clash: forest.Clash) -> Clash<K, F, V> {
     left: @named_constant(clash.left),
     right: @named_constant(clash.right),
   }
+}
+
+fn Groups.named_splits(self, splits: [List<Node>]) -> List<List<K>> {
+  splits.map(leaders => leaders.map(leader => @key(leader)))
 }
 
 fn Groups.named_merges(self, pairs: [Pair]) -> List<Merge<K, F>> {

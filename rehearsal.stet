@@ -4,12 +4,12 @@
 // For a field, it takes the steps of withdrawal.stet in a trial. It only has to learn which joins
 // are still true, and not to record why. So it gives no ranks, and a join that's kept stays true.
 
-import ./causes { Join, Rank, ranks_lower }
-import ./forest { Basis, Constant, Forest, Node, Target }
+import ./causes { Join, Rank, last_join, ranks_lower }
+import ./forest { Basis, Clash, Constant, Field, Forest, Node, Target }
 import ./history { History }
-import ./ledger { Id }
+import ./ledger { Id, Ledger, no_id }
 import ./ties { Survey }
-import ./trial { Pair, Trial }
+import ./trial { Conflict, Pair, Trial }
 
 type Rehearsal {
   forest: read Forest,
@@ -31,6 +31,38 @@ pub fn constant_of_others(forest: Forest, history: History, node: Node) -> Const
   }
 
   none
+}
+
+// Returns the clash that linking a field would meet, once some links of its node were gone.
+pub fn clash_of_link(
+  forest: Forest,
+  history: History,
+  node: Node,
+  field: Field,
+  target: Node,
+  withdrawn: [Id],
+) -> Clash? {
+  var trial = without(forest, history, node, withdrawn)
+  conflict = try trial.link(node, field, Target { node: target, link: no_id })
+  traced(conflict, trial, history.ledger, field)
+}
+
+// Follows a conflict back to the new link. As in the forest, the clash's left is the side of the
+// field's old target. In a trial, a pair's left is the target of its basis's first link.
+fn traced(conflict: Conflict, trial: Trial, ledger: Ledger, linked: Field) -> Clash {
+  var path = List<Field>(), basis = conflict.pair.basis, sides = (conflict.left, conflict.right)
+  while basis.first != no_id {
+    :link(owner, field, _) = ledger.get(basis.first) else panic("a tie is made of links")
+    path.push(field)
+    cause = last_join(owner, ledger.get(basis.partner).subject(), node => trial.join_of(node))
+    basis = cause?.cause.basis else panic("a join brought the two links together")
+    right = ledger.get(basis.partner).target() else panic("a tie is made of links")
+    if last_join(owner, right, node => trial.join_of(node)) != cause { sides = (sides.1, sides.0) }
+  }
+
+  path.push(linked)
+  path.reverse()
+  Clash { path, left: sides.1, right: sides.0 }
 }
 
 // Returns a trial whose groups are what the forest's would be without some links of one node.

@@ -1,6 +1,6 @@
 // Compares the package with a plain model, which keeps only the declarations in force and works out
 // the groups from scratch each time.
-import congruence { Clash, Groups, Merge, NotInForce }
+import congruence { Clash, Correction, Groups, Merge, NotInForce }
 import random
 
 type Name = f | g | h
@@ -236,17 +236,25 @@ fn Model.cleared_for(self, correction: Declaration) -> (List<Declaration>, Model
   (taken_back, Model { ..self, declarations: @declarations.filter(it => not taken_back.has(it)) })
 }
 
+fn correct(edit groups: Subject, correction: Declaration) -> Correction<Size, Name, u8> {
+  match correction {
+    :constant(node, value) => Correction { taken_back: groups.correct_constant(node, value) }
+    :link(node, name, target) => groups.correct_field(node, name, target)
+    :equal(_, _) => Correction { merges: declare(edit groups, correction) }
+  }
+}
+
 fn correct_in_both(edit groups: Subject, edit model: Model, correction: Declaration) {
   before = copy groups
   (taken_back, cleared) = model.cleared_for(correction)
-  :constant(node, value) = correction else return
-  answer = groups.correct_constant(node, value) catch Clash(clash) {
+  answer = correct(edit groups, correction) catch Clash(clash) {
     expect cleared.refuses(correction) and groups == before
     expect_right_clash(cleared, correction, clash)
     return
   }
 
-  expect answer == taken_back
+  expect answer.taken_back == taken_back and answer.splits == cleared.splits_since(model)
+  expect_right_merges(cleared, correction, answer.merges)
   model = cleared.plus(correction)
   expect not model.is_contradictory()
 }
@@ -347,11 +355,13 @@ test "corrections agree with the model, among all the other calls" (seed: u64) {
   }
 }
 
-// Random declarations soon make one large group. Copies of one graph keep many small ones, in long
-// chains and loops, which are held together in several ways at once.
-test "matching the copies of a graph, and taking matches back, agrees with the model" (seed: u64) {
-  var rng = random.new(seed), groups = Subject.new(), model = Model {}
-  (copies, size) = (2 + rng.below(2), 3 + rng.below(6))
+fn add_copies(
+  edit groups: Subject,
+  edit model: Model,
+  edit rng: random.Rng,
+  copies: Size,
+  size: Size,
+) {
   model.size = copies * size
   for node in 0..model.size { groups.add(node) }
   for node in 0..size {
@@ -362,7 +372,14 @@ test "matching the copies of a graph, and taking matches back, agrees with the m
       }
     }
   }
+}
 
+// Random declarations soon make one large group. Copies of one graph keep many small ones, in long
+// chains and loops, which are held together in several ways at once.
+test "matching the copies of a graph, and taking matches back, agrees with the model" (seed: u64) {
+  var rng = random.new(seed), groups = Subject.new(), model = Model {}
+  (copies, size) = (2 + rng.below(2), 3 + rng.below(6))
+  add_copies(edit groups, edit model, edit rng, copies, size)
   var matches = List<Declaration>()
   for _ in 0..40 {
     node = rng.below(size)
@@ -377,6 +394,25 @@ test "matching the copies of a graph, and taking matches back, agrees with the m
     if rng.below(8) == 0 {
       revise(edit groups, edit model, edit rng, random_declaration(edit rng, model.size))
     }
+  }
+}
+
+// Here a correction splits long chains and loops, and a few constants decide whether it's refused.
+test "correcting the matched copies of a graph agrees with the model" (seed: u64) {
+  var rng = random.new(seed), groups = Subject.new(), model = Model {}
+  (copies, size) = (2 + rng.below(2), 3 + rng.below(6))
+  add_copies(edit groups, edit model, edit rng, copies, size)
+  for _ in 0..40 {
+    node = rng.below(size)
+    (a, b) = (rng.below(copies) * size + node, rng.below(copies) * size + node)
+    declare_in_both(
+      edit groups,
+      edit model,
+      if rng.below(2) == 0 { :equal(a, b) } else { :constant(a, u8(node)) },
+    )
+    correct_in_both(edit groups, edit model, random_correction(edit rng, model))
+    expect_same_answers(groups, model)
+    expect_right_answer(groups, model, :equal(a, b))
   }
 }
 
@@ -438,6 +474,26 @@ test "when a link clashes between two trees, its path begins with the linked fie
   (nearest, owner) = (nearest_difference(groups, a, b), groups.node_count())
   groups.add(owner, fields: [(:g, a)])
   groups.link(owner, :g, b) catch Clash(clash) {
+    expect clash.path.size - 1 == nearest
+    expect groups.follow(owner, clash.path) == clash.left.key
+    expect groups.follow(b, clash.path[1..]) == clash.right.key
+    return
+  }
+
+  expect nearest is none
+}
+
+test "when a correction clashes between two trees, its left is the side of the target that stays" (
+  seed: u64,
+) {
+  var rng = random.new(seed), groups = Subject.new()
+  (a, b) = (add_tree(edit groups, edit rng, 3), add_tree(edit groups, edit rng, 3))
+  (nearest, owner) = (nearest_difference(groups, a, b), groups.node_count())
+  groups.add(owner, fields: [(:g, a)])
+  groups.add(owner + 1)
+  groups.add(owner + 2, fields: [(:g, owner + 1)])
+  groups.equate(owner, owner + 2)
+  groups.correct_field(owner + 2, :g, b) catch Clash(clash) {
     expect clash.path.size - 1 == nearest
     expect groups.follow(owner, clash.path) == clash.left.key
     expect groups.follow(b, clash.path[1..]) == clash.right.key
