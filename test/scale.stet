@@ -335,6 +335,84 @@ fn make_and_take_back() {
   verify(groups.group_count() == 4)
 }
 
+// Each record moves to a new office, whose constant is then corrected, or refused for the other's.
+fn correct_records(has_cities: Bool) {
+  var groups = matched_records(has_cities), refusals = 0
+  for record in 0..20_000 by 2 {
+    (office, new_office) = (size + record, 2 * size + record)
+    groups.add(new_office, -1)
+    _ = groups.correct_field(record, 0, new_office) catch Clash(_) { refusals += 1 }
+    _ = groups.correct_constant(office, -1) catch Clash(_) { refusals += 1 }
+    verify(groups.correct_constant(new_office, record / 2).size == 1)
+    correction = groups.correct_field(record, 0, new_office)
+    verify(correction.splits == [[office, office + 1]] and correction.merges.size == 1)
+  }
+
+  verify(refusals == 20_000 and groups.same(-1, -2) == has_cities)
+}
+
+// A refusal leaves the ties at a city unsorted, so it mustn't go through them all. The first record
+// is the one that the cities' merge rests on.
+fn refuse_corrections() {
+  var groups = matched_records(has_cities: true), refusals = 0
+  for city in 1..=3 { groups.add(-10 - city, city) }
+  for city in [-1, -2] { groups.link(city, 2, -11) }
+  for round in 0..10_000 {
+    for record in [0, 2 * round] {
+      _ = groups.correct_field(record, 0, size + record + 2) catch Clash(_) { refusals += 1 }
+    }
+
+    _ = groups.correct_field(-1, 2, -12) catch Clash(_) { refusals += 1 }
+  }
+
+  verify(refusals == 30_000)
+}
+
+// Half a million targets go at once, from behind as many newer declarations of the same node.
+fn correct_many_targets() {
+  half = size / 2
+  var groups = Numbered.new()
+  for node in -1..half { groups.add(node) }
+  for node in 0..half { groups.link(-1, 0, node) }
+  for node in 0..half { groups.link(-1, 1 + node, node) }
+  correction = groups.correct_field(-1, 0, 7)
+  verify(correction.taken_back.size == half - 1 and correction.splits[0].size == half)
+}
+
+// A correction would split two long chains, and meet a clash at the far end of a third.
+fn correct_long_chains() {
+  third = size / 3
+  var groups = Numbered.new()
+  for chain in 0..3 { add_chain(edit groups, chain * third, third, chain / 2) }
+  for owner in 1..=2 { groups.add(-owner, fields: [(0, owner * third - 1)]) }
+  groups.equate(-1, -2)
+  _ = groups.correct_field(-2, 0, 3 * third - 1) catch Clash(clash) {
+    verify(clash.path.size == third)
+    groups.correct_constant(2 * third, 0)
+    correction = groups.correct_field(-2, 0, 3 * third - 1)
+    verify(correction.splits.size == third and correction.merges.size == third)
+    return
+  }
+
+  panic("the clash was missed")
+}
+
+// This has to fit in a megabyte, and each refusal is of a new value.
+fn correct_back_and_forth() {
+  var groups = Numbered.new(), refusals = 0
+  for node in 0..4 { groups.add(node, node / 3) }
+  for node in 4..6 { groups.add(node, fields: [(0, 0)]) }
+  groups.equate(4, 5)
+  for round in 0..size / 10 {
+    groups.correct_field(5, 0, 1 + round % 2)
+    groups.correct_constant(3, 1 + round % 2)
+    _ = groups.correct_field(5, 0, 3) catch Clash(_) { refusals += 1 }
+    _ = groups.correct_constant(0, 3 + round) catch Clash(_) { refusals += 1 }
+  }
+
+  verify(refusals == size / 5)
+}
+
 fn timed<E>(name: Str, run: concurrent fn() fails E, memory: Int = most_memory) {
   start = Clock.monotonic()
   tasks.isolated(tasks.Limits { cpu: :total(most_time), memory }, () => {
@@ -367,4 +445,10 @@ fn main() {
   timed("give a thousand reasons", give_a_thousand_reasons)
   timed("explain later matches", explain_later_matches)
   timed("make and take back", make_and_take_back, memory: 1 << 20)
+  timed("correct records", () => correct_records(has_cities: false))
+  timed("correct records that share cities", () => correct_records(has_cities: true))
+  timed("refuse corrections", refuse_corrections)
+  timed("correct many targets", correct_many_targets)
+  timed("correct long chains", correct_long_chains)
+  timed("correct back and forth", correct_back_and_forth, memory: 1 << 20)
 }
