@@ -400,6 +400,14 @@ pub fn Groups.correct_constant(
   key: K,
   take value: V,
 ) -> ignorable List<Declaration<K, F, V>> fails Clash<K, F, V> | UnknownKey<K> {
+  claim fails UnknownKey == not @has(key)
+  claim if fails UnknownKey(unknown) { unknown.key == key }
+  claim if fails { identical(self, old self) }
+  claim identical(@keys, old @keys)
+  claim if succeeds { @has_corrected(old self, :constant(key, old value)) }
+  claim if succeeds { @has_taken_back(old self, result) }
+  claim if succeeds { @has_constant(@node_of(key), old value) }
+
   node = @node(key)
   rivals = @history.ledger.rivals(:constant(node, Value(number_for(@values, value))))
   if rivals.is_empty() {
@@ -421,6 +429,17 @@ pub fn Groups.correct_constant(
 // this one. If that would clash even without them, nothing changes.
 pub fn Groups.correct_field(edit self, key: K, field: F, target: K) -> ignorable Correction<K, F, V>
     fails Clash<K, F, V> | UnknownKey<K> {
+  claim fails UnknownKey == not (@has(key) and @has(target))
+  claim if fails UnknownKey(unknown) { @is_missing(unknown, [key, target]) }
+  claim if fails {
+    @forest.matches(old @forest) and identical(self, Groups { ..old self, forest: @forest })
+  }
+
+  claim identical(@keys, old @keys)
+  claim if succeeds { @has_corrected(old self, :link(key, field, target)) }
+  claim if succeeds { @has_taken_back(old self, result.taken_back) }
+  claim if succeeds { @points(@node_of(key), field, @node_of(target)) }
+
   (node, target_node) = (@node(key), @node(target))
   number = Field(number_for(@field_names, field))
   rivals = @history.ledger.rivals(:link(node, number, target_node))
@@ -624,7 +643,7 @@ fn Groups.constant_clash(self, held: forest.Constant, key: K, take value: V) -> 
 }
 
 fn Groups.named_clash(self, clash: forest.Clash) -> Clash<K, F, V> {
-  proved require @can_name_clash(clash)
+  require @can_name_clash(clash)
   claim @numbered_clash(result) == clash
   claim never panics
 
@@ -633,6 +652,15 @@ fn Groups.named_clash(self, clash: forest.Clash) -> Clash<K, F, V> {
     left: @named_constant(clash.left),
     right: @named_constant(clash.right),
   }
+}
+
+// Says whether the numbers in a clash all stand for something.
+fn Groups.can_name_clash(self, clash: forest.Clash) -> Bool {
+  clash.path.all(field => field < @field_names.size)
+    and clash.left.holder < @keys.size
+    and clash.left.value < @values.size
+    and clash.right.holder < @keys.size
+    and clash.right.value < @values.size
 }
 
 fn Groups.named_splits(self, splits: [List<Node>]) -> List<List<K>> {

@@ -156,3 +156,12 @@ pub spec fn has_numbers_below(
 pub spec fn are_alike(one: Declaration, other: Declaration) -> Bool {
   one == other or (one is :equal(a, b) and other == :equal(b, a))
 }
+
+// Whether two declarations are both about one node's constant, or both about one of its fields.
+pub spec fn share_a_place(one: Declaration, other: Declaration) -> Bool {
+  match one {
+    :equal(_, _) => false
+    :link(node, field, _) => other is :link(owner, name, _) and owner == node and name == field
+    :constant(node, _) => other is :constant(holder, _) and holder == node
+  }
+}

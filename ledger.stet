@@ -181,8 +181,16 @@ pub fn Ledger.find(self, declaration: Declaration) -> Id? {
 
 // Returns what a correction has to take back, oldest first. This goes through the whole chain.
 pub fn Ledger.rivals(self, declaration: Declaration) -> List<Id> {
+  claim every id: Id { result.has(id) == @is_rival_at(id, declaration) }
+
   var ids = List<Id>(), at = @newest[chain_of(declaration)]
   while at != no_id {
+    invariant at == no_id or @is_in_chain(at, chain_of(declaration))
+    invariant every id in ids { @is_rival_at(id, declaration) }
+    invariant every id: Id {
+      if @is_rival_at(id, declaration) { ids.has(id) or @comes_by(at, id) }
+    }
+
     if @get(at).is_rival_of(declaration) { ids.push(at) }
     at = @entries[at].older
   }

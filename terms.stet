@@ -208,6 +208,36 @@ spec fn Groups.has_put_in_force(
   @history.ledger.has_gained(before.history.ledger, @in_numbers(declaration))
 }
 
+// Whether this is now the only declaration in force about its constant or its field, and all the
+// others are those of `before`.
+spec fn Groups.has_corrected(
+  self,
+  before: Groups<K, F, V>,
+  declaration: Declaration<K, F, V>,
+) -> Bool {
+  given = @in_numbers(declaration)
+  every other: declarations.Declaration {
+    @history.ledger.has(other)
+      == if declarations.share_a_place(given, other) {
+        other == given
+      } else {
+        before.history.ledger.has(other)
+      }
+  }
+}
+
+// Whether these are just the declarations that were in force in `before`, and no longer are.
+spec fn Groups.has_taken_back(
+  self,
+  before: Groups<K, F, V>,
+  listed: [Declaration<K, F, V>],
+) -> Bool {
+  every other: declarations.Declaration {
+    (any it in listed { before.in_numbers(it) == other })
+      == (before.history.ledger.has(other) and not @history.ledger.has(other))
+  }
+}
+
 // Whether a declaration gives a new node its constant, or one of its fields.
 spec fn Groups.describes(self, declaration: declarations.Declaration, node: Int) -> Bool {
   match declaration {

@@ -24,15 +24,6 @@ spec fn extends<T: Key>(items: Set<T>, before: Set<T>) -> Bool {
   }
 }
 
-// Whether the numbers in a clash all stand for something.
-spec fn Groups.can_name_clash(self, clash: forest.Clash) -> Bool {
-  (every field in clash.path { field < @field_names.size })
-    and clash.left.holder < @keys.size
-    and clash.left.value < @values.size
-    and clash.right.holder < @keys.size
-    and clash.right.value < @values.size
-}
-
 spec fn Groups.can_name_merges(self, merges: [Pair]) -> Bool {
   every merge in merges {
     merge.left < @keys.size

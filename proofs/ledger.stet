@@ -39,6 +39,11 @@ pub spec fn Ledger.has_lost(self, before: Ledger, ids: [Id]) -> Bool {
   }
 }
 
+// Whether an id's declaration says something else about the same constant or field.
+pub spec fn Ledger.is_rival_at(self, id: Id, declaration: Declaration) -> Bool {
+  @at(id) is some(found) and found != declaration and declarations.share_a_place(declaration, found)
+}
+
 // Whether the declarations in force use only these many field names and values.
 pub spec fn Ledger.has_numbers_below(self, field_count: Int, value_count: Int) -> Bool {
   every declaration: Declaration {
