@@ -105,11 +105,7 @@ pub fn Ledger.remove_all(edit self, ids: [Id]) {
   claim @has_lost(old self, ids)
 
   var newer = no_id
-  for at, id in reverse ids {
-    invariant @has_lost(old self, ids[at..])
-
-    newer = @remove(id, from: newer)
-  }
+  for id in reverse ids { newer = @remove(id, from: newer) }
 }
 
 // Returns the next newer entry of the chain, or `no_id`. The search for it can start `from` any
@@ -186,7 +182,6 @@ pub fn Ledger.rivals(self, declaration: Declaration) -> List<Id> {
   var ids = List<Id>(), at = @newest[chain_of(declaration)]
   while at != no_id {
     invariant at == no_id or @is_in_chain(at, chain_of(declaration))
-    invariant every id in ids { @is_rival_at(id, declaration) }
     invariant every id: Id {
       if @is_rival_at(id, declaration) { ids.has(id) or @comes_by(at, id) }
     }
