@@ -113,6 +113,14 @@ test "a target that only clashes with what's taken back is accepted" {
   expect groups.constant("p") == 2 and groups.constant("q") == 1
 }
 
+test "a loop that rested on the old target doesn't hold itself together, and refuse the new one" {
+  var groups = two_companies()
+  for office in ["p", "q"] { groups.link(office, "next", office) }
+  groups.set_constant("q", 1)
+  groups.set_constant("r", 2)
+  expect groups.correct_field("B", "office", "r").splits == [["p", "q"]]
+}
+
 test "a target that clashes with another member's is refused, and nothing is taken back" {
   var groups = two_companies()
   for (office, city, code) in [("q", "LDS", 113), ("p", "Leeds", 113), ("r", "York", 1904)] {
