@@ -1,5 +1,5 @@
 # congruence
-Disjoint sets whose members have named fields that point at other members. Declaring two nodes the same also merges whatever their matching fields point at, even around loops, and tells you which merges followed. If two records are one company, their head offices are one place. You can ask why a match would be refused, and take a wrong one back.
+Disjoint sets whose members have named fields that point at other members. Declaring two nodes the same also merges whatever their matching fields point at, even around loops, and tells you which merges followed. If two records are one company, their head offices are one place. You can ask why a match would be refused, take a wrong one back, and correct a constant or a field.
 
 Add it to a project with `stet add PATH_TO_THIS_FOLDER local/congruence`.
 
@@ -39,6 +39,8 @@ demo/main.stet is a longer program, with a loop, and a variant for its fields. K
 | `set_constant(key, value)` | Declares a constant. |
 | `why(declaration)` | Says whether a declaration follows already, would be refused, or neither, with the reasons. |
 | `take_back(declaration)` | Withdraws a declaration. Returns the leaders of the parts of each group that came apart. |
+| `correct_constant(key, value)` | Replaces the constant that was declared for that very key. Returns what it took back. |
+| `correct_field(key, field, target)` | Replaces every target that was declared for that field of that very key. Returns a `Correction`. |
 | `same(a, b)` | Says whether two nodes are in one group. |
 | `leader(key)` | Returns the key that stands for a group, which is its first member to have been added. |
 | `follow(key, path)` | Returns the leader at the end of a path of fields, or none if a field is missing. |
@@ -84,18 +86,48 @@ fn main() {
 
 After `take_back`, every lookup and every later declaration goes as if you had made only those still in force. Nodes stay, and refused declarations aren't tried again. Groups and their parts are listed in the order that their leaders were added. A declaration that isn't in force fails with `NotInForce`, even if it follows from others.
 
+## Correcting a constant or a field
+A correction takes back what you declared for that very key, and then declares the new value or target. You don't need to know the old one.
+
+```stet
+import local/congruence { Groups }
+
+fn main() {
+  var records = Groups<Text, Text, Int>.new()
+  records.add("Mill St", constant: 131)
+  records.add("Dock Rd")
+  records.add("somewhere")
+  records.add("Acme", fields: [("office", "Mill St")])
+  records.add("ACME Ltd", fields: [("office", "Dock Rd")])
+  records.equate("Acme", "ACME Ltd")
+
+  for wrong in records.correct_constant("Mill St", 113) { Console.print("{wrong}") }  // Mill St is 131
+
+  moved = records.correct_field("ACME Ltd", "office", "somewhere")
+  for wrong in moved.taken_back { Console.print("{wrong}") }  // ACME Ltd.office -> Dock Rd
+  for leaders in moved.splits { Console.print(leaders.join(" | ")) }  // Mill St | Dock Rd
+  for merge in moved.merges { Console.print("{merge.left} = {merge.right}") }  // Mill St = somewhere
+}
+```
+What was taken back is listed as you gave it, oldest first. `splits` has the groups that came apart once all the old targets were gone, as `take_back` lists them, and `merges` has what the new target then caused, as `link` lists it. So a group can be in both. If there's nothing to take back, a correction just declares. If the new declaration is in force already, it keeps its age and isn't listed.
+
+What you declared for other members of the group stays. If the new declaration would clash with that, even without the old ones, the correction fails with a `Clash` and takes nothing back. So if two matched records were given the same wrong constant, take one back before you correct the other. The clash describes the groups as they'd be without the old declarations. If there are several, it may not be the one that `take_back` and then `link` would meet first.
+
 ## Costs
 A lookup takes logarithmic time for each step or each item that it lists, and `leaders` for each node. With n nodes and declarations, all the accepted declarations together take O(n log n). A refused one pays for the merges that it tried, every time, and a merge's cost goes by whichever of its two groups has fewer fields. Until it returns, a declaration holds what it would take to undo it, which can be O(n log n) too. Nothing recurses. Loading a million records with text keys, and merging them in pairs, takes about a second and under 350 MB.
 
 `why` pays for the merges that the declaration would try, and then for its reasons. `take_back` rebuilds the declaration's own group, and each group with a merge that rested on it. It pays for their members and their declarations, but not for all that points at them. Among a million records matched in pairs, each with its own office, 10,000 of each call take under 0.1 s together.
 
+A correction pays for taking back and for declaring, and for a look through the key's own declarations. Several old targets go together, at the cost of one. So that a refusal has nothing to undo, a correction is first tried out without changing anything, which makes `correct_field` take two to three times as long as the two calls would. Among those million records, 10,000 of each correction take under 0.1 s together.
+
 Refusals don't pile up memory, and nor does making and taking back the same declarations. Each declaration in force takes some tens of bytes, even one that already followed. A field name or a value is kept once it's been accepted, even if it's taken back. There's room for about four billion declarations in force.
 
 These are the worst cases.
 - **Many reasons.** `why` collects the k declarations behind the merges that were really made, and tries leaving each out, in O(k² log k). 1,000 take 0.03 s and 10,000 take 2.5 s, so 100,000 would take minutes.
-- **Taking back from a large group.** It's rebuilt even if it stays whole, unless the declaration is an `equal` that merged nothing. A million members or fields take about 0.1 s each time. Looking for a declaration that isn't in force can go through all of one node's.
+- **Taking back from a large group.** It's rebuilt even if it stays whole, unless the declaration is an `equal` that merged nothing. A million members or fields take about 0.1 s each time. Looking for a declaration that isn't in force can go through all of one node's, and so can a correction that has nothing to take back.
 - **A long run of merges that rested on the declaration.** Those groups are rebuilt even if they come together again by a longer way, so the whole container can be, in O(n log n). Splitting a million nodes takes about 0.5 s.
 - **The first `take_back` near a much-used target.** If many matches have tied the same two cities, say, it sorts those ties, in up to a microsecond each. Later calls don't pay for them again.
+- **A refused `correct_field` that would split a much-used target's group.** It can't keep those ties sorted, since it changes nothing. So until a call that's accepted has sorted them, each such refusal may read them all, which takes 0.02 s for half a million.
 - **Refusals between two groups that both have many fields.** They're compared afresh each time, so 20,000 refusals with 20,000 fields on each side take about 5 s.
 - **One very large declaration.** One that merges 260,000 nodes with a million fields, in pairs of equal size, takes the container to about 850 MB until it returns.
 
@@ -103,13 +135,14 @@ These are the worst cases.
 These are proved of the public calls, with the keys, names and values that you pass and get back.
 - `add` is accepted exactly when its key is new, no field is listed twice and its targets exist. The node is then in a group of its own, with just the constant and fields that it was given, and no other node changes.
 - `equate`, `link` and `set_constant` make every merge that they force and no others. No field or constant is lost or made up, and the matching fields of a group's members point at one group.
-- A declaration about known keys is refused exactly when there's no way to meet it without equating two different constants. A call that's refused changes nothing.
-- The merges that are listed all happened, none is missing or repeated, and they come nearest first. Each one's field and cause are true of the result.
+- `equate`, `link` or `set_constant` on known keys is refused exactly when there's no way to meet it without equating two different constants. A call that's refused changes nothing.
+- The merges that `equate` and `link` list all happened, none is missing or repeated, and they come nearest first. Each one's field and cause are true of the result.
 - A clash from `equate` or `link` has two different constants, each with a key whose group has it. However the declaration were met, its path would lead to the group with both. One from `set_constant` has the group's constant, the refused one and an empty path.
 - Every lookup in the table gives the answer that's described there, and `members` and `leaders` list each key once, in the order that they were added. Those that take a key, apart from `has`, fail exactly when it's unknown.
 - An accepted `add`, `equate`, `link` or `set_constant` puts in force just what it declared, and all that was in force stays so.
 - `why` changes nothing, and fails exactly when a key is unknown. It answers `:follows` exactly when the groups, fields and constants bear the declaration out. Every reason is in force, the same way round as it was recorded.
 - `take_back` is accepted exactly when the declaration is in force, and otherwise changes nothing and names it, or first an unknown key. The nodes stay in their order, no other declaration goes, and none is made. What it does to the groups is only tested.
+- After an accepted correction, the only constant, or the only target of that field, in force for that very key is the one that you gave, and its group has it. No other declaration goes or is made, and just those that went are listed as taken back. A correction that fails changes nothing, and it fails with `UnknownKey` exactly when a key is unknown. When it clashes, and what else it does to the groups, are only tested.
 - An `UnknownKey` names a key that you passed and no node has. A `DuplicateKey` names the new key, which a node has already, and a `DuplicateField` names a field that's listed twice.
 - `add`, `equate`, `link`, `set_constant`, `leaders` and the lookups that can fail, apart from `why`, always end, and never panic, so long as memory and the room for about four billion keys, names, values or declarations don't run out.
 
@@ -123,7 +156,8 @@ terms.stet, meaning.stet and proofs/ledger.stet define the claims' terms, and pr
 
 ## What's only tested
 - **The groups after `take_back`.** That they're as if only the declarations in force had been made, that the right parts are listed, and that the declaration is then no longer in force. The proofs above take the groups as they find them. tests/model.tests compares random histories with a plain model, which works everything out from the declarations in force, and history.tests checks that no merge comes to rest on itself.
+- **The rest of a correction.** That every lookup is then as if only the declarations in force had been made, that it's refused only if it would clash without the old ones, its clash, splits and merges, and the ages and order of declarations. The model checks those, and rehearsal.tests compares trying a correction out with really taking back. That one which was tried out doesn't then clash is checked on every call. Neither call is proved to end, or never to panic.
 - **The rest of `why`.** That it answers `:neither` only for what would be accepted, that reasons come oldest first, and that a repeat adds nothing to them. The model checks those, and that each list is enough and has none to spare. Neither `why` nor `take_back` is proved to end, or never to panic.
-- **The costs.** No bound on total time or memory is proved. test/scale.stet runs costly shapes, most at a million nodes, and fails if one takes 15 s of CPU time or 600 MB. That catches a quadratic step or a leak, but not a call that gets a few times slower. It leaves out the last two worst cases above, and answers with over 1,000 reasons.
+- **The costs.** No bound on total time or memory is proved. test/scale.stet runs costly shapes, most at a million nodes, and fails if one takes 15 s of CPU time or 600 MB. That catches a quadratic step or a leak, but not a call that gets a few times slower. It leaves out the last three worst cases above, and answers with over 1,000 reasons.
 - **Order, through the public calls,** where it also changes the numbers that names and values get. tests/model.tests shuffles random histories, and compares them with a plain model.
 - **Some details of a result.** A clash's keys are the very nodes that were given its constants. Between two trees, its path is a shortest one and can be followed from both. A merge's cause had already happened, and made its field point at both keys. The model checks those, and examples check the messages.
