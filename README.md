@@ -132,32 +132,33 @@ These are the worst cases.
 - **One very large declaration.** One that merges 260,000 nodes with a million fields, in pairs of equal size, takes the container to about 850 MB until it returns.
 
 ## What's proved
-These are proved of the public calls, with the keys, names and values that you pass and get back.
+These are proved of the public calls. Each is about one call, and takes the groups as it finds them. That the groups are still right after you take back or correct something is only tested.
 - `add` is accepted exactly when its key is new, no field is listed twice and its targets exist. The node is then in a group of its own, with just the constant and fields that it was given, and no other node changes.
 - `equate`, `link` and `set_constant` make every merge that they force and no others. No field or constant is lost or made up, and the matching fields of a group's members point at one group.
-- `equate`, `link` or `set_constant` on known keys is refused exactly when there's no way to meet it without equating two different constants. A call that's refused changes nothing.
+- `equate`, `link` or `set_constant` on known keys is refused exactly when it would equate two different constants. A call that's refused changes nothing.
 - The merges that `equate` and `link` list all happened, none is missing or repeated, and they come nearest first. Each one's field and cause are true of the result.
-- A clash from `equate` or `link` has two different constants, each with a key whose group has it. However the declaration were met, its path would lead to the group with both. One from `set_constant` has the group's constant, the refused one and an empty path.
-- Every lookup in the table gives the answer that's described there, and `members` and `leaders` list each key once, in the order that they were added. Those that take a key, apart from `has`, fail exactly when it's unknown.
+- A clash from `equate` or `link` has two different constants, each with a key whose group has it. Had the declaration been accepted, the path would have led to the group with both. One from `set_constant` has the group's constant, the refused one and an empty path.
+- Every lookup, from `same` to the end of the table, gives the answer that's described there, and `members` and `leaders` list each key once, in the order that they were added. Those that take a key, apart from `has`, fail exactly when it's unknown.
 - An accepted `add`, `equate`, `link` or `set_constant` puts in force just what it declared, and all that was in force stays so.
-- `why` changes nothing, and fails exactly when a key is unknown. It answers `:follows` exactly when the groups, fields and constants bear the declaration out. Every reason is in force, the same way round as it was recorded.
-- `take_back` is accepted exactly when the declaration is in force, and otherwise changes nothing and names it, or first an unknown key. The nodes stay in their order, no other declaration goes, and none is made. What it does to the groups is only tested.
-- After an accepted correction, the only constant, or the only target of that field, in force for that very key is the one that you gave, and its group has it. No other declaration goes or is made, and just those that went are listed as taken back. A correction that fails changes nothing, and it fails with `UnknownKey` exactly when a key is unknown. When it clashes, and what else it does to the groups, are only tested.
+- `why` changes nothing, and fails exactly when a key is unknown. It answers `:follows` exactly when the lookups already show the declaration to be true. Every reason that it gives is in force.
+- `take_back` is accepted exactly when the declaration is in force. Otherwise it changes nothing, and names the declaration or an unknown key. The nodes stay in their order, no other declaration goes, and none is made. That the declaration itself goes is only tested.
+- After an accepted correction, the only constant, or the only target of that field, in force for that very key is the one that you gave, and its group has it. No other declaration goes or is made, and just those that went are listed as taken back. That the others keep their field names and values is only tested.
+- A correction that fails changes nothing, and it fails with `UnknownKey` exactly when a key is unknown. When it clashes is only tested.
 - An `UnknownKey` names a key that you passed and no node has. A `DuplicateKey` names the new key, which a node has already, and a `DuplicateField` names a field that's listed twice.
-- `add`, `equate`, `link`, `set_constant`, `leaders` and the lookups that can fail, apart from `why`, always end, and never panic, so long as memory and the room for about four billion keys, names, values or declarations don't run out.
+- `add`, `equate`, `link`, `set_constant`, `leaders` and the lookups that can fail always end, and only panic if memory or room runs out. There's room for about four billion keys, names, values or declarations. But merges use room too, and taking back doesn't always free it, so a small container can run out after four billion merges (bug 2 in REVIEWS.md). `why`, `take_back` and the corrections aren't proved to end, or never to panic.
 
 These are proved only of the core, forest.stet and pruning.stet, which knows keys, field names and constants by number.
-- The list of reasons that's left after pruning is enough, and has none to spare. That the list which was collected is enough is checked on every call. Numbering the nodes afresh for that step, and handing on its list and its verdict, are only tested.
+- `why` collects reasons and then cuts them down. Those that are left are enough, and have none to spare. That it collected enough is checked on every call. Passing the question and the reasons to that step, and its answer back to you, is only tested.
 - Order doesn't matter. If a list of declarations about existing nodes is accepted in full, so is any reordering of it, with the same groups, fields and constants.
 - A group's weight is the number of its members, and the lighter of two groups is the one that's absorbed. Weights at least double with each step toward a group's root, so the way there is logarithmic in the group's size.
 - The step that copies one group's fields into another's is only ever given the smaller table to copy.
 
-terms.stet, meaning.stet and proofs/ledger.stet define the claims' terms, and proved.stet has the laws about several calls. The public claims are proved for `Groups<Text, Text, Int>`, `Groups<Int, Int, Int>` and the demo's types, as far as this package's programs call them. To have one proved for your own types, make a claim of your own that relies on it.
+terms.stet, meaning.stet and proofs/ledger.stet define the claims' terms, and proved.stet has the laws about several calls. Each public claim is proved for the types that this package's programs call it with, which for `why`, `take_back` and the corrections is just `Groups<Int, Int, Int>`. To have one proved for your own types, make a claim of your own that relies on it.
 
 ## What's only tested
-- **The groups after `take_back`.** That they're as if only the declarations in force had been made, that the right parts are listed, and that the declaration is then no longer in force. The proofs above take the groups as they find them. tests/model.tests compares random histories with a plain model, which works everything out from the declarations in force, and history.tests checks that no merge comes to rest on itself.
-- **The rest of a correction.** That every lookup is then as if only the declarations in force had been made, that it's refused only if it would clash without the old ones, its clash, splits and merges, and the ages and order of declarations. The model checks those, and rehearsal.tests compares trying a correction out with really taking back. That one which was tried out doesn't then clash is checked on every call. Neither call is proved to end, or never to panic.
-- **The rest of `why`.** That it answers `:neither` only for what would be accepted, that reasons come oldest first, and that a repeat adds nothing to them. The model checks those, and that each list is enough and has none to spare. Neither `why` nor `take_back` is proved to end, or never to panic.
+- **The groups after `take_back`.** That they're as if only the declarations in force had been made, that the right parts are listed, and that the declaration is then no longer in force. tests/model.tests compares random histories with a plain model, which works everything out from the declarations in force, and history.tests checks that no merge comes to rest on itself.
+- **The rest of a correction.** That every lookup is then as if only the declarations in force had been made, that it's refused only if it would clash without the old ones, its clash, splits and merges, and the ages and order of declarations. The model checks those, and rehearsal.tests compares trying a correction out with really taking back. If a correction passed that trial and then clashed, it would panic.
+- **The rest of `why`.** That it answers `:neither` only for what would be accepted, that reasons come as you gave them and oldest first, and that a repeat adds nothing to them. The model checks those, and that each list is enough and has none to spare.
 - **The costs.** No bound on total time or memory is proved. test/scale.stet runs costly shapes, most at a million nodes, and fails if one takes 15 s of CPU time or 600 MB. That catches a quadratic step or a leak, but not a call that gets a few times slower. It leaves out the last three worst cases above, and answers with over 1,000 reasons.
 - **Order, through the public calls,** where it also changes the numbers that names and values get. tests/model.tests shuffles random histories, and compares them with a plain model.
 - **Some details of a result.** A clash's keys are the very nodes that were given its constants. Between two trees, its path is a shortest one and can be followed from both. A merge's cause had already happened, and made its field point at both keys. The model checks those, and examples check the messages.
