@@ -413,6 +413,50 @@ fn correct_back_and_forth() {
   verify(refusals == size / 5)
 }
 
+// The ways to hold the spellings of a city together, besides the matches that tie them.
+type Spellings = undeclared | with_constant | with_unused
+
+// A million records are matched in pairs, and each points at one of the spellings -1 to -1000.
+fn spelled_city(spellings: Spellings) -> Numbered {
+  var groups = Numbered.new(), rng = random.new(1)
+  count = if spellings is :with_unused { 1001 } else { 1000 }
+  for spelling in 1..=count { groups.add(-spelling) }
+  if spellings is not :undeclared {
+    for spelling in 2..=count { groups.equate(-1, -spelling) }
+  }
+
+  if spellings is :with_constant { groups.set_constant(-1, 0) }
+  for record in 0..size { groups.add(record, fields: [(0, -1 - rng.below(1000))]) }
+  for record in 0..size by 2 { groups.equate(record, record + 1) }
+  groups
+}
+
+fn correct_a_spelled_city() {
+  var groups = spelled_city(:with_constant)
+  for round in 0..=1000 {
+    verify(groups.correct_constant(-1, 1 - round % 2) == [:constant(-1, round % 2)])
+  }
+
+  for spelling in 2..=1000 { verify(groups.take_back(:equal(-1, -spelling)).is_empty()) }
+}
+
+fn split_off_an_unused_spelling() {
+  var groups = spelled_city(:with_unused)
+  for _ in 0..1000 {
+    verify(groups.take_back(:equal(-1, -1001)) == [[-1, -1001]])
+    verify(groups.equate(-1, -1001).is_empty())
+  }
+}
+
+fn unmatch_under_a_spelled_city() {
+  var groups = spelled_city(:undeclared)
+  for record in 0..20_000 by 2 {
+    verify(groups.take_back(:equal(record, record + 1)) == [[record, record + 1]])
+  }
+
+  verify(groups.members(-1).size == 1000)
+}
+
 fn timed<E>(name: Str, run: concurrent fn() fails E, memory: Int = most_memory) {
   start = Clock.monotonic()
   tasks.isolated(tasks.Limits { cpu: :total(most_time), memory }, () => {
@@ -451,4 +495,7 @@ fn main() {
   timed("correct many targets", correct_many_targets)
   timed("correct long chains", correct_long_chains)
   timed("correct back and forth", correct_back_and_forth, memory: 1 << 20)
+  timed("correct a spelled city", correct_a_spelled_city)
+  timed("split off an unused spelling", split_off_an_unused_spelling)
+  timed("unmatch under a spelled city", unmatch_under_a_spelled_city)
 }

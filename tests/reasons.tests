@@ -110,6 +110,18 @@ test "what still follows stays, but can't be taken back again" {
   expect groups.leader("c") == "b" and groups.members("b") == ["b", "c"]
 }
 
+test "a match that merged no cities holds them together once another is taken back" {
+  var groups = with_nodes(["p", "q", "r"])
+  for (key, city) in [("A", "p"), ("B", "q"), ("C", "q"), ("D", "r"), ("E", "p"), ("F", "r")] {
+    groups.add(key, fields: [("city", city)])
+  }
+
+  for (a, b) in [("A", "B"), ("C", "D"), ("E", "F")] { groups.equate(a, b) }
+  expect groups.take_back(:equal("A", "B")) == [["A", "B"]]
+  expect groups.take_back(:equal("C", "D")) == [["p", "q"], ["C", "D"]]
+  expect groups.take_back(:equal("E", "F")) == [["p", "r"], ["E", "F"]]
+}
+
 test "a loop doesn't hold itself together" {
   var groups = with_nodes(["a", "b", "c"])
   for (key, next) in [("a", "b"), ("b", "c"), ("c", "a")] { groups.link(key, "next", next) }
