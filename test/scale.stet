@@ -1,20 +1,9 @@
 // Runs the shapes that would show up a quadratic step or a deep recursion, at a million nodes each.
 import congruence { Answer, Clash, Groups }
 import random
-import tasks
+import ./limits { Numbered, timed, verify }
 
 const size = 1_000_000
-
-// Each shape is stopped if it goes over these. The slowest takes about a second and the largest
-// about 500 MB, while a quadratic step would take hours at this size.
-const most_time = 15s
-const most_memory = 600 << 20
-
-type Numbered = Groups<Int, Int, Int>
-
-fn verify(is_right: Bool) {
-  if not is_right { panic("a wrong answer") }
-}
 
 // Adds the nodes first..first + length, each of which points at the one before.
 fn add_chain(edit groups: Numbered, first: Int, length: Int, constant: Int?) {
@@ -455,15 +444,6 @@ fn unmatch_under_a_spelled_city() {
   }
 
   verify(groups.members(-1).size == 1000)
-}
-
-fn timed<E>(name: Str, run: concurrent fn() fails E, memory: Int = most_memory) {
-  start = Clock.monotonic()
-  tasks.isolated(tasks.Limits { cpu: :total(most_time), memory }, () => {
-    run() catch _ { panic("a call was refused") }
-  })
-
-  Console.print("{name}: {(Clock.monotonic() - start).ms()} ms")
 }
 
 fn main() {

@@ -1,0 +1,81 @@
+// Draws costly shapes of several kinds, and checks that their calls cost what README.md says.
+import congruence { Declaration }
+import random
+import ./limits { Numbered, timed, verify }
+
+// The ways to declare that some nodes are the same.
+type Layout = undeclared | star | chain | tree
+
+fn equate_all(
+  nodes: [Int],
+  layout: Layout,
+  edit rng: random.Rng,
+) -> List<Declaration<Int, Int, Int>> {
+  var declarations = List<Declaration<Int, Int, Int>>()
+  for at in 1..nodes.size {
+    earlier = match layout {
+      :undeclared => continue
+      :star => 0
+      :chain => at - 1
+      :tree => rng.below(at)
+    }
+
+    declarations.push(:equal(nodes[earlier], nodes[at]))
+  }
+
+  declarations
+}
+
+fn declare(edit groups: Numbered, declaration: Declaration<Int, Int, Int>) {
+  match declaration {
+    :equal(a, b) => groups.equate(a, b)
+    :link(key, field, target) => groups.link(key, field, target)
+    :constant(key, value) => groups.set_constant(key, value)
+  }
+}
+
+// A city has common spellings, which many matched records point at, and rare ones, which may be
+// more or fewer. No call pays for those records, whether or not it splits the rare ones off.
+fn revise_a_city(layout: Layout, edit rng: random.Rng) {
+  var groups = Numbered.new(), spellings = List.filled_by(700 + rng.below(1300), at => -2 - at)
+  for node in [-1] + spellings { groups.add(node) }
+  rng.shuffle(edit spellings)
+  (common, rare) = (spellings[..600], spellings[600..])
+  var revisable = equate_all(common, layout, edit rng) + equate_all(rare, :tree, edit rng)
+  for declaration in revisable { declare(edit groups, declaration) }
+
+  (records, copies) = (600_000, 2 + rng.below(2))
+  for record in 0..records {
+    is_rare = record >= records - 600
+    groups.add(record, fields: [(0, rng.choice(if is_rare { rare } else { common }) else -1)])
+    if record % copies > 0 {
+      groups.equate(record - 1, record)
+      if record < 1000 { revisable.push(:equal(record - 1, record)) }
+    }
+  }
+
+  // The rare spellings are held on by a field, so a correction can split them off too.
+  groups.link(-1, 0, common[0])
+  for round in 0..1000 {
+    groups.link(-1, 0, rare[0])
+    declaration = revisable.swap_remove(rng.below(revisable.size))
+    groups.take_back(declaration)
+    if rng.below(2) == 0 or revisable.size < 100 {
+      declare(edit groups, declaration)
+      revisable.push(declaration)
+    }
+
+    groups.correct_constant(common[0], round)
+    groups.correct_field(rng.below(1000), 0, common[rng.below(common.size)])
+    verify(groups.correct_field(-1, 0, common[0]).splits.size == 1)
+  }
+}
+
+fn main() {
+  for seed, layout in Layout.all {
+    timed("revise a city, {layout.name}", () => {
+      var rng = random.new(u64(seed))
+      revise_a_city(layout, edit rng)
+    })
+  }
+}
