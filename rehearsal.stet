@@ -17,7 +17,8 @@ type Rehearsal {
   withdrawn: Set<Id>,
   trial: Trial,
   survey: Survey,
-  // The links and constants of the dissolved groups.
+  // The members of each dissolved group, and their links and constants.
+  groups: List<List<Node>> = [],
   set_aside: List<Id> = [],
   doubts: Heap<Join> = Heap(),
 }
@@ -77,11 +78,7 @@ fn without(forest: read Forest, history: read History, node: Node, links: [Id]) 
 
   work.dissolve(node)
   while work.doubts.pop(ranks_lower) is some(join) { work.settle(join) }
-  for member in work.trial.dissolved.keys() {
-    if work.trial.is_reunited(member) { continue }
-    for tie in work.survey.kept_with(member, work.trial.dissolved) { work.rejoin(tie) }
-  }
-
+  for members in replace(edit work.groups, []) { work.reunite(members) }
   for id in replace(edit work.set_aside, []) { work.replay(id) }
   work.trial
 }
@@ -104,6 +101,8 @@ fn Rehearsal.dissolve(edit self, node: Node) {
     if @withdrawn.has(id) { continue }
     if declaration is :equal(_, _) { @replay(id) } else { @set_aside.push(id) }
   }
+
+  @groups.push(members)
 }
 
 // Keeps a join if its own tie still holds, or another between the same nodes does.
@@ -124,6 +123,24 @@ fn Rehearsal.holds_at(self, tie: Basis, rank: Rank) -> Bool {
   (a, b) = @history.ledger.owners(tie)
   if @trial.dissolved.has(a) { return not tie.has_any(@withdrawn) and @trial.same(a, b) }
   @history.causes.least_rank(@forest, a, b) <= rank
+}
+
+// Joins the parts of a dissolved group that ties still hold together.
+fn Rehearsal.reunite(edit self, members: [Node]) {
+  for member in members {
+    if @trial.is_reunited(member) { return }
+    for tie in @survey.loose_at(member, @trial.dissolved) { @rejoin(tie) }
+  }
+
+  while not @trial.is_reunited(members[0]) {
+    crossings = @history.ties.neighbors.crossings(
+      members,
+      node => @trial.root(node),
+      (a, b) => @survey.bundled(a, b, @trial.dissolved),
+    )
+    if crossings.is_empty() { return }
+    for tie in crossings { @rejoin(tie) }
+  }
 }
 
 fn Rehearsal.rejoin(edit self, basis: Basis) {

@@ -8,6 +8,7 @@
 
 import ./forest { Basis, Forest, Node, Step }
 import ./ledger { Id, Ledger, no_id }
+import ./neighbors { Neighbors }
 
 pub type Ties {
   // Each node has a chain of loose ties that end at it. The first list is by node, the other by id.
@@ -17,6 +18,8 @@ pub type Ties {
   partners: Map<Id, Id> = Map(),
   // By the lower end, and then the higher. None is empty.
   bundles: Map<Node, Map<Node, Set<Id>>> = Map(),
+  // The ends of the bundles.
+  pub readonly neighbors: Neighbors = Neighbors.new(),
 }
 
 pub spec fn Ties.node_count(self) -> Int { @first_loose.size }
@@ -34,12 +37,21 @@ pub fn Ties.record(edit self, step: Step) {
 }
 
 // Bundles a node's loose ties. Each gets the link that its group's table has now as its partner.
-pub fn Ties.bundle(edit self, node: Node, forest: Forest, ledger: Ledger) {
+// Those from a group that's `dissolving` are just dropped.
+pub fn Ties.bundle(
+  edit self,
+  node: Node,
+  forest: Forest,
+  ledger: Ledger,
+  dissolving: Node? = none,
+) {
   var link = replace(edit @first_loose[node], no_id)
   while link != no_id {
     :link(owner, field, target) = ledger.get(link) else panic("a tie is made of links")
     partner = forest.targets(owner)[field]
-    if partner.node != target {
+    is_dropped = dissolving is some(member) and forest.same(owner, member)
+    if partner.node != target and not is_dropped {
+      @neighbors.add(target, partner.node)
       @partners[link] = partner.link
       edit of_lower = @bundles.get_or_insert(min(target, partner.node), Map())
       of_lower.get_or_insert(max(target, partner.node), Set()).add(link)
@@ -56,18 +68,17 @@ pub fn Ties.remove(edit self, link: Id, ledger: Ledger) {
   (lower, higher) = (min(a, b), max(a, b))
   edit of_lower = @bundles[lower]
   of_lower[higher].swap_remove(link)
-  if of_lower[higher].is_empty() { of_lower.swap_remove(higher) }
+  if of_lower[higher].is_empty() {
+    of_lower.swap_remove(higher)
+    @neighbors.remove(a, b)
+  }
+
   if of_lower.is_empty() { @bundles.swap_remove(lower) }
 }
 
 // Returns one of the bundled ties between two nodes.
 pub fn Ties.between(self, a: Node, b: Node) -> Basis? {
   @sample(try (try @bundles.get(min(a, b))).get(max(a, b)))
-}
-
-// Returns one tie from each bundle whose lower end is this node.
-pub fn Ties.starting_at(self, node: Node) -> List<Basis> {
-  (@bundles.get(node) else return []).map((_, bundle) => @sample(bundle))
 }
 
 fn Ties.sample(self, bundle: Set<Id>) -> Basis {
@@ -90,13 +101,9 @@ pub fn Survey.new(ties: read Ties, forest: read Forest, ledger: read Ledger) -> 
 
 // Returns a tie between two nodes. It reads no loose tie twice, and no more of them than it has to.
 pub fn Survey.between(edit self, a: Node, b: Node, dissolved: Set<Node>) -> Basis? {
-  ends = (min(a, b), max(a, b))
-  if @ties.bundles.get(ends.0) is some(of_lower)
-      and of_lower.get(ends.1) is some(bundle)
-      and @sample(bundle, dissolved) is some(tie) {
-    return tie
-  }
+  if @bundled(a, b, dissolved) is some(tie) { return tie }
 
+  ends = (min(a, b), max(a, b))
   if @met.get(ends) is some(tie) and @stands(tie.first, dissolved) { return tie }
   for node in [a, b] {
     var link = @unread.get(node) else @ties.first_loose[node]
@@ -114,28 +121,27 @@ pub fn Survey.between(edit self, a: Node, b: Node, dissolved: Set<Node>) -> Basi
   none
 }
 
-// Returns a node's loose ties, and one from each bundle whose lower end it is.
-pub fn Survey.kept_with(self, node: Node, dissolved: Set<Node>) -> List<Basis> {
+pub fn Survey.loose_at(self, node: Node, dissolved: Set<Node>) -> List<Basis> {
   var found = List<Basis>(), link = @ties.first_loose[node]
   while link != no_id {
     if @loose_tie(link, dissolved) is some(tie) { found.push(tie) }
     link = @ties.next_loose[link]
   }
 
-  of_lower = @ties.bundles.get(node) else return found
-  found + of_lower.filter_map((_, bundle) => @sample(bundle, dissolved))
+  found
 }
 
-fn Survey.stands(self, link: Id, dissolved: Set<Node>) -> Bool {
-  not dissolved.has(@ledger.get(link).subject())
-}
-
-fn Survey.sample(self, bundle: Set<Id>, dissolved: Set<Node>) -> Basis? {
-  for link in bundle {
+// Returns one of the bundled ties between two nodes.
+pub fn Survey.bundled(self, a: Node, b: Node, dissolved: Set<Node>) -> Basis? {
+  for link in try (try @ties.bundles.get(min(a, b))).get(max(a, b)) {
     if @stands(link, dissolved) { return Basis { first: link, partner: @ties.partners[link] } }
   }
 
   none
+}
+
+fn Survey.stands(self, link: Id, dissolved: Set<Node>) -> Bool {
+  not dissolved.has(@ledger.get(link).subject())
 }
 
 fn Survey.loose_tie(self, link: Id, dissolved: Set<Node>) -> Basis? {

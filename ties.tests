@@ -19,10 +19,10 @@ test "ties between the same two nodes make one bundle, which lasts until the las
   }
 
   for node in 0..2 { ties.bundle(Node(node), groups, entries) }
-  expect ties.starting_at(0) == [Basis { first: 1, partner: 0 }]
-  expect ties.starting_at(1).is_empty()
+  expect ties.between(0, 1) == Basis { first: 1, partner: 0 }
+  expect ties.neighbors.crossings([0, 1], node => node, (a, b) => ties.between(a, b)).size == 1
   for link in 0..2 { ties.remove(Id(link), entries) }
   expect ties.between(1, 0) == Basis { first: 2, partner: 3 }
   for link in 2..4 { ties.remove(Id(link), entries) }
-  expect ties.bundles.is_empty() and ties.partners.is_empty()
+  expect ties.bundles.is_empty() and ties.partners.is_empty() and ties.neighbors == Neighbors.new()
 }

@@ -90,7 +90,7 @@ pub fn Trial.equate(edit self, declared: Pair) -> Conflict? {
   none
 }
 
-fn Trial.root(self, node: Node) -> Node {
+pub fn Trial.root(self, node: Node) -> Node {
   var root = if @dissolved.has(node) { node } else { @forest.root(node) }
   while @joins.get(root) is some(join) { root = join.kept }
   root

@@ -32,9 +32,7 @@ pub fn History.take_back(edit self, edit forest: Forest, ids: [Id]) -> List<List
 
   // The ties that are left all come from groups that stayed whole.
   for node in work.members { @ties.bundle(node, forest, @ledger) }
-  for node in work.members {
-    for tie in @ties.starting_at(node) { @rejoin(edit forest, tie) }
-  }
+  for members in work.groups { @reunite(edit forest, members) }
 
   for kept in work.set_aside {
     invariant identical(@ledger, old @ledger) and @keeps_numbers(old forest, forest)
@@ -64,7 +62,7 @@ fn History.dissolve(edit self, edit forest: Forest, edit work: Withdrawal, node:
   members = forest.members(node)
   declared = @ledger.declared_of(members)
   links = declared.filter_map(id => (id, try @ledger.get(id).target()))
-  for (_, target) in links { @ties.bundle(target, forest, @ledger) }
+  for (_, target) in links { @ties.bundle(target, forest, @ledger, dissolving: node) }
   for (link, _) in links { @ties.remove(link, @ledger) }
 
   for member in members {
@@ -115,6 +113,19 @@ fn History.settle(edit self, edit forest: Forest, edit work: Withdrawal, join: J
 fn History.holds_at(self, forest: Forest, tie: Basis, rank: Rank) -> Bool {
   (a, b) = @ledger.owners(tie)
   forest.same(a, b) and @causes.least_rank(forest, a, b) <= rank
+}
+
+// Joins the parts of a dissolved group that ties still hold together.
+fn History.reunite(edit self, edit forest: Forest, members: [Node]) {
+  proved require forest.size() == @ledger.node_count()
+  claim identical(@ledger, old @ledger) and @keeps_numbers(old forest, forest)
+
+  while forest.weight(members[0]) < members.size {
+    crossings =
+      @ties.neighbors.crossings(members, node => forest.root(node), (a, b) => @ties.between(a, b))
+    if crossings.is_empty() { return }
+    for tie in crossings { @rejoin(edit forest, tie) }
+  }
 }
 
 // Joins the ends of a tie that holds.
