@@ -21,6 +21,10 @@ const uncaused = Cause { basis: Basis { first: no_id, partner: no_id }, rank: 0,
 
 pub spec fn Causes.node_count(self) -> Int { @of_nodes.size }
 
+pub spec fn Causes.has_ranks_up_to(self, limit: Int) -> Bool {
+  every cause in @of_nodes { cause.rank <= limit }
+}
+
 pub fn Causes.new() -> Causes { Causes {} }
 
 pub fn Causes.add_node(edit self) { @of_nodes.push(uncaused) }

@@ -70,6 +70,9 @@ pub fn Ledger.add_node(edit self) {
   @newest.grow_by(2, no_id)
 }
 
+// Returns the most declarations that have been in force at once, since free ids are used first.
+pub fn Ledger.peak_size(self) -> Size { @entries.size }
+
 // Returns the id that the next declaration will get.
 pub fn Ledger.next_id(self) -> Id {
   if @free_ids.last() is some(id) { return id }

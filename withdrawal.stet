@@ -23,6 +23,9 @@ pub fn History.take_back(edit self, edit forest: Forest, ids: [Id]) -> List<List
   claim (old self).keeps_numbers(old forest, forest)
   claim @ledger.has_lost(old @ledger, ids)
 
+  // Nothing else undoes a join, so this is what keeps ranks from growing with the number of calls.
+  claim @causes.has_ranks_up_to(2 * @ledger.node_count() + @ledger.peak_size())
+
   var work = Withdrawal { ids: Set.of(ids) }
   if ids.first() is some(id) and not @is_idle_pair(forest, id) {
     @dissolve(edit forest, edit work, @ledger.get(id).subject())
