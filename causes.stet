@@ -15,11 +15,12 @@ pub data Cause { basis: Basis, rank: Rank, weight: u32 }
 pub data Join { absorbed: Node, kept: Node, cause: Cause }
 
 // A root has no join of its own, and just the highest rank in its group.
-pub type Causes { of_nodes: List<Cause> = [] }
+pub type Causes { of_nodes: List<Cause> = [], pub readonly top_rank: Rank = 0 }
+  claim @has_ranks_up_to(@top_rank)
 
 const uncaused = Cause { basis: Basis { first: no_id, partner: no_id }, rank: 0, weight: 1 }
 
-pub spec fn Causes.node_count(self) -> Int { @of_nodes.size }
+pub fn Causes.node_count(self) -> Size { @of_nodes.size }
 
 pub spec fn Causes.has_ranks_up_to(self, limit: Int) -> Bool {
   every cause in @of_nodes { cause.rank <= limit }
@@ -35,8 +36,20 @@ pub fn Causes.record(edit self, step: Step, floor: Rank = 0) {
   least_rank = if step.source is some(source) { above(@of_nodes[source].rank) } else { floor }
   rank = max(least_rank, max(@of_nodes[joined.kept].rank, @of_nodes[joined.absorbed].rank))
   weight = u32.of(joined.weight) else out_of_room()
+  @top_rank = max(@top_rank, rank)
   @of_nodes[joined.absorbed] = Cause { basis: step.basis, rank, weight }
   @of_nodes[joined.kept].rank = rank
+}
+
+// Closes the gaps that undone joins have left between ranks. They keep their order, and 0 stays 0.
+pub fn Causes.renumber(edit self) {
+  claim @node_count() == (old self).node_count() and @top_rank <= @node_count()
+
+  ranks = @of_nodes.map(cause => cause.rank).filter(rank => rank > 0).sorted()
+  @top_rank = Rank(ranks.size)
+  for edit cause in @of_nodes {
+    cause.rank = Rank(ranks.partition_point(rank => rank <= cause.rank))
+  }
 }
 
 // Has a join rest on another tie between the same two nodes.

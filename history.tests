@@ -37,6 +37,7 @@ test "no join comes to rest on itself, whatever is taken back" (seed: u64) {
       _ = history.take_back(edit groups, [made.swap_remove(rng.below(made.size))])
     }
 
+    if rng.below(8) == 0 { history.causes.renumber() }
     expect_sound_joins(history, groups, size)
   }
 }

@@ -44,11 +44,24 @@ pub fn History.take_back(edit self, edit forest: Forest, ids: [Id]) -> List<List
   }
 
   @ledger.remove_all(ids)
+  @lower_ranks()
 
   var splits = work.groups.map(members => members.filter(node => forest.oldest(node) == node))
   splits.retain(leaders => leaders.size > 1)
   splits.sort_by(leaders => leaders[0])
   splits
+}
+
+// A join that's made again can rank above one that rested on it before, and so on without end. The
+// limit is high enough that the joins which reach it pay for renumbering, and low enough to leave
+// half of all ranks for the joins to come.
+fn History.lower_ranks(edit self) {
+  claim identical(@ledger, old @ledger)
+  claim @causes.has_ranks_up_to(2 * @ledger.node_count() + @ledger.peak_size())
+
+  if @causes.top_rank > min(2 * @causes.node_count() + @ledger.peak_size(), 1 << 31) {
+    @causes.renumber()
+  }
 }
 
 // Says whether a declaration is an `equal` that made no join, so that nothing rests on it.
