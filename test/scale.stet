@@ -446,6 +446,21 @@ fn unmatch_under_a_spelled_city() {
   verify(groups.members(-1).size == 1000)
 }
 
+// Matched records move to two new offices in each round, and one more pair may stay behind.
+fn move_offices(records: Int, leaves_pairs: Bool) {
+  var groups = Numbered.new()
+  for record in 0..records { groups.add(record) }
+  for record in 0..records by 2 { groups.equate(record, record + 1) }
+  for round in 0..200 {
+    for side in 0..2 { groups.add(-1 - 2 * round - side) }
+    for record in (if leaves_pairs { 2 * round } else { 0 })..records {
+      groups.correct_field(record, 0, -1 - 2 * round - record % 2)
+    }
+  }
+
+  verify(groups.group_count() == records / 2 + if leaves_pairs { 200 } else { 399 })
+}
+
 fn main() {
   timed("fold two loops", fold_two_loops)
   timed("clash at the far end", clash_at_the_far_end)
@@ -478,4 +493,7 @@ fn main() {
   timed("correct a spelled city", correct_a_spelled_city)
   timed("split off an unused spelling", split_off_an_unused_spelling)
   timed("unmatch under a spelled city", unmatch_under_a_spelled_city)
+
+  // This is under twice the memory that it takes with no pairs left behind.
+  timed("move offices", () => move_offices(10_000, leaves_pairs: true), memory: 6 << 20)
 }
