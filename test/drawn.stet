@@ -36,8 +36,9 @@ fn declare(edit groups: Numbered, declaration: Declaration<Int, Int, Int>) {
 
 // A city has common spellings, which many matched records point at, and rare ones, which may be
 // more or fewer. No call pays for those records, whether or not it splits the rare ones off.
-fn revise_a_city(layout: Layout, edit rng: random.Rng) {
-  var groups = Numbered.new(), spellings = List.filled_by(700 + rng.below(1300), at => -2 - at)
+fn revise_a_city(layout: Layout, seed: u64) {
+  var groups = Numbered.new(), rng = random.new(seed)
+  var spellings = List.filled_by(700 + rng.below(1300), at => -2 - at)
   for node in [-1] + spellings { groups.add(node) }
   rng.shuffle(edit spellings)
   (common, rare) = (spellings[..600], spellings[600..])
@@ -71,11 +72,40 @@ fn revise_a_city(layout: Layout, edit rng: random.Rng) {
   }
 }
 
+// The ways for many declarations to gather at one or two nodes.
+type Crowd = two_targets | one_target | fields
+
+// In each round a crowd gathers at new nodes, and all but a few of it are taken back. Those nodes
+// mustn't keep the room for the rest.
+fn leave_stragglers(crowd: Crowd, seed: u64) {
+  var groups = Numbered.new(), rng = random.new(seed)
+  (rounds, records) = (400, 400)
+  var nodes = List.filled_by(2 * records + 2 * rounds, at => at - 2 * rounds)
+  rng.shuffle(edit nodes)
+  for node in nodes { groups.add(node) }
+  for record in 0..records by 2 { groups.equate(record, record + 1) }
+
+  for round in 0..rounds {
+    hub = -1 - 2 * round
+    var pairs = List<Int>.filled_by(records / 2, at => 2 * at)
+    rng.shuffle(edit pairs)
+    declarations: List<Declaration<Int, Int, Int>> = pairs.flat_map(record => match crowd {
+      :two_targets => [:link(record, round, hub), :link(record + 1, round, hub - 1)]
+      :one_target => [:link(record, round, hub), :link(record + 1, round, records + record)]
+      :fields => [:link(hub, record, record), :link(hub - 1, record, record)]
+    })
+
+    for declaration in declarations { declare(edit groups, declaration) }
+    for declaration in declarations[2 + 2 * rng.below(2)..] { groups.take_back(declaration) }
+  }
+}
+
 fn main() {
   for seed, layout in Layout.all {
-    timed("revise a city, {layout.name}", () => {
-      var rng = random.new(u64(seed))
-      revise_a_city(layout, edit rng)
-    })
+    timed("revise a city, {layout.name}", () => revise_a_city(layout, u64(seed)))
+  }
+
+  for seed, crowd in Crowd.all {
+    timed("leave stragglers, {crowd.name}", () => leave_stragglers(crowd, u64(seed)), 1 << 20)
   }
 }
