@@ -6,9 +6,15 @@
 // cities, so ties are bundled by their ends. That takes hashing, which declarations can't afford,
 // so a tie stays loose until taking back comes near it.
 
+import sorted { Members, SortedSet }
 import ./forest { Basis, Forest, Node, Step }
 import ./ledger { Id, Ledger, no_id }
 import ./neighbors { Neighbors }
+
+// A bundled tie's lower end, its higher end and its link.
+type Place = (Node, Node, Id)
+
+fn place(a: Node, b: Node, link: Id) -> Place { (min(a, b), max(a, b), link) }
 
 pub type Ties {
   // Each node has a chain of loose ties that end at it. The first list is by node, the other by id.
@@ -16,8 +22,8 @@ pub type Ties {
   next_loose: List<Id> = [],
   // The other link of each tie that's in a bundle.
   partners: Map<Id, Id> = Map(),
-  // By the lower end, and then the higher. None is empty.
-  bundles: Map<Node, Map<Node, Set<Id>>> = Map(),
+  // They all share one set. With a set each, a bundle would keep the room for ties that had gone.
+  bundles: SortedSet<Place> = SortedSet.new(),
   // The ends of the bundles.
   pub readonly neighbors: Neighbors = Neighbors.new(),
 }
@@ -53,8 +59,7 @@ pub fn Ties.bundle(
     if partner.node != target and not is_dropped {
       @neighbors.add(target, partner.node)
       @partners[link] = partner.link
-      edit of_lower = @bundles.get_or_insert(min(target, partner.node), Map())
-      of_lower.get_or_insert(max(target, partner.node), Set()).add(link)
+      _ = @bundles.add(place(target, partner.node, link))
     }
 
     link = @next_loose[link]
@@ -65,24 +70,19 @@ pub fn Ties.bundle(
 pub fn Ties.remove(edit self, link: Id, ledger: Ledger) {
   partner = @partners.swap_remove(link) else return
   (a, b) = ledger.ends(Basis { first: link, partner })
-  (lower, higher) = (min(a, b), max(a, b))
-  edit of_lower = @bundles[lower]
-  of_lower[higher].swap_remove(link)
-  if of_lower[higher].is_empty() {
-    of_lower.swap_remove(higher)
-    @neighbors.remove(a, b)
-  }
-
-  if of_lower.is_empty() { @bundles.swap_remove(lower) }
+  _ = @bundles.remove(place(a, b, link))
+  if @bundle_of(a, b).first() is none { @neighbors.remove(a, b) }
 }
 
 // Returns one of the bundled ties between two nodes.
-pub fn Ties.between(self, a: Node, b: Node) -> Basis? {
-  @sample(try (try @bundles.get(min(a, b))).get(max(a, b)))
+pub fn Ties.between(self, a: Node, b: Node) -> Basis? { @tie_at(try @bundle_of(a, b).first()) }
+
+fn Ties.bundle_of(self, a: Node, b: Node) -> Members<Place> {
+  @bundles.iter().at_least(place(a, b, 0)).at_most(place(a, b, no_id))
 }
 
-fn Ties.sample(self, bundle: Set<Id>) -> Basis {
-  Basis { first: bundle.key_at(0), partner: @partners[bundle.key_at(0)] }
+fn Ties.tie_at(self, found: Place) -> Basis {
+  Basis { first: found.2, partner: @partners[found.2] }
 }
 
 // Finds ties without bundling or removing any, and passes over those that dissolved nodes made.
@@ -133,11 +133,7 @@ pub fn Survey.loose_at(self, node: Node, dissolved: Set<Node>) -> List<Basis> {
 
 // Returns one of the bundled ties between two nodes.
 pub fn Survey.bundled(self, a: Node, b: Node, dissolved: Set<Node>) -> Basis? {
-  for link in try (try @ties.bundles.get(min(a, b))).get(max(a, b)) {
-    if @stands(link, dissolved) { return Basis { first: link, partner: @ties.partners[link] } }
-  }
-
-  none
+  @ties.tie_at(try @ties.bundle_of(a, b).first_where(found => @stands(found.2, dissolved)))
 }
 
 fn Survey.stands(self, link: Id, dissolved: Set<Node>) -> Bool {
