@@ -33,3 +33,34 @@ test "a rehearsal comes to the groups that taking back does" (seed: u64) {
     }
   }
 }
+
+fn make(edit history: History, edit groups: Forest, declaration: Declaration) {
+  history.record(declaration, declare(edit groups, declaration, history.next_id()))
+}
+
+// The offices 2 + 2n and 3 + 2n point at the cities 0 and 1. One pair is matched through its firms.
+test "correcting an office leaves its city alone, while other offices are matched directly" {
+  (through_firms, first, second) = (each(1..4), each(0..4), each(0..4))
+  var groups = Forest.new(), history = History.new()
+  for _ in 0..12 { history.add_node(groups.add(none, Map()), none) }
+  for office in 2..10 {
+    make(edit history, edit groups, :link(Node(office), 0, Node(office % 2)))
+  }
+
+  for side in 0..2 {
+    make(edit history, edit groups, :link(Node(10 + side), 1, Node(2 + 2 * through_firms + side)))
+  }
+
+  for pair in 0..4 {
+    node = Node(if pair == through_firms { 10 } else { 2 + 2 * pair })
+    make(edit history, edit groups, :equal(node, node + 1))
+  }
+
+  for pair in Set.of([first, second]) {
+    office = Node(3 + 2 * pair)
+    links = history.ledger.rivals(:link(office, 0, 0))
+    expect without(groups, history, office, links).dissolved == Set.of([office - 1, office])
+    expect history.take_back(edit groups, links).is_empty()
+    make(edit history, edit groups, :link(office, 0, 0))
+  }
+}

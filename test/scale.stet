@@ -1,5 +1,5 @@
 // Runs the shapes that would show up a quadratic step or a deep recursion, at a million nodes each.
-import congruence { Answer, Clash, Groups }
+import congruence { Answer, Clash, Correction, Groups }
 import random
 import ./limits { Numbered, timed, verify }
 
@@ -461,6 +461,35 @@ fn move_offices(records: Int, leaves_pairs: Bool) {
   verify(groups.group_count() == records / 2 + if leaves_pairs { 200 } else { 399 })
 }
 
+// Two cities' streets are merged by 2,001 pairs of offices, of which one is matched by its firms.
+fn correct_the_cities_of_offices() {
+  var groups = Groups<Text, Text, Int>.new()
+  for side in ["a", "b"] {
+    groups.add("{side} street 0")
+    for at in 1..250_000 {
+      groups.add("{side} street {at}", fields: [("next", "{side} street {at - 1}")])
+    }
+
+    groups.add("{side} city", fields: [("streets", "{side} street 249999")])
+    for at in 0..=2000 {
+      groups.add("{side} office {at}", fields: [("city", "{side} city")])
+      groups.add("{side} firm {at}", fields: [("office", "{side} office {at}")])
+    }
+  }
+
+  for at in 0..=2000 {
+    kind = if at == 1999 { "firm" } else { "office" }
+    groups.equate("a {kind} {at}", "b {kind} {at}")
+  }
+
+  for at in [0, 2000] + List.filled_by(998, at => at + 1) {
+    verify(
+      groups.correct_field("b office {at}", "city", "a city")
+        == Correction { taken_back: [:link("b office {at}", "city", "b city")] }
+    )
+  }
+}
+
 fn main() {
   timed("fold two loops", fold_two_loops)
   timed("clash at the far end", clash_at_the_far_end)
@@ -493,6 +522,7 @@ fn main() {
   timed("correct a spelled city", correct_a_spelled_city)
   timed("split off an unused spelling", split_off_an_unused_spelling)
   timed("unmatch under a spelled city", unmatch_under_a_spelled_city)
+  timed("correct the cities of offices", correct_the_cities_of_offices)
 
   // This is under twice the memory that it takes with no pairs left behind.
   timed("move offices", () => move_offices(10_000, leaves_pairs: true), memory: 6 << 20)
