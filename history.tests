@@ -96,3 +96,8 @@ test "making and taking back the same few links uses up no ranks" {
 
   expect groups.group_count == 12 and groups.same(p, q)
 }
+
+// Returns the nodes that taking back would rebuild.
+pub fn rebuilt_by(take history: History, take groups: Forest, ids: [Id]) -> Set<Node> {
+  history.take_apart(edit groups, ids).members
+}

@@ -1,6 +1,7 @@
 import random
 import ./declarations { Declaration, declare }
 import ./forest { Field }
+import ./history { rebuilt_by }
 
 test "a rehearsal comes to the groups that taking back does" (seed: u64) {
   var rng = random.new(seed), groups = Forest.new(), history = History.new(), made = List<Id>()
@@ -62,5 +63,36 @@ test "correcting an office leaves its city alone, while other offices are matche
     expect without(groups, history, office, links).dissolved == Set.of([office - 1, office])
     expect history.take_back(edit groups, links).is_empty()
     make(edit history, edit groups, :link(office, 0, 0))
+  }
+}
+
+// Layers of nodes point at smaller ones, so that many ties of different ranks share their ends.
+test "a rehearsal rebuilds nothing that taking back doesn't" (seed: u64) {
+  var rng = random.new(seed), groups = Forest.new(), history = History.new(), made = List<Id>()
+  size = 8 + rng.below(30)
+  for _ in 0..size { history.add_node(groups.add(none, Map()), none) }
+  for _ in 0..400 {
+    a = Node(rng.below(size))
+    declaration: Declaration = if rng.below(5) == 0 {
+      :equal(a, Node(min(Int(a) + 1 + rng.below(2), size - 1)))
+    } else {
+      :link(a, Field(rng.below(2)), Node(rng.below(1 + rng.below(Int(a) + 1))))
+    }
+
+    if history.ledger.find(declaration) is none {
+      made.push(history.next_id())
+      make(edit history, edit groups, declaration)
+    }
+
+    node = Node(rng.below(size))
+    links = history.ledger.rivals(:link(node, Field(rng.below(2)), node))
+    if not links.is_empty() {
+      rebuilt = rebuilt_by(history, groups, links)
+      expect without(groups, history, node, links).dissolved.difference(rebuilt).is_empty()
+    }
+
+    while made.size > size + rng.below(2 * size) {
+      _ = history.take_back(edit groups, [made.swap_remove(rng.below(made.size))])
+    }
   }
 }

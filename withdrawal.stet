@@ -26,12 +26,7 @@ pub fn History.take_back(edit self, edit forest: Forest, ids: [Id]) -> List<List
   // Nothing else undoes a join, so this is what keeps ranks from growing with the number of calls.
   claim @causes.has_ranks_up_to(2 * @ledger.node_count() + @ledger.peak_size())
 
-  var work = Withdrawal { ids: Set.of(ids) }
-  if ids.first() is some(id) and not @is_idle_pair(forest, id) {
-    @dissolve(edit forest, edit work, @ledger.get(id).subject())
-  }
-
-  while work.doubts.pop(ranks_lower) is some(join) { @settle(edit forest, edit work, join) }
+  work = @take_apart(edit forest, ids)
 
   // The ties that are left all come from groups that stayed whole.
   for node in work.members { @ties.bundle(node, forest, @ledger) }
@@ -50,6 +45,20 @@ pub fn History.take_back(edit self, edit forest: Forest, ids: [Id]) -> List<List
   splits.retain(leaders => leaders.size > 1)
   splits.sort_by(leaders => leaders[0])
   splits
+}
+
+// Dissolves the declarations' group, and then each group with a join that no longer holds.
+fn History.take_apart(edit self, edit forest: Forest, ids: [Id]) -> Withdrawal {
+  proved require forest.size() == @ledger.node_count()
+  claim identical(@ledger, old @ledger) and @keeps_numbers(old forest, forest)
+
+  var work = Withdrawal { ids: Set.of(ids) }
+  if ids.first() is some(id) and not @is_idle_pair(forest, id) {
+    @dissolve(edit forest, edit work, @ledger.get(id).subject())
+  }
+
+  while work.doubts.pop(ranks_lower) is some(join) { @settle(edit forest, edit work, join) }
+  work
 }
 
 // A join that's made again can rank above one that rested on it before, and so on without end. The

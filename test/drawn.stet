@@ -100,6 +100,44 @@ fn leave_stragglers(crowd: Crowd, seed: u64) {
   }
 }
 
+// The orders to take offices in, by how far each is from the records that are matched.
+type Order = nearest_first | furthest_first | shuffled
+
+fn arrange<T>(edit items: [T], order: Order, distance: fn(T) -> Int, edit rng: random.Rng) {
+  rng.shuffle(edit items)
+  match order {
+    :nearest_first => items.sort_by(distance)
+    :furthest_first => items.sort_by(item => -distance(item))
+    :shuffled => {}
+  }
+}
+
+// Two cities with long lists of streets are merged by pairs of offices, each of which is matched
+// through a chain of its own length. Correcting all but one pair rebuilds the streets at most once.
+fn correct_offices(matching: Order, correcting: Order, seed: u64) {
+  var groups = Numbered.new(), rng = random.new(seed), pairs = List<(Int, Int)>()
+  for node in 0..200_000 {
+    groups.add(node, fields: if node < 2 { [] } else { [(0, node - 2)] })
+  }
+
+  var lengths = List<Int>.filled_by(600, _ => rng.below(300))
+  arrange(edit lengths, matching, length => length, edit rng)
+  for length in lengths {
+    office = groups.node_count()
+    for side in 0..2 { groups.add(office + side, fields: [(1, 199_998 + side)]) }
+    for node in office + 2..office + 2 + 2 * length { groups.add(node, fields: [(0, node - 2)]) }
+    groups.equate(office + 2 * length, office + 2 * length + 1)
+    pairs.push((length, office))
+  }
+
+  arrange(edit pairs, correcting, pair => pair.0, edit rng)
+  for (_, office) in pairs[..pairs.size - 1] {
+    side = rng.below(2)
+    correction = groups.correct_field(office + side, 1, 199_999 - side)
+    verify(correction.splits.is_empty() and correction.merges.is_empty())
+  }
+}
+
 fn main() {
   for seed, layout in Layout.all {
     timed("revise a city, {layout.name}", () => revise_a_city(layout, u64(seed)))
@@ -107,5 +145,14 @@ fn main() {
 
   for seed, crowd in Crowd.all {
     timed("leave stragglers, {crowd.name}", () => leave_stragglers(crowd, u64(seed)), 1 << 20)
+  }
+
+  for seed, matching in Order.all {
+    for correcting in Order.all {
+      timed(
+        "correct offices, matched {matching.name}, corrected {correcting.name}",
+        () => correct_offices(matching, correcting, u64(seed)),
+      )
+    }
   }
 }
