@@ -36,7 +36,7 @@ pub fn Basis.has_any(self, ids: Set<Id>) -> Bool { ids.has(@first) or ids.has(@p
 pub data Joined { kept: Node, absorbed: Node, weight: Int }
 
 // A pair that a declaration led to, and what came of it. If a field points at both nodes, `source`
-// was then the root of the group with that field.
+// was then the root of the group with that field, and `left` is the target of the link it dropped.
 pub data Step {
   left: Node,
   right: Node,
@@ -368,7 +368,7 @@ pub fn Forest.link(
   root = @root(node)
   if @groups[root].targets.get(field) is some(known) {
     basis = Basis { first: id, partner: known.link }
-    steps.push(Step { left: known.node, right: target, basis, source: root })
+    steps.push(Step { left: target, right: known.node, basis, source: root })
     return @equate(Pair { left: known.node, right: target, field }, proof_only(node), edit steps)
   }
 
@@ -501,7 +501,7 @@ fn pair_targets(
   claim every pair in pending[old pending.size..] { pair.cause == meeting.cause }
   claim (old steps).is_prefix_of(steps)
     and steps.size - old steps.size == pending.size - old pending.size
-  claim every step in steps[old steps.size..] { step.comes_from(lefts, meeting) }
+  claim every step in steps[old steps.size..] { step.comes_from(lefts, rights, meeting) }
 
   cause = meeting.cause
   pending.reserve(min(lefts.size, rights.size))
@@ -540,7 +540,7 @@ fn pair_targets(
 fn Meeting.step(self, left: Target, right: Target) -> Step {
   (dropped, kept) = if @is_left_wider { (right, left) } else { (left, right) }
   basis = Basis { first: dropped.link, partner: kept.link }
-  Step { left: left.node, right: right.node, basis, source: @source }
+  Step { left: dropped.node, right: kept.node, basis, source: @source }
 }
 
 // Returns the root whose table of fields a join keeps.

@@ -1,9 +1,11 @@
 import random
+import ./ties { expect_true_ranks }
 
 // Checks what taking back relies on, and no lookup would show: that each join rests on declarations
 // in force, and only on joins of a lower rank.
 fn expect_sound_joins(history: History, groups: Forest, size: Int) {
   (entries, joins) = (history.ledger, history.causes)
+  expect_true_ranks(history.ties, groups, entries, joins)
   for node in 0..size {
     join = joins.join_of(groups, Node(node)) else continue
     (basis, rank) = (join.cause.basis, join.cause.rank)
@@ -37,7 +39,7 @@ test "no join comes to rest on itself, whatever is taken back" (seed: u64) {
       _ = history.take_back(edit groups, [made.swap_remove(rng.below(made.size))])
     }
 
-    if rng.below(8) == 0 { history.causes.renumber() }
+    if rng.below(8) == 0 { history.limit_ranks(groups, 0) }
     expect_sound_joins(history, groups, size)
   }
 }

@@ -21,6 +21,8 @@ type Rehearsal {
   groups: List<List<Node>> = [],
   set_aside: List<Id> = [],
   doubts: Heap<Join> = Heap(),
+  // The joins that another tie has taken over, by the root that they absorbed.
+  rebased: Set<Node> = Set(),
 }
 
 // Returns the oldest constant that was declared for another member of a node's group.
@@ -108,9 +110,8 @@ fn Rehearsal.dissolve(edit self, node: Node) {
 // Keeps a join if its own tie still holds, or another between the same nodes does.
 fn Rehearsal.settle(edit self, join: Join) {
   (own, rank) = (join.cause.basis, join.cause.rank)
-  (a, b) = @history.ledger.ends(own)
-  is_kept = @holds_at(own, rank)
-    or (@survey.between(a, b, @trial.dissolved) is some(other) and @holds_at(other, rank))
+  (a, _) = @history.ledger.ends(own)
+  is_kept = @holds_at(own, rank) or @rebase(join)
   if @trial.dissolved.has(a) {
     if is_kept { @rejoin(own) }
   } else if not is_kept {
@@ -122,7 +123,21 @@ fn Rehearsal.settle(edit self, join: Join) {
 fn Rehearsal.holds_at(self, tie: Basis, rank: Rank) -> Bool {
   (a, b) = @history.ledger.owners(tie)
   if @trial.dissolved.has(a) { return not tie.has_any(@withdrawn) and @trial.same(a, b) }
-  @history.causes.least_rank(@forest, a, b) <= rank
+  @history.holds_at(@forest, tie, rank)
+}
+
+// Has a join rest on another tie between the same nodes, and returns false if none will do.
+fn Rehearsal.rebase(edit self, join: Join) -> Bool {
+  if @rebased.has(join.absorbed) { return true }
+  (a, b) = @history.ledger.ends(join.cause.basis)
+  is_found = @survey.has_between(
+    a,
+    b,
+    @trial.dissolved,
+    tie => @history.holds_at(@forest, tie, join.cause.rank),
+  )
+  if is_found { @rebased.add(join.absorbed) }
+  is_found
 }
 
 // Joins the parts of a dissolved group that ties still hold together.

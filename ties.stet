@@ -3,30 +3,37 @@
 // all that points at it.
 //
 // A tie is known by the link that its group's table dropped. A million records can tie the same two
-// cities, so ties are bundled by their ends. That takes hashing, which declarations can't afford,
+// cities, so ties are bundled by their ends. That takes sorting, which declarations can't afford,
 // so a tie stays loose until taking back comes near it.
 
-import sorted { Members, SortedSet }
+import sorted { Iter, SortedMap }
+import ./causes { Causes, Rank }
 import ./forest { Basis, Forest, Node, Step }
 import ./ledger { Id, Ledger, no_id }
 import ./neighbors { Neighbors }
 
-// A bundled tie's lower end, its higher end and its link.
-type Place = (Node, Node, Id)
+// The lower node comes first.
+type Ends = (Node, Node)
 
-fn place(a: Node, b: Node, link: Id) -> Place { (min(a, b), max(a, b), link) }
+// Ties are sorted by their ends, and then by the least rank of a join that could rest on them.
+type Place { ends: Ends, rank: Rank, link: Id }
+
+Place is Ordered
 
 pub type Ties {
-  // Each node has a chain of loose ties that end at it. The first list is by node, the other by id.
+  // Each node has a chain of the loose ties whose link points at it. The first list is by node, the
+  // other by id.
   first_loose: List<Id> = [],
   next_loose: List<Id> = [],
-  // The other link of each tie that's in a bundle.
-  partners: Map<Id, Id> = Map(),
-  // They all share one set. With a set each, a bundle would keep the room for ties that had gone.
-  bundles: SortedSet<Place> = SortedSet.new(),
+  // The other link of each bundled tie. A table for each bundle would keep the room for ties that
+  // had gone, so they all share this one.
+  bundles: SortedMap<Place, Id> = SortedMap.new(),
+  places: Map<Id, Place> = Map(),
   // The ends of the bundles.
   pub readonly neighbors: Neighbors = Neighbors.new(),
 }
+
+fn ends_of(a: Node, b: Node) -> Ends { (min(a, b), max(a, b)) }
 
 pub spec fn Ties.node_count(self) -> Int { @first_loose.size }
 
@@ -49,40 +56,62 @@ pub fn Ties.bundle(
   node: Node,
   forest: Forest,
   ledger: Ledger,
+  causes: Causes,
   dissolving: Node? = none,
 ) {
   var link = replace(edit @first_loose[node], no_id)
   while link != no_id {
-    :link(owner, field, target) = ledger.get(link) else panic("a tie is made of links")
+    :link(owner, field, _) = ledger.get(link) else panic("a tie is made of links")
     partner = forest.targets(owner)[field]
     is_dropped = dissolving is some(member) and forest.same(owner, member)
-    if partner.node != target and not is_dropped {
-      @neighbors.add(target, partner.node)
-      @partners[link] = partner.link
-      _ = @bundles.add(place(target, partner.node, link))
+    if partner.node != node and not is_dropped {
+      @neighbors.add(node, partner.node)
+      @place(Basis { first: link, partner: partner.link }, forest, ledger, causes)
     }
 
     link = @next_loose[link]
   }
 }
 
-// Forgets a link's tie, if it has one. The ties at both of its ends must have been bundled.
-pub fn Ties.remove(edit self, link: Id, ledger: Ledger) {
-  partner = @partners.swap_remove(link) else return
-  (a, b) = ledger.ends(Basis { first: link, partner })
-  _ = @bundles.remove(place(a, b, link))
-  if @bundle_of(a, b).first() is none { @neighbors.remove(a, b) }
+// Gives the bundled ties their new ranks, once the joins have been renumbered.
+pub fn Ties.renumber(edit self, forest: Forest, ledger: Ledger, causes: Causes) {
+  bundles = replace(edit @bundles, SortedMap.new())
+  for (place, partner) in bundles.pairs() {
+    @place(Basis { first: place.link, partner }, forest, ledger, causes)
+  }
 }
 
-// Returns one of the bundled ties between two nodes.
-pub fn Ties.between(self, a: Node, b: Node) -> Basis? { @tie_at(try @bundle_of(a, b).first()) }
-
-fn Ties.bundle_of(self, a: Node, b: Node) -> Members<Place> {
-  @bundles.iter().at_least(place(a, b, 0)).at_most(place(a, b, no_id))
+fn Ties.place(edit self, tie: Basis, forest: Forest, ledger: Ledger, causes: Causes) {
+  ((a, b), (owner, other_owner)) = (ledger.ends(tie), ledger.owners(tie))
+  rank = causes.least_rank(forest, owner, other_owner)
+  place = Place { ends: ends_of(a, b), rank, link: tie.first }
+  _ = @bundles.put(place, tie.partner)
+  @places[tie.first] = place
 }
 
-fn Ties.tie_at(self, found: Place) -> Basis {
-  Basis { first: found.2, partner: @partners[found.2] }
+// Forgets a link's tie, if it has one that's bundled.
+pub fn Ties.remove(edit self, link: Id) {
+  place = @places.swap_remove(link) else return
+  (a, b) = place.ends
+  _ = @bundles.remove(place)
+  if @between(a, b) is none { @neighbors.remove(a, b) }
+}
+
+// Returns the bundled tie between two nodes that ranks lowest. If a join can't rest on this one, it
+// can't rest on any.
+pub fn Ties.between(self, a: Node, b: Node) -> Basis? {
+  lowest = try @bundle_of(a, b).first()
+  Basis { first: lowest.key.link, partner: lowest.value }
+}
+
+// Returns the least rank of a join that could rest on every bundled tie between two nodes.
+pub fn Ties.rank_for_all(self, a: Node, b: Node) -> Rank {
+  @bundle_of(a, b).descending().first()?.key.rank else 0
+}
+
+fn Ties.bundle_of(self, a: Node, b: Node) -> Iter<Place, Id> {
+  start = Place { ends: ends_of(a, b), rank: 0, link: 0 }
+  @bundles.iter().at_least(start).at_most(Place { ..start, rank: Rank.max_value(), link: no_id })
 }
 
 // Finds ties without bundling or removing any, and passes over those that dissolved nodes made.
@@ -90,35 +119,47 @@ pub type Survey {
   ties: read Ties,
   forest: read Forest,
   ledger: read Ledger,
-  // Where the search of each chain of loose ties has got to, and the last that it met by its ends.
+  // Where the search of each chain of loose ties has got to, and those that it has passed.
   unread: Map<Node, Id> = Map(),
-  met: Map<(Node, Node), Basis> = Map(),
+  passed: Map<Ends, List<Basis>> = Map(),
 }
 
 pub fn Survey.new(ties: read Ties, forest: read Forest, ledger: read Ledger) -> Survey {
   Survey { ties, forest, ledger }
 }
 
-// Returns a tie between two nodes. It reads no loose tie twice, and no more of them than it has to.
-pub fn Survey.between(edit self, a: Node, b: Node, dissolved: Set<Node>) -> Basis? {
-  if @bundled(a, b, dissolved) is some(tie) { return tie }
+// Says whether a tie between two nodes ranks low enough. It reads no chain of loose ties twice, and
+// no further than it has to.
+pub fn Survey.has_between(
+  edit self,
+  a: Node,
+  b: Node,
+  dissolved: Set<Node>,
+  is_low_enough: fn(Basis) -> Bool,
+) -> Bool {
+  if @bundled(a, b, dissolved) is some(tie) and is_low_enough(tie) { return true }
+  if @passed.get(ends_of(a, b)) is some(passed)
+      and passed.any(tie => @stands(tie.first, dissolved) and is_low_enough(tie)) {
+    return true
+  }
 
-  ends = (min(a, b), max(a, b))
-  if @met.get(ends) is some(tie) and @stands(tie.first, dissolved) { return tie }
   for node in [a, b] {
     var link = @unread.get(node) else @ties.first_loose[node]
     while link != no_id {
-      found = @loose_tie(link, dissolved)
+      if @loose_tie(link, dissolved) is some(tie) {
+        (one, other) = @ledger.ends(tie)
+        if ends_of(one, other) == ends_of(a, b) and is_low_enough(tie) { break }
+        @passed.get_or_insert(ends_of(one, other), []).push(tie)
+      }
+
       link = @ties.next_loose[link]
-      @unread[node] = link
-      tie = found else continue
-      (one, other) = @ledger.ends(tie)
-      @met[(min(one, other), max(one, other))] = tie
-      if (min(one, other), max(one, other)) == ends { return tie }
     }
+
+    @unread[node] = link
+    if link != no_id { return true }
   }
 
-  none
+  false
 }
 
 pub fn Survey.loose_at(self, node: Node, dissolved: Set<Node>) -> List<Basis> {
@@ -131,9 +172,10 @@ pub fn Survey.loose_at(self, node: Node, dissolved: Set<Node>) -> List<Basis> {
   found
 }
 
-// Returns one of the bundled ties between two nodes.
+// Returns the bundled tie between two nodes that ranks lowest.
 pub fn Survey.bundled(self, a: Node, b: Node, dissolved: Set<Node>) -> Basis? {
-  @ties.tie_at(try @ties.bundle_of(a, b).first_where(found => @stands(found.2, dissolved)))
+  lowest = try @ties.bundle_of(a, b).first_where(entry => @stands(entry.key.link, dissolved))
+  Basis { first: lowest.key.link, partner: lowest.value }
 }
 
 fn Survey.stands(self, link: Id, dissolved: Set<Node>) -> Bool {

@@ -1,11 +1,21 @@
 import ./declarations { declare }
 
+// A join is remade with a bundled tie's rank, so one that's out of date could let it rest on
+// itself.
+pub fn expect_true_ranks(ties: Ties, groups: Forest, entries: Ledger, joins: Causes) {
+  for (place, partner) in ties.bundles.pairs() {
+    (a, b) = entries.owners(Basis { first: place.link, partner })
+    expect place.rank == joins.least_rank(groups, a, b) and ties.places[place.link] == place
+  }
+}
+
 test "ties between the same two nodes make one bundle, which lasts until the last is removed" {
-  var groups = Forest.new(), entries = Ledger.new(), ties = Ties.new()
+  var groups = Forest.new(), entries = Ledger.new(), ties = Ties.new(), joins = Causes.new()
   for _ in 0..6 {
     _ = groups.add(none, Map())
     entries.add_node()
     ties.add_node()
+    joins.add_node()
   }
 
   // Nodes 2 and 3 tie 0 to 1, and so do 4 and 5.
@@ -15,14 +25,17 @@ test "ties between the same two nodes make one bundle, which lasts until the las
   }
 
   for match_id in [entries.add(:equal(2, 3)), entries.add(:equal(5, 4))] {
-    for step in declare(edit groups, entries.get(match_id), match_id) { ties.record(step) }
+    for step in declare(edit groups, entries.get(match_id), match_id) {
+      ties.record(step)
+      joins.record(step)
+    }
   }
 
-  for node in 0..2 { ties.bundle(Node(node), groups, entries) }
+  for node in 0..2 { ties.bundle(Node(node), groups, entries, joins) }
   expect ties.between(0, 1) == Basis { first: 1, partner: 0 }
   expect ties.neighbors.crossings([0, 1], node => node, (a, b) => ties.between(a, b)).size == 1
-  for link in 0..2 { ties.remove(Id(link), entries) }
+  for link in 0..2 { ties.remove(Id(link)) }
   expect ties.between(1, 0) == Basis { first: 2, partner: 3 }
-  for link in 2..4 { ties.remove(Id(link), entries) }
-  expect ties.bundles.is_empty() and ties.partners.is_empty() and ties.neighbors == Neighbors.new()
+  for link in 2..4 { ties.remove(Id(link)) }
+  expect ties.bundles.is_empty() and ties.places.is_empty() and ties.neighbors == Neighbors.new()
 }

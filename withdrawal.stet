@@ -29,7 +29,7 @@ pub fn History.take_back(edit self, edit forest: Forest, ids: [Id]) -> List<List
   work = @take_apart(edit forest, ids)
 
   // The ties that are left all come from groups that stayed whole.
-  for node in work.members { @ties.bundle(node, forest, @ledger) }
+  for node in work.members { @ties.bundle(node, forest, @ledger, @causes) }
   for members in work.groups { @reunite(edit forest, members) }
 
   for kept in work.set_aside {
@@ -39,7 +39,9 @@ pub fn History.take_back(edit self, edit forest: Forest, ids: [Id]) -> List<List
   }
 
   @ledger.remove_all(ids)
-  @lower_ranks()
+
+  // The joins that reach this limit pay for renumbering, and half of all ranks are always left.
+  @limit_ranks(forest, min(2 * @causes.node_count() + @ledger.peak_size(), 1 << 31))
 
   var splits = work.groups.map(members => members.filter(node => forest.oldest(node) == node))
   splits.retain(leaders => leaders.size > 1)
@@ -61,16 +63,13 @@ fn History.take_apart(edit self, edit forest: Forest, ids: [Id]) -> Withdrawal {
   work
 }
 
-// A join that's made again can rank above one that rested on it before, and so on without end. The
-// limit is high enough that the joins which reach it pay for renumbering, and low enough to leave
-// half of all ranks for the joins to come.
-fn History.lower_ranks(edit self) {
-  claim identical(@ledger, old @ledger)
-  claim @causes.has_ranks_up_to(2 * @ledger.node_count() + @ledger.peak_size())
+// A join that's made again can rank above one that rested on it before, and so on without end.
+fn History.limit_ranks(edit self, forest: Forest, limit: Int) {
+  claim identical(@ledger, old @ledger) and @causes.top_rank <= max(limit, @ledger.node_count())
 
-  if @causes.top_rank > min(2 * @causes.node_count() + @ledger.peak_size(), 1 << 31) {
-    @causes.renumber()
-  }
+  if @causes.top_rank <= limit { return }
+  @causes.renumber()
+  @ties.renumber(forest, @ledger, @causes)
 }
 
 // Says whether a declaration is an `equal` that made no join, so that nothing rests on it.
@@ -87,8 +86,11 @@ fn History.dissolve(edit self, edit forest: Forest, edit work: Withdrawal, node:
   members = forest.members(node)
   declared = @ledger.declared_of(members)
   links = declared.filter_map(id => (id, try @ledger.get(id).target()))
-  for (_, target) in links { @ties.bundle(target, forest, @ledger, dissolving: node) }
-  for (link, _) in links { @ties.remove(link, @ledger) }
+  for (_, target) in links {
+    @ties.bundle(target, forest, @ledger, @causes, dissolving: node)
+  }
+
+  for (link, _) in links { @ties.remove(link) }
 
   for member in members {
     if @causes.join_of(forest, member) is some(join) and join.cause.basis.is_tie() {
@@ -128,14 +130,14 @@ fn History.settle(edit self, edit forest: Forest, edit work: Withdrawal, join: J
 
   is_dissolved = work.members.has(a)
   if basis is some(tie) {
-    if is_dissolved { @rejoin(edit forest, tie) } else { @causes.rebase(join.absorbed, tie) }
+    if is_dissolved { @rejoin(edit forest, tie, rank) } else { @causes.rebase(join.absorbed, tie) }
   } else if not is_dissolved {
     @dissolve(edit forest, edit work, a)
   }
 }
 
 // Says whether a join of this rank could rest on a tie.
-fn History.holds_at(self, forest: Forest, tie: Basis, rank: Rank) -> Bool {
+pub fn History.holds_at(self, forest: Forest, tie: Basis, rank: Rank) -> Bool {
   (a, b) = @ledger.owners(tie)
   forest.same(a, b) and @causes.least_rank(forest, a, b) <= rank
 }
@@ -149,20 +151,24 @@ fn History.reunite(edit self, edit forest: Forest, members: [Node]) {
     crossings =
       @ties.neighbors.crossings(members, node => forest.root(node), (a, b) => @ties.between(a, b))
     if crossings.is_empty() { return }
-    for tie in crossings { @rejoin(edit forest, tie) }
+
+    // With this rank, any other tie between the same nodes can take over, without another rebuild.
+    for tie in crossings {
+      (a, b) = @ledger.ends(tie)
+      @rejoin(edit forest, tie, @ties.rank_for_all(a, b))
+    }
   }
 }
 
-// Joins the ends of a tie that holds.
-fn History.rejoin(edit self, edit forest: Forest, tie: Basis) {
+// Joins the ends of a tie that holds at this rank.
+fn History.rejoin(edit self, edit forest: Forest, tie: Basis, rank: Rank) {
   proved require forest.size() == @ledger.node_count()
   claim identical(@ledger, old @ledger) and @keeps_numbers(old forest, forest)
 
-  ((a, b), (owner, other_owner)) = (@ledger.ends(tie), @ledger.owners(tie))
-  floor = @causes.least_rank(forest, owner, other_owner)
+  (a, b) = @ledger.ends(tie)
   var steps = List<Step>()
   _ = forest.unite(a, b, tie, edit steps) catch _ { panic("dissolved groups have no constants") }
-  for step in steps { @causes.record(step, floor) }
+  for step in steps { @causes.record(step, floor: rank) }
 }
 
 fn History.replay(edit self, edit forest: Forest, id: Id) {

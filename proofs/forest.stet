@@ -187,8 +187,16 @@ spec fn Pair.is_shared_by(self, lefts: Map<Field, Target>, rights: Map<Field, Ta
   @field is some(field) and lefts.get(field)?.node == @left and rights.get(field)?.node == @right
 }
 
-spec fn Step.comes_from(self, lefts: Map<Field, Target>, meeting: Meeting) -> Bool {
-  @source == meeting.source and @joined is none and any _, target in lefts { target.node == @left }
+spec fn Step.comes_from(
+  self,
+  lefts: Map<Field, Target>,
+  rights: Map<Field, Target>,
+  meeting: Meeting,
+) -> Bool {
+  dropping = if meeting.is_left_wider { rights } else { lefts }
+  @source == meeting.source
+    and @joined is none
+    and any _, target in dropping { target.node == @left }
 }
 
 // Whether the nodes by which steps are recorded all exist.
