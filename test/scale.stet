@@ -1,5 +1,5 @@
 // Runs the shapes that would show up a quadratic step or a deep recursion, at a million nodes each.
-import congruence { Answer, Clash, Correction, Groups }
+import congruence { Answer, Clash, Correction, Groups, NotInForce }
 import random
 import ./limits { Numbered, timed, verify }
 
@@ -490,6 +490,20 @@ fn correct_the_cities_of_offices() {
   }
 }
 
+// The node -1 is matched with a million records that are one group already.
+fn take_back_idle_matches(is_added_first: Bool) {
+  var groups = Numbered.new()
+  if is_added_first { groups.add(-1) }
+  for record in 0..size { groups.add(record) }
+  if not is_added_first { groups.add(-1) }
+  for record in 1..size { groups.equate(0, record) }
+  for record in 0..size { groups.equate(record, -1) }
+  for record in 1..=10_000 { verify(groups.take_back(:equal(record, -1)).is_empty()) }
+  verify(groups.group_count() == 1)
+  _ = groups.take_back(:equal(1, -1)) catch NotInForce(_) { return }
+  panic("it was taken back twice")
+}
+
 fn main() {
   timed("fold two loops", fold_two_loops)
   timed("clash at the far end", clash_at_the_far_end)
@@ -523,6 +537,11 @@ fn main() {
   timed("split off an unused spelling", split_off_an_unused_spelling)
   timed("unmatch under a spelled city", unmatch_under_a_spelled_city)
   timed("correct the cities of offices", correct_the_cities_of_offices)
+  timed("take back idle matches", () => take_back_idle_matches(is_added_first: false))
+  timed(
+    "take back idle matches of the first node",
+    () => take_back_idle_matches(is_added_first: true),
+  )
 
   // This is under twice the memory that it takes with no pairs left behind.
   timed("move offices", () => move_offices(10_000, leaves_pairs: true), memory: 6 << 20)
