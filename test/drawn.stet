@@ -138,6 +138,48 @@ fn correct_offices(matching: Order, correcting: Order, seed: u64) {
   }
 }
 
+// What else is declared about a node, after the matches that are to be taken back.
+type Cover = nothing | idle_matches | merges | links
+
+// A match that merged nothing is quick to take back, however many others its nodes have.
+fn take_back_buried_matches(cover: Cover, seed: u64) {
+  var groups = Numbered.new(), rng = random.new(seed)
+  (records, others) = (50_000, 400_000)
+  var nodes = List.filled_by(records + others, at => at)
+  rng.shuffle(edit nodes)
+  hubs = [-1, -2, -3]
+  for at, hub in hubs { nodes.insert(at * nodes.size / 2, hub) }
+  for node in nodes { groups.add(node) }
+  for node in 1..if cover is :merges { records } else { records + others } {
+    groups.equate(0, node)
+  }
+
+  for hub in hubs { groups.equate(0, hub) }
+
+  var matches = List<Declaration<Int, Int, Int>>()
+  for record in 1..records {
+    for hub in hubs {
+      matches.push(if rng.below(2) == 0 { :equal(record, hub) } else { :equal(hub, record) })
+    }
+  }
+
+  for declaration in matches { declare(edit groups, declaration) }
+  for node in records..records + others {
+    hub = hubs[1 + rng.below(2)]
+    match cover {
+      :nothing => {}
+      :idle_matches | :merges => groups.equate(hub, node)
+      :links => groups.link(hub, node, node)
+    }
+  }
+
+  rng.shuffle(edit matches)
+  for declaration in matches {
+    verify(groups.take_back(declaration).is_empty())
+    if rng.below(2) == 0 { declare(edit groups, declaration) }
+  }
+}
+
 fn main() {
   for seed, layout in Layout.all {
     timed("revise a city, {layout.name}", () => revise_a_city(layout, u64(seed)))
@@ -154,5 +196,9 @@ fn main() {
         () => correct_offices(matching, correcting, u64(seed)),
       )
     }
+  }
+
+  for seed, cover in Cover.all {
+    timed("take back matches under {cover.name}", () => take_back_buried_matches(cover, u64(seed)))
   }
 }
