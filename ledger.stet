@@ -19,7 +19,7 @@ const longest_scan = 16
 
 pub type Glance = found(Id) | missing | unsure
 
-type Entry { declaration: Declaration?, older: Id }
+type Entry { declaration: Declaration?, older: Id, newer: Id = no_id }
 
 // There's an entry for every field of every node, so this is laid out to be small, and recording a
 // declaration hashes nothing.
@@ -31,18 +31,18 @@ pub type Ledger {
   // Entries are in order of age, apart from those that took a free id, whose ages are here.
   late_ages: Map<Id, Age> = Map(),
   reuse_count: Int = 0,
-  // The long chains that have been searched for a repeat. If an entry is here, so are older ones.
-  index: Set<Declaration> = Set(),
+  // The long chains that have been searched. If an entry is here, so are older ones.
+  index: Map<Declaration, Id> = Map(),
   turns: ProofOnly<Turns> = proof_only(Turns { of_ids: [], count: 0 }),
 }
   claim @entries.size <= no_id and @newest.size % 2 == 0
   claim every id in 0..@entries.size {
     @at(id) is not some(found) or has_nodes_below(found, @node_count())
   }
-  claim @has_sound_chains() and @has_whole_chains()
+  claim @has_sound_chains() and @has_whole_chains() and @has_ways_back()
   claim @free_ids.all_distinct(id => id)
     and every id in @free_ids { id < @entries.size and @at(id) is none }
-  claim every declaration in @index { declaration.sorted() == declaration and @has(declaration) }
+  claim every declaration, id in @index { @at(id)?.sorted() == declaration }
 
 // Compares all that's stored. Without this, the proof-only field would leave tests with no `==`.
 Ledger is Equal {
@@ -91,6 +91,7 @@ pub fn Ledger.add(edit self, declaration: Declaration) -> ignorable Id {
 
   id = @next_id()
   entry = Entry { declaration, older: replace(edit @newest[chain_of(declaration)], id) }
+  if entry.older != no_id { @entries[entry.older].newer = id }
   if @free_ids.pop() is none {
     @entries.push(entry)
   } else {
@@ -103,44 +104,31 @@ pub fn Ledger.add(edit self, declaration: Declaration) -> ignorable Id {
   id
 }
 
-// Removes some entries of one chain, in one walk along it. They're given oldest first.
 pub fn Ledger.remove_all(edit self, ids: [Id]) {
   claim @has_lost(old self, ids)
 
-  var newer = no_id
-  for id in reverse ids { newer = @remove(id, from: newer) }
+  for id in reverse ids { @remove(id) }
 }
 
-// Returns the next newer entry of the chain, or `no_id`. The search for it can start `from` any
-// newer one.
-pub fn Ledger.remove(edit self, id: Id, from: Id = no_id) -> ignorable Id {
-  require from == no_id or chain_of(@get(from)) == chain_of(@get(id))
+pub fn Ledger.remove(edit self, id: Id) {
   claim @at(id) is none and @differs_only_at(old self, id)
 
   declaration = @get(id)
-  older = @entries[id].older
-  var at = no_id
-  if @newest[chain_of(declaration)] == id {
-    @newest[chain_of(declaration)] = older
-  } else {
-    at = if from == no_id { @newest[chain_of(declaration)] } else { from }
-    while @entries[at].older != id {
-      invariant at == no_id or @is_in_chain(at, chain_of(declaration))
-
-      at = @entries[at].older
-    }
-
-    prove every other in 0..@entries.size {
-      other == at or @at(other) is none or @entries[other].older != id
-    }
-
-    @entries[at].older = older
+  (older, newer) = (@entries[id].older, @entries[id].newer)
+  prove every other in 0..@entries.size {
+    other == newer or @at(other) is none or @entries[other].older != id
   }
 
+  if newer == no_id {
+    @newest[chain_of(declaration)] = older
+  } else {
+    @entries[newer].older = older
+  }
+
+  if older != no_id { @entries[older].newer = newer }
   @entries[id] = Entry { declaration: none, older: no_id }
   @free_ids.push(id)
   @index.swap_remove(declaration.sorted())
-  at
 }
 
 pub fn Ledger.get(self, id: Id) -> Declaration {
@@ -159,11 +147,12 @@ pub fn Ledger.owners(self, basis: Basis) -> (Node, Node) {
 
 pub fn Ledger.age(self, id: Id) -> Age { @late_ages.get(id) else (Int(id), 0) }
 
-// Returns a declaration's id, if it's in force. This may go through all of one node's declarations.
+// Returns a declaration's id, if it's in force. Unless it's indexed, this may go through its chain.
 pub fn Ledger.find(self, declaration: Declaration) -> Id? {
   claim (result is not none) == @has(declaration)
   claim if result is some(id) { @at(id) is some(found) and are_alike(found, declaration) }
 
+  if @index.get(declaration.sorted()) is some(id) { return id }
   var at = @newest[chain_of(declaration)]
   while at != no_id {
     invariant at == no_id or @is_in_chain(at, chain_of(declaration))
@@ -214,7 +203,7 @@ pub fn Ledger.glance(self, declaration: Declaration) -> Glance {
   :unsure
 }
 
-// Says whether a declaration is in force. Each entry of a long chain is only indexed once.
+// Says whether a declaration is in force.
 pub fn Ledger.is_repeat(edit self, declaration: Declaration) -> Bool {
   proved require has_nodes_below(declaration, @node_count())
   claim if result { @has(declaration) }
@@ -224,17 +213,33 @@ pub fn Ledger.is_repeat(edit self, declaration: Declaration) -> Bool {
 
   glance = @glance(declaration)
   if glance is not :unsure { return glance is :found(_) }
+  @index_chain(declaration)
+  @index.has(declaration.sorted())
+}
+
+// Makes the declarations near an entry quick to find, if that one wasn't.
+pub fn Ledger.index_around(edit self, id: Id) {
+  claim identical(self, Ledger { ..old self, index: @index })
+
+  declaration = @get(id)
+  if @glance(declaration) is :unsure { @index_chain(declaration) }
+}
+
+// Each entry is only indexed once, so this pays just for those that are new.
+fn Ledger.index_chain(edit self, declaration: Declaration) {
+  proved require has_nodes_below(declaration, @node_count())
+  claim identical(self, Ledger { ..old self, index: @index })
+  claim never panics
+  claim terminates
 
   var at = @newest[chain_of(declaration)]
-  while at != no_id and @index.add(@get(at).sorted()) {
+  while at != no_id and @index.put(@get(at).sorted(), at) is none {
     invariant at == no_id or @at(at) is not none
-    invariant every indexed in @index { indexed.sorted() == indexed and @has(indexed) }
+    invariant every indexed, id in @index { @at(id)?.sorted() == indexed }
     decreases if at == no_id { 0 } else { (@turns.of_ids.get(at) else 0) + 1 }
 
     at = @entries[at].older
   }
-
-  @index.has(declaration.sorted())
 }
 
 // Returns the declarations that are kept with some nodes, oldest first. For the members of a group,

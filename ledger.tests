@@ -31,7 +31,11 @@ test "a ledger agrees with a plain list of declarations, oldest first" (changes:
         }
       }
       :take_back(number) => {
-        if ledger.find(sample(number)) is some(id) { ledger.remove(id) }
+        if ledger.find(sample(number)) is some(id) {
+          if number % 2 == 0 { ledger.index_around(id) }
+          ledger.remove(id)
+        }
+
         model.retain(it => it.sorted() != sample(number).sorted())
       }
     }

@@ -38,6 +38,8 @@ pub fn History.take_back(edit self, edit forest: Forest, ids: [Id]) -> List<List
     @replay(edit forest, kept)
   }
 
+  // With nothing to rebuild, finding the declaration was the whole cost.
+  if work.groups.is_empty() and ids.first() is some(id) { @ledger.index_around(id) }
   @ledger.remove_all(ids)
 
   // The joins that reach this limit pay for renumbering, and half of all ranks are always left.

@@ -99,3 +99,15 @@ spec fn Ledger.has_whole_chains(self) -> Bool {
         })
   }
 }
+
+// Whether each entry knows what leads to it: the next newer one, or else the start of its chain.
+spec fn Ledger.has_ways_back(self) -> Bool {
+  every id, entry in @entries {
+    entry.declaration is not some(declaration)
+      or if entry.newer == no_id {
+        @newest.get(chain_of(declaration)) == id
+      } else {
+        @is_in_chain(entry.newer, chain_of(declaration)) and @entries[entry.newer].older == id
+      }
+  }
+}
