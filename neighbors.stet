@@ -15,7 +15,8 @@ pub fn Neighbors.new() -> Neighbors { Neighbors {} }
 
 pub fn Neighbors.add(edit self, a: Node, b: Node) {
   for pair in [(a, b), (b, a)] {
-    if @pairs.add(pair) { @counts.increment(pair.0) }
+    if not @pairs.add(pair) { return }
+    @counts.increment(pair.0)
   }
 }
 
@@ -28,27 +29,34 @@ pub fn Neighbors.remove(edit self, a: Node, b: Node) {
 
 // Returns a tie that leads out of each part of a group, if it has one. The busiest part isn't read,
 // since a tie that leaves it enters another. So the list is only empty if no tie crosses at all,
-// and joining what's listed halves the number of parts that have one.
+// and joining what's listed halves the number of other parts that have one.
 pub fn Neighbors.crossings(
   self,
   members: [Node],
   root_of: fn(Node) -> Node,
   tie_between: fn(Node, Node) -> Basis?,
 ) -> List<Basis> {
-  var roots = Map<Node, Node>(), unread = Map<Node, Int>(), found = List<Basis>()
+  // This counts the neighbors of each part, by its root.
+  var unread = Map<Node, Int>(), found = List<Basis>()
   for member in members {
-    count = @counts.get(member) else continue
-    root = root_of(member)
-    roots[member] = root
-    unread.get_or_insert(root, 0) += count
+    if @counts.get(member) is some(count) { unread.get_or_insert(root_of(member), 0) += count }
   }
 
   unread.swap_remove(unread.keys().max_by(root => unread[root]) else return [])
+  if unread.is_empty() { return [] }
+
+  // The busiest part's members are left out, since they may be nearly all of a large group.
+  var roots = Map<Node, Node>()
+  for member in members {
+    root = root_of(member)
+    if unread.has(root) { roots[member] = root }
+  }
+
   for member, root in roots {
     if not unread.has(root) { continue }
     for (node, other) in @pairs.iter().at_least((member, 0)) {
       if node != member { break }
-      if roots[other] != root and tie_between(member, other) is some(tie) {
+      if roots.get(other) != root and tie_between(member, other) is some(tie) {
         found.push(tie)
         unread.swap_remove(root)
         break

@@ -59,34 +59,44 @@ pub fn Ties.bundle(
   causes: Causes,
   dissolving: Node? = none,
 ) {
-  var link = replace(edit @first_loose[node], no_id)
+  var ties = List<Basis>(), link = replace(edit @first_loose[node], no_id)
   while link != no_id {
     :link(owner, field, _) = ledger.get(link) else panic("a tie is made of links")
     partner = forest.targets(owner)[field]
     is_dropped = dissolving is some(member) and forest.same(owner, member)
     if partner.node != node and not is_dropped {
-      @neighbors.add(node, partner.node)
-      @place(Basis { first: link, partner: partner.link }, forest, ledger, causes)
+      ties.push(Basis { first: link, partner: partner.link })
     }
 
     link = @next_loose[link]
   }
+
+  @add_all(ties, forest, ledger, causes)
 }
 
 // Gives the bundled ties their new ranks, once the joins have been renumbered.
 pub fn Ties.renumber(edit self, forest: Forest, ledger: Ledger, causes: Causes) {
-  bundles = replace(edit @bundles, SortedMap.new())
-  for (place, partner) in bundles.pairs() {
-    @place(Basis { first: place.link, partner }, forest, ledger, causes)
-  }
+  ties = @bundles.iter().map((place, partner) => Basis { first: place.link, partner })
+  @bundles.clear()
+  @add_all(ties, forest, ledger, causes)
 }
 
-fn Ties.place(edit self, tie: Basis, forest: Forest, ledger: Ledger, causes: Causes) {
-  ((a, b), (owner, other_owner)) = (ledger.ends(tie), ledger.owners(tie))
-  rank = causes.least_rank(forest, owner, other_owner)
-  place = Place { ends: ends_of(a, b), rank, link: tie.first }
-  _ = @bundles.put(place, tie.partner)
-  @places[tie.first] = place
+// Each pass reads from all over memory, and those reads overlap better than they would in one loop.
+fn Ties.add_all(edit self, ties: [Basis], forest: Forest, ledger: Ledger, causes: Causes) {
+  places = ties.map(tie => {
+    ((a, b), (owner, other_owner)) = (ledger.ends(tie), ledger.owners(tie))
+    Place {
+      ends: ends_of(a, b),
+      rank: causes.least_rank(forest, owner, other_owner),
+      link: tie.first,
+    }
+  })
+
+  for place in places { @places[place.link] = place }
+  for at, place in places {
+    _ = @bundles.put(place, ties[at].partner)
+    @neighbors.add(place.ends.0, place.ends.1)
+  }
 }
 
 // Forgets a link's tie, if it has one that's bundled.
@@ -106,7 +116,7 @@ pub fn Ties.between(self, a: Node, b: Node) -> Basis? {
 
 // Returns the least rank of a join that could rest on every bundled tie between two nodes.
 pub fn Ties.rank_for_all(self, a: Node, b: Node) -> Rank {
-  @bundle_of(a, b).descending().first()?.key.rank else 0
+  (@bundle_of(a, b).descending().first() else panic("the two nodes are tied")).key.rank
 }
 
 fn Ties.bundle_of(self, a: Node, b: Node) -> Iter<Place, Id> {
