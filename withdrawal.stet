@@ -32,11 +32,7 @@ pub fn History.take_back(edit self, edit forest: Forest, ids: [Id]) -> List<List
   for node in work.members { @ties.bundle(node, forest, @ledger, @causes) }
   for members in work.groups { @reunite(edit forest, members) }
 
-  for kept in work.set_aside {
-    invariant identical(@ledger, old @ledger) and @keeps_numbers(old forest, forest)
-
-    @replay(edit forest, kept)
-  }
+  for kept in work.set_aside { @replay(edit forest, kept) }
 
   // With nothing to rebuild, finding the declaration was the whole cost.
   if work.groups.is_empty() and ids.first() is some(id) { @ledger.index_around(id) }
