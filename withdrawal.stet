@@ -16,8 +16,8 @@ type Withdrawal {
   doubts: Heap<Join> = Heap(),
 }
 
-// Takes back one declaration, or several links of one node, which are given oldest first. Returns
-// the leaders of the parts of each group that came apart.
+// Takes back one declaration, or several links of one node. Returns the leaders of the parts of
+// each group that came apart.
 pub fn History.take_back(edit self, edit forest: Forest, ids: [Id]) -> List<List<Node>> {
   proved require forest.size() == @ledger.node_count()
   claim (old self).keeps_numbers(old forest, forest)

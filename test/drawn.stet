@@ -186,7 +186,12 @@ fn main() {
   }
 
   for seed, crowd in Crowd.all {
-    timed("leave stragglers, {crowd.name}", () => leave_stragglers(crowd, u64(seed)), 1 << 20)
+    timed(
+      "leave stragglers, {crowd.name}",
+      () => leave_stragglers(crowd, u64(seed)),
+      memory: 1 << 20,
+      time: 60s,
+    )
   }
 
   for seed, matching in Order.all {

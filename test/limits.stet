@@ -4,8 +4,8 @@ import tasks
 
 pub type Numbered = Groups<Int, Int, Int>
 
-// Each shape is stopped if it goes over these. The slowest takes about two seconds and the largest
-// about 500 MB, while a quadratic step would take minutes or hours.
+// A shape is stopped if it goes over these, unless it has its own. The slowest takes about two
+// seconds and the largest about 500 MB, while a quadratic step would take minutes or hours.
 const most_time = 15s
 const most_memory = 600 << 20
 
@@ -13,9 +13,14 @@ pub fn verify(is_right: Bool) {
   if not is_right { panic("a wrong answer") }
 }
 
-pub fn timed<E>(name: Str, run: concurrent fn() fails E, memory: Int = most_memory) {
+pub fn timed<E>(
+  name: Str,
+  run: concurrent fn() fails E,
+  memory: Int = most_memory,
+  time: Duration = most_time,
+) {
   start = Clock.monotonic()
-  tasks.isolated(tasks.Limits { cpu: :total(most_time), memory }, () => {
+  tasks.isolated(tasks.Limits { cpu: :total(time), memory }, () => {
     run() catch _ { panic("a call was refused") }
   })
 

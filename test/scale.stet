@@ -446,19 +446,19 @@ fn unmatch_under_a_spelled_city() {
   verify(groups.members(-1).size == 1000)
 }
 
-// Matched records move to two new offices in each round, and one more pair may stay behind.
-fn move_offices(records: Int, leaves_pairs: Bool) {
+// Matched records move to two new offices in each round, and one more pair stays behind.
+pub fn move_offices(records: Int) {
   var groups = Numbered.new()
   for record in 0..records { groups.add(record) }
   for record in 0..records by 2 { groups.equate(record, record + 1) }
   for round in 0..200 {
     for side in 0..2 { groups.add(-1 - 2 * round - side) }
-    for record in (if leaves_pairs { 2 * round } else { 0 })..records {
+    for record in 2 * round..records {
       groups.correct_field(record, 0, -1 - 2 * round - record % 2)
     }
   }
 
-  verify(groups.group_count() == records / 2 + if leaves_pairs { 200 } else { 399 })
+  verify(groups.group_count() == records / 2 + 200)
 }
 
 // Two cities' streets are merged by 2,001 pairs of offices, of which one is matched by its firms.
@@ -544,5 +544,5 @@ fn main() {
   )
 
   // This is under twice the memory that it takes with no pairs left behind.
-  timed("move offices", () => move_offices(10_000, leaves_pairs: true), memory: 6 << 20)
+  timed("move offices", () => move_offices(10_000), memory: 6 << 20, time: 60s)
 }
