@@ -14,6 +14,7 @@ Rules 1 to 6 hold of the declarations in force.
 7. **Taking back leaves no trace.** Afterward every lookup, and whether any later declaration is accepted, is as if I had made only those still in force.
 8. **The reasons that I'm given are all in force, are enough, and have none to spare.** Asking why changes nothing.
 9. **A correction leaves just what I gave.** Once it's made, that's the only constant, or the only target of that field, in force for that very key. Every lookup is then as if I had made only the declarations in force.
+10. **Nothing piles up.** However often I declare, take back and correct, the room and memory that I use go by the most that I've had in force, and by my nodes, field names and values.
 
 ## Other rules
 - A declaration is known by the very keys that were given, and a pair is the same either way round. It's in force from when it's accepted until it's taken back, even if it already followed, as `a = a` does.

@@ -114,20 +114,24 @@ What was taken back is listed as you gave it, oldest first. `splits` has the gro
 What you declared for other members of the group stays. If the new declaration would clash with that, even without the old ones, the correction fails with a `Clash` and takes nothing back. So if two matched records were given the same wrong constant, take one back before you correct the other. The clash describes the groups as they'd be without the old declarations. If there are several, it may not be the one that `take_back` and then `link` would meet first.
 
 ## Costs
-A lookup takes logarithmic time for each step or each item that it lists, and `leaders` for each node. With n nodes and declarations, all the accepted declarations together take O(n log n). A refused one pays for the merges that it tried, every time, and a merge's cost goes by whichever of its two groups has fewer fields. Until it returns, a declaration holds what it would take to undo it, which can be O(n log n) too. Nothing recurses. Loading a million records with text keys, and merging them in pairs, takes about a second and under 350 MB.
+A lookup takes logarithmic time for each step or each item that it lists, and `leaders` for each node. With n nodes and declarations, all the accepted declarations together take O(n log n). A refused one pays for the merges that it tried, every time, and a merge's cost goes by whichever of its two groups has fewer fields. Until it returns, a declaration holds what it would take to undo it, which can be O(n log n) too. Nothing recurses deeply. Loading a million records with text keys, and merging them in pairs, takes about a second and under 350 MB.
 
-`why` pays for the merges that the declaration would try, and then for its reasons. `take_back` rebuilds the declaration's own group, and each group with a merge that rested on it. It pays for their members and their declarations, but not for all that points at them. Among a million records matched in pairs, each with its own office, 10,000 of each call take under 0.1 s together.
+`why` pays for the merges that the declaration would try, and then for its reasons. `take_back` rebuilds the declaration's own group, and each group with a merge that rested on it. It pays for their members and their declarations, but not for all that points at them. So a city with 1,000 spellings takes about 0.1 ms, even if a million matched records point at it. An `equal` that holds no merge is just forgotten, however many others its nodes have. Among a million records matched in pairs, each with its own office, 10,000 of each call take under 0.1 s together.
 
 A correction pays for taking back and for declaring, and for a look through the key's own declarations. Several old targets go together, at the cost of one. So that a refusal has nothing to undo, a correction is first tried out without changing anything, which makes `correct_field` take two to three times as long as the two calls would. Among those million records, 10,000 of each correction take under 0.1 s together.
 
-Refusals don't pile up memory, and nor does making and taking back the same declarations. Each declaration in force takes some tens of bytes, even one that already followed. A field name or a value is kept once it's been accepted, even if it's taken back. There's room for about four billion declarations in force.
+However often you declare, take back and correct, memory and room go by the most declarations that have been in force at once, and by the nodes, field names and values. Refusals don't pile up memory either. Each declaration in force takes some tens of bytes, even one that already followed. A field name or a value is kept once it's been accepted, even if it's taken back. There's room for about four billion declarations in force. Taking back and correcting are sure to have room in a container of up to a billion nodes.
 
 These are the worst cases.
-- **Many reasons.** `why` collects the k declarations behind the merges that were really made, and tries leaving each out, in O(k² log k). 1,000 take 0.03 s and 10,000 take 2.5 s, so 100,000 would take minutes.
-- **Taking back from a large group.** It's rebuilt even if it stays whole, unless the declaration is an `equal` that merged nothing. A million members or fields take about 0.1 s each time. Looking for a declaration that isn't in force can go through all of one node's, and so can a correction that has nothing to take back.
+- **Many reasons.** `why` collects the k declarations behind the merges that were really made, and tries leaving each out, in O(k² log k). 1,000 take 0.03 s and 10,000 take about 5 s, so 100,000 would take over ten minutes.
+- **Taking back from a large group.** It's rebuilt even if it stays whole, unless the declaration is an `equal` that holds no merge. In a group of a million, each call takes about 0.1 s if the members were matched in the order that they were added, 0.5 s if they were matched in shuffled order, and 1.6 s if each also has its own office. An `equal` that merged nothing when you declared it can come to hold a merge, once another declaration in its group is taken back.
+- **A large group that matching alone made.** If one register has a single node for the country, and the other has one for each record, then all those countries are one group. Among a million records, each match then takes 0.16 s to take back. Giving every record its own country node, with a constant, avoids that.
+- **A node with very many declarations.** Looking for one that isn't in force can go through all of them, and so can a correction that has nothing to take back. A million take about 5 ms. Taking back an `equal` from among them may also index them, but each only once.
 - **A long run of merges that rested on the declaration.** Those groups are rebuilt even if they come together again by a longer way, so the whole container can be, in O(n log n). Splitting a million nodes takes about 0.5 s.
-- **The first `take_back` near a much-used target.** If many matches have tied the same two cities, say, it sorts those ties, in up to a microsecond each. Later calls don't pay for them again.
-- **A refused `correct_field` that would split a much-used target's group.** It can't keep those ties sorted, since it changes nothing. So until a call that's accepted has sorted them, each such refusal may read them all, which takes 0.02 s for half a million.
+- **The first `take_back` near a much-used target.** Matching two records ties their cities together, say. The first call that comes near those cities sorts their ties, in one or two microseconds each. Later calls don't sort them again.
+- **Splitting a group into parts that are each much used.** To learn whether a tie still holds the parts together, a call may read each different pair of tied nodes in every part but the busiest, and do so a few times if there are many parts. If two cities each have 1,000 spellings and half a million matched records, taking back a match between the cities takes 2 ms each time. With 10,000 spellings each, it takes about 10 ms.
+- **A refused `correct_field` near a much-used target.** It can't keep those ties sorted, since it changes nothing. So until a call that's accepted has sorted them, each refusal that would undo one of the target's merges may read them all. Half a million take 0.02 s if they tie the same two nodes, and 0.2 s if they tie many different pairs.
+- **Very many merges that were undone and made again.** Once they outnumber the container's nodes and declarations, one `take_back` or correction may go through the whole container, to free the room that they used. That costs no more than those merges did.
 - **Refusals between two groups that both have many fields.** They're compared afresh each time, so 20,000 refusals with 20,000 fields on each side take about 5 s.
 - **One very large declaration.** One that merges 260,000 nodes with a million fields, in pairs of equal size, takes the container to about 850 MB until it returns.
 
@@ -145,20 +149,21 @@ These are proved of the public calls. Each is about one call, and takes the grou
 - After an accepted correction, the only constant, or the only target of that field, in force for that very key is the one that you gave, and its group has it. No other declaration goes or is made, and just those that went are listed as taken back. That the others keep their field names and values is only tested.
 - A correction that fails changes nothing, and it fails with `UnknownKey` exactly when a key is unknown. When it clashes is only tested.
 - An `UnknownKey` names a key that you passed and no node has. A `DuplicateKey` names the new key, which a node has already, and a `DuplicateField` names a field that's listed twice.
-- `add`, `equate`, `link`, `set_constant`, `leaders` and the lookups that can fail always end, and only panic if memory or room runs out. There's room for about four billion keys, names, values or declarations. But merges use room too, and taking back doesn't always free it, so a small container can run out after four billion merges (bug 2 in REVIEWS.md). `why`, `take_back` and the corrections aren't proved to end, or never to panic.
+- `add`, `equate`, `link`, `set_constant`, `leaders` and the lookups that can fail always end, and only panic if memory or room runs out. There's room for about four billion keys, names, values or declarations. `why`, `take_back` and the corrections aren't proved to end, or never to panic.
 
-These are proved only of the core, forest.stet and pruning.stet, which knows keys, field names and constants by number.
+These are proved only of the core, forest.stet, pruning.stet and withdrawal.stet, which knows keys, field names and constants by number.
 - `why` collects reasons and then cuts them down. Those that are left are enough, and have none to spare. That it collected enough is checked on every call. Passing the question and the reasons to that step, and its answer back to you, is only tested.
 - Order doesn't matter. If a list of declarations about existing nodes is accepted in full, so is any reordering of it, with the same groups, fields and constants.
 - A group's weight is the number of its members, and the lighter of two groups is the one that's absorbed. Weights at least double with each step toward a group's root, so the way there is logarithmic in the group's size.
 - The step that copies one group's fields into another's is only ever given the smaller table to copy.
+- Merges use room too, since each is ranked above those that it rests on. The step that takes declarations back leaves no rank above twice the nodes plus the most declarations that have been in force. That the merges made after it add at most one rank each is only tested.
 
 terms.stet, meaning.stet and proofs/ledger.stet define the claims' terms, and proved.stet has the laws about several calls. Each public claim is proved for the types that this package's programs call it with, which for `why`, `take_back` and the corrections is just `Groups<Int, Int, Int>`. To have one proved for your own types, make a claim of your own that relies on it.
 
 ## What's only tested
-- **The groups after `take_back`.** That they're as if only the declarations in force had been made, that the right parts are listed, and that the declaration is then no longer in force. tests/model.tests compares random histories with a plain model, which works everything out from the declarations in force, and history.tests checks that no merge comes to rest on itself.
-- **The rest of a correction.** That every lookup is then as if only the declarations in force had been made, that it's refused only if it would clash without the old ones, its clash, splits and merges, and the ages and order of declarations. The model checks those, and rehearsal.tests compares trying a correction out with really taking back. If a correction passed that trial and then clashed, it would panic.
+- **The groups after `take_back`.** That they're as if only the declarations in force had been made, that the right parts are listed, and that the declaration is then no longer in force. tests/model.tests compares random histories with a plain model, which works everything out from the declarations in force, and history.tests checks that no merge comes to rest on itself, even when ranks are renumbered.
+- **The rest of a correction.** That every lookup is then as if only the declarations in force had been made, that it's refused only if it would clash without the old ones, its clash, splits and merges, and the ages and order of declarations. The model checks those, and rehearsal.tests checks that trying a correction out gives the groups that taking back does, and rebuilds no others. If a correction passed that trial and then clashed, it would panic.
 - **The rest of `why`.** That it answers `:neither` only for what would be accepted, that reasons come as you gave them and oldest first, and that a repeat adds nothing to them. The model checks those, and that each list is enough and has none to spare.
-- **The costs.** No bound on total time or memory is proved. test/scale.stet runs costly shapes, most at a million nodes, and fails if one takes 15 s of CPU time or 600 MB. That catches a quadratic step or a leak, but not a call that gets a few times slower. It leaves out the last three worst cases above, and answers with over 1,000 reasons.
+- **The costs.** No bound on total time or memory is proved. test/scale.stet runs costly shapes, most at a million nodes, and test/drawn.stet draws many more. Most fail at 15 s of CPU time or 600 MB, and those about memory at a few megabytes. That catches a quadratic step or a leak, but not a call that gets a few times slower. They don't check the times that the worst cases above give, and leave out answers with over 1,000 reasons. slow/ has two longer runs, of four billion merges and of forty million corrections, to build and run by hand.
 - **Order, through the public calls,** where it also changes the numbers that names and values get. tests/model.tests shuffles random histories, and compares them with a plain model.
 - **Some details of a result.** A clash's keys are the very nodes that were given its constants. Between two trees, its path is a shortest one and can be followed from both. A merge's cause had already happened, and made its field point at both keys. The model checks those, and examples check the messages.
