@@ -1,5 +1,5 @@
 // Folds two loops into one group and unfolds them, until they've made over 2^32 merges. It takes
-// about a quarter of an hour, so the gate doesn't run it. history.tests has a small version.
+// about twenty minutes, so the gate doesn't run it. history.tests has a small version.
 import congruence { Groups }
 import ../test/limits { verify }
 
