@@ -182,7 +182,7 @@ fn take_back_buried_matches(cover: Cover, seed: u64) {
 
 fn main() {
   for seed, layout in Layout.all {
-    timed("revise a city, {layout.name}", () => revise_a_city(layout, u64(seed)))
+    timed("revise a city, {layout.name}", () => revise_a_city(layout, u64(seed)), time: 45s)
   }
 
   for seed, crowd in Crowd.all {
