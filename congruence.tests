@@ -1,10 +1,5 @@
-type Records = Groups<Text, Text, Int>
-
-fn with_nodes(keys: [Str]) -> Records {
-  var groups = Records.new()
-  for key in keys { groups.add(key) }
-  groups
-}
+// Examples of declaring, and of looking up.
+import ./tests/helpers { Records, with_nodes }
 
 test "a new container is empty" {
   groups = Records.new()

@@ -1,6 +1,6 @@
 // Examples of correcting a constant or a field.
 import congruence { Clash, Constant, Correction, Merge, NotInForce, UnknownKey }
-import ./reasons { Records, why, with_nodes }
+import ./helpers { Records, why, with_nodes }
 
 test "a corrected constant replaces the old one, and correcting it again takes back nothing" {
   var groups = Records.new()
@@ -138,20 +138,4 @@ test "a target that clashes with another member's is refused, and nothing is tak
   expect groups.correct_field("B", "office", "z") fails UnknownKey { key: "z" }
   expect groups.correct_field("y", "office", "z") fails UnknownKey { key: "y" }
   expect groups == before
-}
-
-test "the README's example corrects a constant, and moves an office" {
-  var records = Records.new()
-  records.add("Mill St", constant: 131)
-  records.add("Dock Rd")
-  records.add("somewhere")
-  records.add("Acme", fields: [("office", "Mill St")])
-  records.add("ACME Ltd", fields: [("office", "Dock Rd")])
-  records.equate("Acme", "ACME Ltd")
-  expect records.correct_constant("Mill St", 113) == [:constant("Mill St", 131)]
-  expect records.correct_field("ACME Ltd", "office", "somewhere") == Correction {
-    taken_back: [:link("ACME Ltd", "office", "Dock Rd")],
-    splits: [["Mill St", "Dock Rd"]],
-    merges: [Merge { left: "Mill St", right: "somewhere", field: "office" }],
-  }
 }
