@@ -1,20 +1,12 @@
-import ./declarations { Declaration, declare }
-import ./ledger { Id }
+import ./declarations { Declaration }
+import ./fixture { Fixture }
 
 // Makes declarations about six nodes, with their positions as their ids, and returns the cause of
 // the join that put two of the nodes together.
 fn cause_between(a: Node, b: Node, declared: [Declaration]) -> Cause? {
-  var groups = Forest.new(), causes = Causes.new()
-  for _ in 0..6 {
-    _ = groups.add(none, Map())
-    causes.add_node()
-  }
-
-  for id, declaration in declared {
-    for step in declare(edit groups, declaration, Id(id)) { causes.record(step) }
-  }
-
-  causes.between(groups, a, b)?.cause
+  var fixture = Fixture.new(6)
+  for declaration in declared { fixture.declare(declaration) }
+  fixture.history.causes.between(fixture.groups, a, b)?.cause
 }
 
 test "two nodes were put together by the latest join between them" {

@@ -1,4 +1,4 @@
-import ./declarations { declare }
+import ./fixture { Fixture }
 
 // A join is remade with a bundled tie's rank, so one that's out of date could let it rest on
 // itself.
@@ -10,28 +10,18 @@ pub fn expect_true_ranks(ties: Ties, groups: Forest, entries: Ledger, joins: Cau
 }
 
 test "ties between the same two nodes make one bundle, which lasts until the last is removed" {
-  var groups = Forest.new(), entries = Ledger.new(), ties = Ties.new(), joins = Causes.new()
-  for _ in 0..6 {
-    _ = groups.add(none, Map())
-    entries.add_node()
-    ties.add_node()
-    joins.add_node()
-  }
-
   // Nodes 2 and 3 tie 0 to 1, and so do 4 and 5.
-  for owner in 2..6 {
-    link = entries.add(:link(Node(owner), 9, Node(owner % 2)))
-    _ = declare(edit groups, entries.get(link), link)
+  var fixture = Fixture.new(6)
+  for owner in 2..6 { fixture.declare(:link(Node(owner), 9, Node(owner % 2))) }
+  fixture.declare(:equal(2, 3))
+  fixture.declare(:equal(5, 4))
+
+  history = fixture.history
+  var ties = copy history.ties
+  for node in 0..2 {
+    ties.bundle(Node(node), fixture.groups, history.ledger, history.causes)
   }
 
-  for match_id in [entries.add(:equal(2, 3)), entries.add(:equal(5, 4))] {
-    for step in declare(edit groups, entries.get(match_id), match_id) {
-      ties.record(step)
-      joins.record(step)
-    }
-  }
-
-  for node in 0..2 { ties.bundle(Node(node), groups, entries, joins) }
   expect ties.between(0, 1) == Basis { first: 1, partner: 0 }
   expect ties.neighbors.crossings([0, 1], node => node, (a, b) => ties.between(a, b)).size == 1
   for link in 0..2 { ties.remove(Id(link)) }
