@@ -110,6 +110,14 @@ test "a node with a bad field isn't added" {
   expect groups == before
 }
 
+test "a field can't be listed twice even with one target, and the refused key is still free" {
+  var groups = with_nodes(["x"])
+  expect groups.add("a", 1, [("f", "x"), ("f", "x")]) fails DuplicateField { field: "f" }
+  expect not groups.has("a")
+  groups.add("a", 2, [("f", "x")])
+  expect groups.constant("a") == 2
+}
+
 test "linking a field again merges its targets" {
   var groups = with_nodes(["a", "x", "y", "p", "q"])
   expect groups.link("x", "city", "p").is_empty() and groups.link("y", "city", "q").is_empty()

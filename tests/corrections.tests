@@ -33,6 +33,21 @@ test "another member's constant refuses a correction, which then takes nothing b
   expect groups == before
 }
 
+test "a constant that two members share can be corrected once the other's is taken back" {
+  var groups = Records.new()
+  for key in ["p", "q"] { groups.add(key, 131) }
+  groups.equate("p", "q")
+  expect groups.correct_constant("p", 113) fails Clash {
+    path: [],
+    left: Constant { key: "q", value: 131 },
+    right: Constant { key: "p", value: 113 },
+  }
+
+  expect groups.take_back(:constant("q", 131)).is_empty()
+  expect groups.correct_constant("p", 113) == [:constant("p", 131)]
+  expect why(groups, :constant("q", 113)) == "follows: p = q, p is 113"
+}
+
 test "a corrected field moves, and doesn't merge its targets" {
   var groups = with_nodes(["p", "q"])
   groups.add("A", fields: [("office", "p")])
@@ -63,6 +78,22 @@ test "a correction lists what came apart and then what merged, even if that's th
 
   expect groups.members("q") == if is_tied_back { ["p", "q", "r"] } else { ["q"] }
   expect groups.follow("B", ["office"]) == "p"
+}
+
+test "a correction leaves the key's other fields alone, and outlasts a match that's taken back" {
+  var groups = with_nodes(["p", "q"])
+  groups.add("A", fields: [("office", "p")])
+  groups.add("B", fields: [("office", "p"), ("owner", "p")])
+  groups.equate("A", "B")
+  expect groups.correct_field("B", "office", "q") == Correction {
+    taken_back: [:link("B", "office", "p")],
+    merges: [Merge { left: "p", right: "q", field: "office" }],
+  }
+
+  expect why(groups, :equal("p", "q")) == "follows: A.office -> p, A = B, B.office -> q"
+  expect groups.take_back(:equal("A", "B")) == [["p", "q"], ["A", "B"]]
+  expect groups.follow("A", ["office"]) == "p" and groups.follow("B", ["office"]) == "q"
+  expect groups.follow("B", ["owner"]) == "p"
 }
 
 test "every other target is taken back, and one that's in force keeps its age" {

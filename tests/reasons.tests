@@ -1,5 +1,5 @@
 // Examples of asking why.
-import congruence { UnknownKey }
+import congruence { NotInForce, UnknownKey }
 import ./helpers { three_companies, why, with_nodes }
 
 test "a declaration follows, would be refused, or is neither" {
@@ -53,4 +53,12 @@ test "the reasons for a refusal tell what no one path does" {
   groups.add("b", fields: [("f", "u"), ("g", "v")])
   expect why(groups, :equal("a", "b"))
     == "refused: u is 1, v is 2, a.f -> x, a.g -> x, b.f -> u, b.g -> v"
+}
+
+test "a node is the same as itself for no reason, even if that was declared" {
+  var groups = with_nodes(["a"])
+  groups.equate("a", "a")
+  expect groups.why(:equal("a", "a")) == :follows([])
+  expect groups.take_back(:equal("a", "a")).is_empty()
+  expect groups.take_back(:equal("a", "a")) fails NotInForce { declaration: :equal("a", "a") }
 }

@@ -83,6 +83,36 @@ test "a declaration that's made again is the newest" {
   expect why(groups, :constant("q", 1)) == "follows: A.office -> p, B.office -> q, A = B, p is 1"
 }
 
+test "a pair that's made again is given the new way round" {
+  var groups = with_nodes(["a", "b", "c"])
+  groups.equate("a", "b")
+  groups.equate("b", "c")
+  expect groups.take_back(:equal("a", "b")) == [["a", "b"]]
+  groups.equate("b", "a")
+  expect why(groups, :equal("a", "c")) == "follows: b = c, b = a"
+}
+
+test "offices that were also declared the same stay so when their companies come apart" {
+  var groups = with_nodes(["A", "B", "C", "p", "q", "r"])
+  for (key, office) in [("A", "p"), ("B", "q"), ("C", "r")] { groups.link(key, "office", office) }
+  for (a, b) in [("A", "B"), ("B", "C"), ("q", "r")] { groups.equate(a, b) }
+  expect groups.take_back(:equal("B", "C")) == [["A", "C"]]
+  expect groups.take_back(:equal("A", "B")) == [["A", "B"], ["p", "q"]]
+  expect groups.leaders() == ["A", "B", "C", "p", "q"]
+}
+
+test "what a node's link to itself merged comes apart, and loses the node's constant" {
+  var groups = with_nodes(["x"])
+  groups.add("a", 1, [("next", "a")])
+  groups.add("b", fields: [("next", "x")])
+  expect groups.equate("a", "b") == [Merge { left: "a", right: "x", field: "next" }]
+  expect groups.constant("x") == 1
+  expect groups.take_back(:link("a", "next", "a")) == [["x", "a"]]
+  expect groups.constant("x") is none and groups.follow("a", ["next"]) == "x"
+  expect groups.take_back(:constant("a", 1)).is_empty()
+  expect groups.constant("b") is none
+}
+
 test "a declaration that isn't in force is named" {
   missing = NotInForce<Text, Text, Int> { declaration: :link("a", "f", "b") }
   expect "{missing}" == "the declaration a.f -> b isn't in force"
