@@ -236,7 +236,7 @@ pub fn Groups.equate(edit self, a: K, b: K) -> ignorable List<Merge<K, F>>
 
   (left, right, id) = (@node(a), @node(b), @history.next_id())
   var steps = List<Step>()
-  merges = @forest.unite(left, right, Basis { first: id, partner: id }, edit steps) catch clash {
+  merges = @forest.equate(left, right, Basis { first: id, partner: id }, edit steps) catch clash {
     fail @named_clash(clash)
   }
 

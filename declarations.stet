@@ -109,7 +109,7 @@ pub fn declare(edit groups: Forest, declaration: Declaration, id: Id) -> List<St
 
   var steps = List<Step>()
   match declaration {
-    :equal(a, b) => _ = groups.unite(a, b, Basis { first: id, partner: id }, edit steps)
+    :equal(a, b) => _ = groups.equate(a, b, Basis { first: id, partner: id }, edit steps)
     :link(node, field, target) => _ = groups.link(node, field, target, id, edit steps)
     :constant(node, value) => groups.set_constant(node, value)
   }

@@ -33,7 +33,7 @@ pub fn Basis.has(self, id: Id) -> Bool { @first == id or @partner == id }
 pub fn Basis.has_any(self, ids: Set<Id>) -> Bool { ids.has(@first) or ids.has(@partner) }
 
 // Two roots that were joined, and the weight that this came to.
-pub data Joined { kept: Node, absorbed: Node, weight: Int }
+pub data JoinedRoots { kept: Node, absorbed: Node, weight: Int }
 
 // A pair that a declaration led to, and what came of it. If a field points at both nodes, `source`
 // was then the root of the group with that field, and `left` is the target of the link it dropped.
@@ -42,7 +42,7 @@ pub data Step {
   right: Node,
   basis: Basis,
   source: Node? = none,
-  joined: Joined? = none,
+  joined: JoinedRoots? = none,
 }
 
 // What's known about a group. Only a root's entry is in use, and the others keep just a weight.
@@ -63,7 +63,7 @@ type Agenda { pending: List<Pair>, next: Size = 0, merges: List<Pair> = [] }
 type Meeting { cause: Size?, source: Node, is_left_wider: Bool }
 
 // What it takes to undo a join.
-type Join {
+type Undo {
   kept: Node,
   absorbed: Node,
   // This holds the smaller of the two tables of fields, whichever group that came from.
@@ -209,11 +209,11 @@ pub fn Forest.members(self, node: Node) -> List<Node> {
   members
 }
 
-// Merges the groups of two nodes, and then all that this forces. Returns the merges that fields
-// caused, nearest first. It merges as it goes, and undoes those merges if it meets a clash.
-// `origin` is the node that a clash's path starts from. `steps` starts with that of the declared
-// pair, and gains one for each further pair.
-pub fn Forest.equate(
+// Does the work of `equate` and `link`: merges a pair, and then all that this forces. Returns the
+// merges that fields caused, nearest first. It merges as it goes, and undoes those merges if it
+// meets a clash. `origin` is the node that a clash's path starts from. `steps` starts with that of
+// the declared pair, and gains one for each further pair.
+fn Forest.propagate(
   edit self,
   declared: Pair,
   origin: ProofOnly<Node>,
@@ -259,9 +259,9 @@ pub fn Forest.equate(
   claim terminates
 
   spec goal = Goal { start: self, declared, origin }
-  var agenda = Agenda { pending: [declared] }, joins = List<Join>()
+  var agenda = Agenda { pending: [declared] }, undos = List<Undo>()
   while agenda.next < agenda.pending.size {
-    invariant goal.is_on_track(self, agenda) and were_made(goal.start, joins, self)
+    invariant goal.is_on_track(self, agenda) and were_made(goal.start, undos, self)
     invariant goal.start.covers_all(agenda.pending) and goal.start.covers_all(agenda.merges)
     invariant steps.size == agenda.pending.size and are_within(steps, goal.start.size())
     decreases (@group_count, agenda.pending.size - agenda.next)
@@ -278,7 +278,7 @@ pub fn Forest.equate(
         and ours.value != theirs.value {
       clash = Clash { path: path_to(pair, agenda.merges, origin), left: ours, right: theirs }
       proof clash_is_forced(goal, self, planned, clash)
-      @undo_all(joins, proof_only(goal.start))
+      @undo_all(undos, proof_only(goal.start))
       fail clash
     }
 
@@ -302,8 +302,8 @@ pub fn Forest.equate(
       edit agenda.pending,
       edit steps,
     )
-    joins.push(@join(kept, absorbed))
-    steps[agenda.next - 1].joined = Joined { kept, absorbed, weight: @groups[kept].weight }
+    undos.push(@join(kept, absorbed))
+    steps[agenda.next - 1].joined = JoinedRoots { kept, absorbed, weight: @groups[kept].weight }
     proof merging_stays_on_track(goal, before, self, planned, agenda)
     proof shared_fields_are_covered(
       goal.start, before, left, right, planned.pending, agenda.pending,
@@ -313,8 +313,8 @@ pub fn Forest.equate(
   agenda.merges
 }
 
-// Equates two nodes, for a reason that the caller knows.
-pub inline fn Forest.unite(
+// Makes two nodes the same, and returns the further merges. `basis` only goes into the first step.
+pub inline fn Forest.equate(
   edit self,
   left: Node,
   right: Node,
@@ -324,7 +324,7 @@ pub inline fn Forest.unite(
   proved require left < @roots.size and right < @roots.size and steps.is_empty()
 
   steps.push(Step { left, right, basis })
-  @equate(Pair { left, right }, proof_only(left), edit steps)
+  @propagate(Pair { left, right }, proof_only(left), edit steps)
 }
 
 // Points a group's field at a node. If it already has a target, the two targets are equated.
@@ -369,7 +369,7 @@ pub fn Forest.link(
   if @groups[root].targets.get(field) is some(known) {
     basis = Basis { first: id, partner: known.link }
     steps.push(Step { left: target, right: known.node, basis, source: root })
-    return @equate(Pair { left: known.node, right: target, field }, proof_only(node), edit steps)
+    return @propagate(Pair { left: known.node, right: target, field }, proof_only(node), edit steps)
   }
 
   @groups[root].targets[field] = Target { node: target, link: id }
@@ -550,7 +550,7 @@ fn Forest.wider(self, kept: Node, absorbed: Node) -> Node {
 
 // Makes one group of two, which are given by their roots. A field that both have keeps just one of
 // its targets, so the caller has to go on and merge the two.
-fn Forest.join(edit self, kept: Node, absorbed: Node) -> Join {
+fn Forest.join(edit self, kept: Node, absorbed: Node) -> Undo {
   proved require @are_roots(kept, absorbed) and @groups[kept].weight >= @groups[absorbed].weight
   claim identical(result.before, old self) and result.kept == kept and result.absorbed == absorbed
   claim result.led_to(self) and @is_merged_from(old self, kept, absorbed)
@@ -574,7 +574,7 @@ fn Forest.join(edit self, kept: Node, absorbed: Node) -> Join {
   proof sizes_add_up(before.roots, @roots, kept, absorbed)
   @places = proof_only(before.spliced_places(kept, absorbed))
   proof splicing_keeps_circles(before, kept, absorbed, @next_members, @roots)
-  Join {
+  Undo {
     kept,
     absorbed,
     absorbed_group: lighter,
@@ -586,21 +586,21 @@ fn Forest.join(edit self, kept: Node, absorbed: Node) -> Join {
   }
 }
 
-fn Forest.undo_all(edit self, take joins: List<Join>, start: ProofOnly<Forest>) {
-  proved require were_made(start, joins, self)
+fn Forest.undo_all(edit self, take undos: List<Undo>, start: ProofOnly<Forest>) {
+  proved require were_made(start, undos, self)
   claim @matches(start)
 
   // The most fields that each table which gained some has held, by the root that has it now.
   var peaks = Map<Node, Size>()
-  while joins.pop() is some(join) {
-    invariant were_made(start, joins, self)
+  while undos.pop() is some(undo) {
+    invariant were_made(start, undos, self)
     invariant every root, _ in peaks { root < @roots.size }
 
-    spec before = join.before
-    peak = peaks.swap_remove(join.kept) else @groups[join.kept].targets.size
-    if peak > join.field_count { peaks[join.wider] = peak }
-    @undo(join)
-    proof were_made_if_matching(start, joins, before, self)
+    spec before = undo.before
+    peak = peaks.swap_remove(undo.kept) else @groups[undo.kept].targets.size
+    if peak > undo.field_count { peaks[undo.wider] = peak }
+    @unjoin(undo)
+    proof were_made_if_matching(start, undos, before, self)
   }
 
   for root, peak in peaks { @free_room(root, peak) }
@@ -616,11 +616,11 @@ fn Forest.free_room(edit self, root: Node, peak: Size) {
 }
 
 // Undoes the latest join that's still in force.
-fn Forest.undo(edit self, take join: Join) {
-  proved require join.led_to(self)
-  claim @matches(old join.before)
+fn Forest.unjoin(edit self, take undo: Undo) {
+  proved require undo.led_to(self)
+  claim @matches(old undo.before)
 
-  Join { kept, absorbed, absorbed_group, oldest, constant, wider, field_count, before } = take join
+  Undo { kept, absorbed, absorbed_group, oldest, constant, wider, field_count, before } = take undo
   edit group = @groups[kept]
   group.weight -= absorbed_group.weight
   group.oldest = oldest

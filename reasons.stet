@@ -6,7 +6,7 @@ import ./forest { Basis, Constant, Forest, Node }
 import ./history { History }
 import ./ledger { Id, Ledger, no_id }
 import ./pruning { Verdict, needed }
-import ./trial { Pair, Trial }
+import ./trial { Equation, Trial }
 
 // The reasons that have been found so far. The question stands among them as `no_id`.
 type Evidence {
@@ -42,11 +42,15 @@ pub fn why(
 fn Evidence.judge(edit self, forest: Forest, edit trial: Trial) -> Verdict? {
   claim (result == :follows) == holds(forest, old @question)
 
-  pair = match @question {
-    :equal(a, b) => Pair { left: a, right: b, basis: Basis { first: no_id, partner: no_id } }
+  equation = match @question {
+    :equal(a, b) => Equation { left: a, right: b, basis: Basis { first: no_id, partner: no_id } }
     :link(node, field, target) => {
       known = try forest.targets(node).get(field)
-      Pair { left: target, right: known.node, basis: Basis { first: no_id, partner: known.link } }
+      Equation {
+        left: target,
+        right: known.node,
+        basis: Basis { first: no_id, partner: known.link },
+      }
     }
     :constant(node, value) => {
       known = try forest.constant(node)
@@ -55,19 +59,19 @@ fn Evidence.judge(edit self, forest: Forest, edit trial: Trial) -> Verdict? {
     }
   }
 
-  if forest.same(pair.left, pair.right) {
+  if forest.same(equation.left, equation.right) {
     if not @cite_if_declared(@question) {
-      @cite(pair.basis)
-      @unexplained.push((pair.left, pair.right))
+      @cite(equation.basis)
+      @unexplained.push((equation.left, equation.right))
     }
 
     return :follows
   }
 
-  conflict = try trial.equate(pair)
-  @cite(conflict.pair.basis)
-  @cite_constant(conflict.left, conflict.pair.left)
-  @cite_constant(conflict.right, conflict.pair.right)
+  conflict = try trial.equate(equation)
+  @cite(conflict.equation.basis)
+  @cite_constant(conflict.left, conflict.equation.left)
+  @cite_constant(conflict.right, conflict.equation.right)
   :refused
 }
 

@@ -9,7 +9,7 @@ import ./forest { Basis, Clash, Constant, Field, Forest, Node, Target }
 import ./history { History }
 import ./ledger { Id, Ledger, no_id }
 import ./ties { Survey }
-import ./trial { Conflict, Pair, Trial }
+import ./trial { Conflict, Equation, Trial }
 
 type Rehearsal {
   forest: read Forest,
@@ -51,9 +51,9 @@ pub fn clash_of_link(
 }
 
 // Follows a conflict back to the new link. As in the forest, the clash's left is the side of the
-// field's old target. In a trial, a pair's left is the target of its basis's first link.
+// field's old target. In a trial, an equation's left is the target of its basis's first link.
 fn traced(conflict: Conflict, trial: Trial, ledger: Ledger, linked: Field) -> Clash {
-  var path = List<Field>(), basis = conflict.pair.basis, sides = (conflict.left, conflict.right)
+  var path = List<Field>(), basis = conflict.equation.basis, sides = (conflict.left, conflict.right)
   while basis.first != no_id {
     :link(owner, field, _) = ledger.get(basis.first) else panic("a tie is made of links")
     path.push(field)
@@ -160,7 +160,7 @@ fn Rehearsal.reunite(edit self, members: [Node]) {
 
 fn Rehearsal.rejoin(edit self, basis: Basis) {
   (left, right) = @history.ledger.ends(basis)
-  conflict = @trial.equate(Pair { left, right, basis })
+  conflict = @trial.equate(Equation { left, right, basis })
   if conflict is not none { panic("dissolved groups have no constants") }
 }
 

@@ -4,8 +4,9 @@
 import ./causes { Cause, Causes, Join }
 import ./forest { Basis, Constant, Field, Forest, Node, Target }
 
-// A group's fields are those that the forest has for the root `widest`, if any, and `gained`.
-type Group { weight: Int, constant: Constant?, widest: Node?, gained: Map<Field, Target> = Map() }
+// A group that the trial has touched. Its fields are those that the forest has for the root
+// `widest`, if any, and `gained`.
+type Overlay { weight: Int, constant: Constant?, widest: Node?, gained: Map<Field, Target> = Map() }
 
 const no_fields: Map<Field, Target> = Map()
 
@@ -14,15 +15,16 @@ pub type Trial {
   causes: read Causes,
   // These are by the root that was absorbed, and by the root that was kept.
   joins: Map<Node, Join> = Map(),
-  groups: Map<Node, Group> = Map(),
+  groups: Map<Node, Overlay> = Map(),
   // These start on their own, with no fields and no constant, whatever the forest says.
   pub readonly dissolved: Set<Node> = Set(),
 }
 
 // A pair that would have to be the same, and the different constants of its two groups.
-pub data Conflict { pair: Pair, left: Constant, right: Constant }
+pub data Conflict { equation: Equation, left: Constant, right: Constant }
 
-pub data Pair { left: Node, right: Node, basis: Basis }
+// Two nodes that have to be the same, and why.
+pub data Equation { left: Node, right: Node, basis: Basis }
 
 pub fn Trial.new(forest: read Forest, causes: read Causes) -> Trial { Trial { forest, causes } }
 
@@ -53,25 +55,25 @@ pub fn Trial.give(edit self, constant: Constant) {
 // Points a group's field at a target, and equates that with any that it had.
 pub fn Trial.link(edit self, node: Node, field: Field, target: Target) -> Conflict? {
   root = @root(node)
-  var group = @take_group(root), pending = Deque<Pair>()
+  var group = @take_group(root), pending = Deque<Equation>()
   @add_field(edit group, field, target, edit pending)
   @groups[root] = group
   @equate(try pending.pop_front())
 }
 
 // Merges a pair and all that this forces, and stops at the first conflict.
-pub fn Trial.equate(edit self, declared: Pair) -> Conflict? {
-  var pending = Deque<Pair>()
+pub fn Trial.equate(edit self, declared: Equation) -> Conflict? {
+  var pending = Deque<Equation>()
   pending.push_back(declared)
-  while pending.pop_front() is some(pair) {
-    (left, right) = (@root(pair.left), @root(pair.right))
+  while pending.pop_front() is some(equation) {
+    (left, right) = (@root(equation.left), @root(equation.right))
     if left == right { continue }
 
     (lefts, rights) = (@take_group(left), @take_group(right))
     if lefts.constant is some(ours)
         and rights.constant is some(theirs)
         and ours.value != theirs.value {
-      return Conflict { pair, left: ours, right: theirs }
+      return Conflict { equation, left: ours, right: theirs }
     }
 
     (kept, absorbed) = if lefts.weight >= rights.weight { (left, right) } else { (right, left) }
@@ -82,7 +84,7 @@ pub fn Trial.equate(edit self, declared: Pair) -> Conflict? {
     }
 
     // Only taking back needs ranks.
-    cause = Cause { basis: pair.basis, rank: 0, weight: u32(group.weight) }
+    cause = Cause { basis: equation.basis, rank: 0, weight: u32(group.weight) }
     @joins[absorbed] = Join { absorbed, kept, cause }
     @groups[kept] = group
   }
@@ -96,20 +98,27 @@ pub fn Trial.root(self, node: Node) -> Node {
   root
 }
 
-fn Trial.take_group(edit self, root: Node) -> Group {
+fn Trial.take_group(edit self, root: Node) -> Overlay {
   if @groups.swap_remove(root) is some(group) { return group }
-  if @dissolved.has(root) { return Group { weight: 1, constant: none, widest: none } }
-  Group { weight: @forest.weight(root), constant: @forest.constant(root), widest: root }
+  if @dissolved.has(root) { return Overlay { weight: 1, constant: none, widest: none } }
+  Overlay { weight: @forest.weight(root), constant: @forest.constant(root), widest: root }
 }
 
 fn Trial.table_of(self, root: Node?) -> read Map<Field, Target> {
   @forest.targets(root else return no_fields)
 }
 
-fn Trial.field_count(self, group: Group) -> Int { @table_of(group.widest).size + group.gained.size }
+fn Trial.field_count(self, group: Overlay) -> Int {
+  @table_of(group.widest).size + group.gained.size
+}
 
 // Makes one group of two, and adds the two targets of each field that both have to `pending`.
-fn Trial.merged(self, take wider: Group, narrower: Group, edit pending: Deque<Pair>) -> Group {
+fn Trial.merged(
+  self,
+  take wider: Overlay,
+  narrower: Overlay,
+  edit pending: Deque<Equation>,
+) -> Overlay {
   wider.weight += narrower.weight
   wider.constant = wider.constant else narrower.constant
   for field, target in @table_of(narrower.widest) {
@@ -122,14 +131,14 @@ fn Trial.merged(self, take wider: Group, narrower: Group, edit pending: Deque<Pa
 
 fn Trial.add_field(
   self,
-  edit group: Group,
+  edit group: Overlay,
   field: Field,
   target: Target,
-  edit pending: Deque<Pair>,
+  edit pending: Deque<Equation>,
 ) {
   if (@table_of(group.widest).get(field) else group.gained.get(field)) is some(known) {
     basis = Basis { first: target.link, partner: known.link }
-    pending.push_back(Pair { left: target.node, right: known.node, basis })
+    pending.push_back(Equation { left: target.node, right: known.node, basis })
   } else {
     group.gained[field] = target
   }

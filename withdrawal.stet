@@ -165,7 +165,7 @@ fn History.rejoin(edit self, edit forest: Forest, tie: Basis, rank: Rank) {
 
   (a, b) = @ledger.ends(tie)
   var steps = List<Step>()
-  _ = forest.unite(a, b, tie, edit steps) catch _ { panic("dissolved groups have no constants") }
+  _ = forest.equate(a, b, tie, edit steps) catch _ { panic("dissolved groups have no constants") }
   for step in steps { @causes.record(step, floor: rank) }
 }
 

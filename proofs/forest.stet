@@ -6,8 +6,8 @@ spec fn Forest.are_roots(self, a: Node, b: Node) -> Bool {
   a != b and a < @roots.size and b < @roots.size and @roots[a] == a and @roots[b] == b
 }
 
-// Whether `after` is the forest as this join left it, in every respect that undoing it relies on.
-spec fn Join.led_to(self, after: Forest) -> Bool {
+// Whether `after` is the forest as the join left it, in every respect that undoing it relies on.
+spec fn Undo.led_to(self, after: Forest) -> Bool {
   before = @before
   before.are_roots(@kept, @absorbed)
     and after.roots.size == before.roots.size
@@ -23,7 +23,7 @@ spec fn Join.led_to(self, after: Forest) -> Bool {
     and @restores(before.groups[@kept], before.groups[@absorbed], after.groups[@kept])
 }
 
-spec fn Join.restores(self, kept: Group, absorbed: Group, now: Group) -> Bool {
+spec fn Undo.restores(self, kept: Group, absorbed: Group, now: Group) -> Bool {
   (wide, narrow) = if @wider == @absorbed { (absorbed, kept) } else { (kept, absorbed) }
   (@wider == @kept or @wider == @absorbed)
     and identical(@absorbed_group, Group { ..absorbed, targets: narrow.targets })
@@ -34,16 +34,16 @@ spec fn Join.restores(self, kept: Group, absorbed: Group, now: Group) -> Bool {
     and wide.targets.entry_list().is_prefix_of(now.targets.entry_list())
 }
 
-// Whether these joins, one after another, turned `start` into `end`.
-spec fn were_made(start: Forest, joins: [Join], end: Forest) -> Bool {
-  last = joins.last() else return end.matches(start)
-  last.led_to(end) and were_made(start, joins[..joins.size - 1], last.before)
+// Whether the joins that these undo, one after another, turned `start` into `end`.
+spec fn were_made(start: Forest, undos: [Undo], end: Forest) -> Bool {
+  last = undos.last() else return end.matches(start)
+  last.led_to(end) and were_made(start, undos[..undos.size - 1], last.before)
 }
 
-proof fn were_made_if_matching(start: Forest, joins: [Join], end: Forest, other_end: Forest) {
-  require were_made(start, joins, end) and other_end.matches(end)
+proof fn were_made_if_matching(start: Forest, undos: [Undo], end: Forest, other_end: Forest) {
+  require were_made(start, undos, end) and other_end.matches(end)
 
-  claim were_made(start, joins, other_end)
+  claim were_made(start, undos, other_end)
 }
 
 // How many nodes have this root.
@@ -383,7 +383,7 @@ proof fn leads_within_groups(
   }
 }
 
-// What one call of `equate` was asked to do.
+// What one call of `propagate` was asked to do.
 spec data Goal { start: Forest, declared: Pair, origin: Node }
 
 // Whether a world meets the declaration, if constants are ignored.
@@ -391,7 +391,7 @@ spec fn Goal.is_met_by(self, world: Forest) -> Bool {
   world.has_shape_of(@start) and world.unites(@declared.left, @declared.right)
 }
 
-// The invariant of `equate`.
+// The invariant of `propagate`.
 spec fn Goal.is_on_track(self, now: Forest, agenda: Agenda) -> Bool {
   now.size() == @start.size()
     and @is_in_order(agenda)
