@@ -4,8 +4,9 @@
 // the earlier joins in its group. If it rests on two links, it's also higher than that of the joins
 // which put their owners in one group. So no join ever rests on itself, even around a loop.
 
-import ./forest { Basis, Forest, Node, Step }
-import ./ledger { Id, no_id, out_of_room }
+import ./basis { Basis, Tie }
+import ./forest { Forest, Node, Step }
+import ./ledger { Id, out_of_room }
 
 pub type Rank = u32
 
@@ -14,11 +15,20 @@ pub data Cause { basis: Basis, rank: Rank, weight: u32 }
 
 pub data Join { absorbed: Node, kept: Node, cause: Cause }
 
+// A join that rests on a tie which may no longer hold.
+pub data Doubt { absorbed: Node, tie: Tie, rank: Rank }
+
+// Returns none if the join doesn't rest on a tie.
+pub fn Doubt.of(join: Join) -> Doubt? {
+  Doubt { absorbed: join.absorbed, tie: try join.cause.basis.tie(), rank: join.cause.rank }
+}
+
 // A root has no join of its own, and just the highest rank in its group.
 pub type Causes { of_nodes: List<Cause> = [], pub readonly top_rank: Rank = 0 }
   claim @has_ranks_up_to(@top_rank)
 
-const uncaused = Cause { basis: Basis { first: no_id, partner: no_id }, rank: 0, weight: 1 }
+// Nothing reads a root's basis.
+const uncaused = Cause { basis: Basis.of_equal(0), rank: 0, weight: 1 }
 
 pub fn Causes.node_count(self) -> Size { @of_nodes.size }
 
@@ -53,7 +63,9 @@ pub fn Causes.renumber(edit self) {
 }
 
 // Has a join rest on another tie between the same two nodes.
-pub fn Causes.rebase(edit self, absorbed: Node, tie: Basis) { @of_nodes[absorbed].basis = tie }
+pub fn Causes.rebase(edit self, absorbed: Node, tie: Tie) {
+  @of_nodes[absorbed].basis = Basis.of_tie(tie)
+}
 
 // Records that a node is in a group of its own again.
 pub fn Causes.forget(edit self, node: Node) { @of_nodes[node] = uncaused }
@@ -72,15 +84,15 @@ pub fn Causes.join_of(self, forest: Forest, node: Node) -> Join? {
 
 // Puts in doubt the joins on the way up from a link's target that rest on it. One end of a join is
 // under the root that it absorbed, so one of its two links leads up to it.
-pub fn Causes.doubt(self, forest: Forest, link: Id, target: Node, edit doubts: Heap<Join>) {
+pub fn Causes.doubt(self, forest: Forest, link: Id, target: Node, edit doubts: Heap<Doubt>) {
   var at = target
   while @join_of(forest, at) is some(join) {
-    if join.cause.basis.has(link) { doubts.push(join, ranks_lower) }
+    if Doubt.of(join) is some(doubt) and doubt.tie.has(link) { doubts.push(doubt, ranks_lower) }
     at = join.kept
   }
 }
 
-pub fn ranks_lower(a: Join, b: Join) -> Bool { a.cause.rank < b.cause.rank }
+pub fn ranks_lower(a: Doubt, b: Doubt) -> Bool { a.rank < b.rank }
 
 pub fn Causes.between(self, forest: Forest, a: Node, b: Node) -> Join? {
   last_join(a, b, node => @join_of(forest, node))

@@ -11,9 +11,9 @@ fn cause_between(a: Node, b: Node, declared: [Declaration]) -> Cause? {
 
 test "two nodes were put together by the latest join between them" {
   declared: List<Declaration> = [:equal(0, 1), :equal(2, 3), :equal(1, 3), :equal(4, 2)]
-  expect cause_between(1, 0, declared)?.basis.first == 0
-  expect cause_between(1, 3, declared)?.basis.first == 2
-  expect cause_between(3, 4, declared)?.basis.first == 3
+  expect cause_between(1, 0, declared)?.basis.kind() == :equal(0)
+  expect cause_between(1, 3, declared)?.basis.kind() == :equal(2)
+  expect cause_between(3, 4, declared)?.basis.kind() == :equal(3)
   expect cause_between(3, 3, declared) is none
 }
 
@@ -27,7 +27,7 @@ test "a join that a field caused rests on two links, and ranks above their owner
   ]
   expect cause_between(0, 1, declared)?.rank == 0
   expect cause_between(2, 3, declared)
-    == Cause { basis: Basis { first: 1, partner: 0 }, rank: 1, weight: 2 }
+    == Cause { basis: Basis.of_tie(Tie { dropped: 1, kept: 0 }), rank: 1, weight: 2 }
   expect cause_between(4, 5, declared)
-    == Cause { basis: Basis { first: 4, partner: 2 }, rank: 2, weight: 2 }
+    == Cause { basis: Basis.of_tie(Tie { dropped: 4, kept: 2 }), rank: 2, weight: 2 }
 }

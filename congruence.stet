@@ -5,8 +5,9 @@ pub module
 
 part terms, proofs/congruence
 
+import ./basis { Basis }
 import ./declarations
-import ./forest { Basis, Field, Forest, Node, Pair, Step, Target, Value }
+import ./forest { Field, Forest, Node, Pair, Step, Target, Value }
 import ./history { History }
 import ./ledger { out_of_room }
 import ./reasons
@@ -236,7 +237,7 @@ pub fn Groups.equate(edit self, a: K, b: K) -> ignorable List<Merge<K, F>>
 
   (left, right, id) = (@node(a), @node(b), @history.next_id())
   var steps = List<Step>()
-  merges = @forest.equate(left, right, Basis { first: id, partner: id }, edit steps) catch clash {
+  merges = @forest.equate(left, right, Basis.of_equal(id), edit steps) catch clash {
     fail @named_clash(clash)
   }
 

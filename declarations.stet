@@ -1,9 +1,12 @@
 // The three kinds of declaration, in the forest's numbers.
 
-import ./forest { Basis, Field, Forest, Node, Step, Value }
-import ./ledger { Id, no_id }
+import ./basis { Basis }
+import ./forest { Field, Forest, Node, Step, Value }
+import ./ledger { Id }
 
 pub type Declaration = equal(Node, Node) | link(Node, Field, Node) | constant(Node, Value)
+
+pub data Link { owner: Node, field: Field, target: Node }
 
 // Puts a pair's newer node first, since a pair is the same either way round.
 pub fn Declaration.sorted(self) -> Declaration {
@@ -17,24 +20,14 @@ pub fn Declaration.subject(self) -> Node {
   }
 }
 
-// Returns the node that a link points at.
-pub fn Declaration.target(self) -> Node? {
-  if self is :link(_, _, node) { node } else { none }
+pub fn Declaration.as_link(self) -> Link? {
+  if self is :link(owner, field, target) { Link { owner, field, target } } else { none }
 }
 
 pub fn Declaration.nodes(self) -> [Node; 2] {
   match self {
     :equal(a, b) | :link(a, _, b) => [a, b]
     :constant(node, _) => [node, node]
-  }
-}
-
-// Returns the two nodes that the declarations of a basis make the same.
-pub fn Declaration.pair_with(self, partner: Declaration) -> (Node, Node) {
-  match (self, partner) {
-    (:equal(a, b), _) => (a, b)
-    (:link(_, _, a), :link(_, _, b)) => (a, b)
-    else => panic("a basis is one `equal` or two links")
   }
 }
 
@@ -81,7 +74,8 @@ pub fn declare_all(edit groups: Forest, declarations: [Declaration]) -> Bool {
       world.includes(groups) == (world.includes(old groups) and all_hold(world, declarations[..at]))
     }
 
-    _ = declare(edit groups, declaration, no_id) catch _ { return false }
+    // No ledger goes with these groups, so any id will do.
+    _ = declare(edit groups, declaration, 0) catch _ { return false }
   }
 
   true
@@ -109,7 +103,7 @@ pub fn declare(edit groups: Forest, declaration: Declaration, id: Id) -> List<St
 
   var steps = List<Step>()
   match declaration {
-    :equal(a, b) => _ = groups.equate(a, b, Basis { first: id, partner: id }, edit steps)
+    :equal(a, b) => _ = groups.equate(a, b, Basis.of_equal(id), edit steps)
     :link(node, field, target) => _ = groups.link(node, field, target, id, edit steps)
     :constant(node, value) => groups.set_constant(node, value)
   }

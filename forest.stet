@@ -2,6 +2,7 @@
 
 part meaning, proofs/forest, proofs/circles
 
+import ./basis { Basis, Tie }
 import ./ledger { Id }
 
 pub type Node = u32
@@ -21,16 +22,6 @@ pub data Clash { path: List<Field>, left: Constant, right: Constant }
 // `field` points at both. `cause` is then the position of the merge that made it so, or none if the
 // declaration itself did.
 pub data Pair { left: Node, right: Node, field: Field? = none, cause: Size? = none }
-
-// The declarations that make two nodes the same. Either both are one `equal`, or they link one
-// field of one group to each node. The group's table then keeps `partner`, and drops `first`.
-pub data Basis { first: Id, partner: Id }
-
-pub fn Basis.is_tie(self) -> Bool { @first != @partner }
-
-pub fn Basis.has(self, id: Id) -> Bool { @first == id or @partner == id }
-
-pub fn Basis.has_any(self, ids: Set<Id>) -> Bool { ids.has(@first) or ids.has(@partner) }
 
 // Two roots that were joined, and the weight that this came to.
 pub data JoinedRoots { kept: Node, absorbed: Node, weight: Int }
@@ -367,7 +358,7 @@ pub fn Forest.link(
 
   root = @root(node)
   if @groups[root].targets.get(field) is some(known) {
-    basis = Basis { first: id, partner: known.link }
+    basis = Basis.of_tie(Tie { dropped: id, kept: known.link })
     steps.push(Step { left: target, right: known.node, basis, source: root })
     return @propagate(Pair { left: known.node, right: target, field }, proof_only(node), edit steps)
   }
@@ -539,7 +530,7 @@ fn pair_targets(
 
 fn Meeting.step(self, left: Target, right: Target) -> Step {
   (dropped, kept) = if @is_left_wider { (right, left) } else { (left, right) }
-  basis = Basis { first: dropped.link, partner: kept.link }
+  basis = Basis.of_tie(Tie { dropped: dropped.link, kept: kept.link })
   Step { left: dropped.node, right: kept.node, basis, source: @source }
 }
 

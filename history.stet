@@ -2,9 +2,10 @@
 
 part withdrawal
 
-import ./causes { Causes, Join, Rank, ranks_lower }
+import ./basis { Basis, Tie }
+import ./causes { Causes, Doubt, Rank, ranks_lower }
 import ./declarations { Declaration, declare, has_nodes_below }
-import ./forest { Basis, Field, Forest, Node, Step, Value, are_within }
+import ./forest { Field, Forest, Node, Step, Value, are_within }
 import ./ledger { Id, Ledger }
 import ./ties { Ties }
 

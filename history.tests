@@ -9,10 +9,20 @@ fn expect_sound_joins(fixture: Fixture) {
   expect_true_ranks(history.ties, groups, entries, joins)
   for node in 0..size {
     join = joins.join_of(groups, Node(node)) else continue
-    (basis, rank) = (join.cause.basis, join.cause.rank)
-    (a, b) = entries.ends(basis)
+    rank = join.cause.rank
+    (a, b) = match join.cause.basis.kind() {
+      :equal(id) => {
+        :equal(one, other) = entries.get(id) else panic("the basis is an `equal`")
+        (one, other)
+      }
+      :tie(tie) => {
+        expect history.holds_at(groups, tie, rank)
+        entries.ends(tie)
+      }
+      :proposal => panic("only a trial has a proposal")
+    }
+
     expect joins.between(groups, a, b) == join
-    expect not basis.is_tie() or history.holds_at(groups, basis, rank)
     if joins.join_of(groups, join.kept) is some(next) {
       expect next.cause.rank >= rank and next.cause.weight > join.cause.weight
     }

@@ -2,8 +2,9 @@
 
 part proofs/ledger
 
-import ./declarations { Declaration, are_alike, has_nodes_below }
-import ./forest { Basis, Node }
+import ./basis { Tie }
+import ./declarations { Declaration, Link, are_alike, has_nodes_below }
+import ./forest { Node }
 
 // A declaration's place in the ledger. Another may get it once this one is taken back.
 pub type Id = u32
@@ -135,14 +136,17 @@ pub fn Ledger.get(self, id: Id) -> Declaration {
   @entries[id].declaration else panic("nothing keeps the id of what was taken back")
 }
 
-// Returns the two nodes that a basis makes the same.
-pub fn Ledger.ends(self, basis: Basis) -> (Node, Node) {
-  @get(basis.first).pair_with(@get(basis.partner))
+// Returns one of a tie's two links.
+pub fn Ledger.link(self, id: Id) -> Link { @get(id).as_link() else panic("a tie is made of links") }
+
+// Returns the two nodes that a tie makes the same.
+pub fn Ledger.ends(self, tie: Tie) -> (Node, Node) {
+  (@link(tie.dropped).target, @link(tie.kept).target)
 }
 
-// Returns the two nodes that have to be in one group for a basis to hold.
-pub fn Ledger.owners(self, basis: Basis) -> (Node, Node) {
-  (@get(basis.first).subject(), @get(basis.partner).subject())
+// Returns the two nodes that have to be in one group for a tie to hold.
+pub fn Ledger.owners(self, tie: Tie) -> (Node, Node) {
+  (@link(tie.dropped).owner, @link(tie.kept).owner)
 }
 
 pub fn Ledger.age(self, id: Id) -> Age { @late_ages.get(id) else (Int(id), 0) }

@@ -2,7 +2,8 @@
 // finds the ties between a group's parts without reading those within its busiest part.
 
 import sorted { SortedSet }
-import ./forest { Basis, Node }
+import ./basis { Tie }
+import ./forest { Node }
 
 pub type Neighbors {
   // Each pair is here both ways round.
@@ -34,10 +35,10 @@ pub fn Neighbors.crossings(
   self,
   members: [Node],
   root_of: fn(Node) -> Node,
-  tie_between: fn(Node, Node) -> Basis?,
-) -> List<Basis> {
+  tie_between: fn(Node, Node) -> Tie?,
+) -> List<Tie> {
   // This counts the neighbors of each part, by its root.
-  var unread = Map<Node, Int>(), found = List<Basis>()
+  var unread = Map<Node, Int>(), found = List<Tie>()
   for member in members {
     if @counts.get(member) is some(count) { unread.get_or_insert(root_of(member), 0) += count }
   }

@@ -18,13 +18,12 @@ test "only a group with no tie between its parts has no crossings" (
 
   // Here a tie is known by its ends.
   members = List<Node>.filled_by(8, node => Node(node))
-  found =
-    neighbors.crossings(members, node => roots[node], (a, b) => Basis { first: a, partner: b })
+  found = neighbors.crossings(members, node => roots[node], (a, b) => Tie { dropped: a, kept: b })
   crossing = pairs.keys().filter(((a, b)) => roots[a] != roots[b])
-  expect found.all(tie => crossing.has((tie.first, tie.partner)))
+  expect found.all(tie => crossing.has((tie.dropped, tie.kept)))
 
   // Every part that has a crossing is given one, apart from at most one part.
-  missed = crossing.filter(((a, _)) => not found.any(tie => roots[tie.first] == roots[a]))
+  missed = crossing.filter(((a, _)) => not found.any(tie => roots[tie.dropped] == roots[a]))
   expect Set.of(missed.map(((a, _)) => roots[a])).size <= 1
   expect neighbors.counts.values().sum() == pairs.size and not neighbors.counts.values().has(0)
 }

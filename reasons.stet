@@ -1,17 +1,20 @@
 // Finds the declarations that make another follow, or get it refused.
 
+import ./basis { Basis }
 import ./causes { last_join }
 import ./declarations { Declaration, holds }
-import ./forest { Basis, Constant, Forest, Node }
+import ./forest { Constant, Forest, Node, Target }
 import ./history { History }
-import ./ledger { Id, Ledger, no_id }
+import ./ledger { Id, Ledger }
 import ./pruning { Verdict, needed }
 import ./trial { Equation, Trial }
 
-// The reasons that have been found so far. The question stands among them as `no_id`.
+// The reasons that have been found so far.
 type Evidence {
   ledger: read Ledger,
   question: Declaration,
+  // If the question is a link, this is where its field points already.
+  known: Target? = none,
   cited: Set<Id> = Set(),
   // Pairs that are in one group, for reasons that are still to be found.
   unexplained: List<(Node, Node)> = [],
@@ -34,7 +37,7 @@ pub fn why(
   evidence.explain_all(trial)
 
   // The joins that were really made are enough, but may not all be needed.
-  ids = evidence.cited.filter(id => id != no_id).keys().sorted_by(id => ledger.age(id))
+  ids = evidence.cited.keys().sorted_by(id => ledger.age(id))
   (verdict, needed(ids.map(id => ledger.get(id)), question, verdict))
 }
 
@@ -42,15 +45,12 @@ pub fn why(
 fn Evidence.judge(edit self, forest: Forest, edit trial: Trial) -> Verdict? {
   claim (result == :follows) == holds(forest, old @question)
 
-  equation = match @question {
-    :equal(a, b) => Equation { left: a, right: b, basis: Basis { first: no_id, partner: no_id } }
+  (left, right) = match @question {
+    :equal(a, b) => (a, b)
     :link(node, field, target) => {
       known = try forest.targets(node).get(field)
-      Equation {
-        left: target,
-        right: known.node,
-        basis: Basis { first: no_id, partner: known.link },
-      }
+      @known = known
+      (target, known.node)
     }
     :constant(node, value) => {
       known = try forest.constant(node)
@@ -59,16 +59,17 @@ fn Evidence.judge(edit self, forest: Forest, edit trial: Trial) -> Verdict? {
     }
   }
 
-  if forest.same(equation.left, equation.right) {
+  basis = Basis.of_proposal()
+  if forest.same(left, right) {
     if not @cite_if_declared(@question) {
-      @cite(equation.basis)
-      @unexplained.push((equation.left, equation.right))
+      @cite(basis)
+      @unexplained.push((left, right))
     }
 
     return :follows
   }
 
-  conflict = try trial.equate(equation)
+  conflict = try trial.equate(Equation { left, right, basis })
   @cite(conflict.equation.basis)
   @cite_constant(conflict.left, conflict.equation.left)
   @cite_constant(conflict.right, conflict.equation.right)
@@ -92,12 +93,32 @@ fn Evidence.cite_constant(edit self, constant: Constant, node: Node) {
 
 // Cites the reasons that a basis holds.
 fn Evidence.cite(edit self, basis: Basis) {
-  @cited.extend([basis.first, basis.partner])
-  @unexplained.push((@get(basis.first).subject(), @get(basis.partner).subject()))
+  match basis.kind() {
+    :equal(id) => @cited.add(id)
+    :tie(tie) => {
+      @cited.extend([tie.dropped, tie.kept])
+      @unexplained.push(@ledger.owners(tie))
+    }
+    :proposal => if @known is some(known) {
+      @cited.add(known.link)
+      @unexplained.push((@question.subject(), @ledger.link(known.link).owner))
+    }
+  }
 }
 
-fn Evidence.get(self, id: Id) -> Declaration {
-  if id == no_id { @question } else { @ledger.get(id) }
+// Returns the two nodes that a basis makes the same.
+fn Evidence.ends(self, basis: Basis) -> (Node, Node) {
+  declaration = match basis.kind() {
+    :tie(tie) => return @ledger.ends(tie)
+    :equal(id) => @ledger.get(id)
+    :proposal => @question
+  }
+
+  match (declaration, @known) {
+    (:equal(a, b), _) => (a, b)
+    (:link(_, _, target), some(known)) => (target, known.node)
+    else => panic("only a pair, or a second target for a field, makes a join")
+  }
 }
 
 // Cites the joins on the way between each pair, and in turn whatever those rest on.
@@ -108,7 +129,7 @@ fn Evidence.explain_all(edit self, trial: Trial) {
     if @cite_if_declared(:equal(a, b)) { continue }
 
     basis = join.cause.basis
-    (one, other) = @get(basis.first).pair_with(@get(basis.partner))
+    (one, other) = @ends(basis)
     if cited_joins.add(join.absorbed) and not @cite_if_declared(:equal(one, other)) { @cite(basis) }
     if last_join(a, one, node => trial.join_of(node)) == join {
       @unexplained.extend([(a, other), (one, b)])

@@ -4,10 +4,12 @@
 // For a field, it takes the steps of withdrawal.stet in a trial. It only has to learn which joins
 // are still true, and not to record why. So it gives no ranks, and a join that's kept stays true.
 
-import ./causes { Join, Rank, last_join, ranks_lower }
-import ./forest { Basis, Clash, Constant, Field, Forest, Node, Target }
+import ./basis { Basis, Tie }
+import ./causes { Doubt, Rank, last_join, ranks_lower }
+import ./declarations { Link }
+import ./forest { Clash, Constant, Field, Forest, Node, Target }
 import ./history { History }
-import ./ledger { Id, Ledger, no_id }
+import ./ledger { Id, Ledger }
 import ./ties { Survey }
 import ./trial { Conflict, Equation, Trial }
 
@@ -20,7 +22,7 @@ type Rehearsal {
   // The members of each dissolved group, and their links and constants.
   groups: List<List<Node>> = [],
   set_aside: List<Id> = [],
-  doubts: Heap<Join> = Heap(),
+  doubts: Heap<Doubt> = Heap(),
   // The joins that another tie has taken over, by the root that they absorbed.
   rebased: Set<Node> = Set(),
 }
@@ -46,20 +48,21 @@ pub fn clash_of_link(
   withdrawn: [Id],
 ) -> Clash? {
   var trial = without(forest, history, node, withdrawn)
-  conflict = try trial.link(node, field, Target { node: target, link: no_id })
-  traced(conflict, trial, history.ledger, field)
+  known = (try trial.target(node, field)).node
+  conflict = try trial.equate(Equation { left: target, right: known, basis: Basis.of_proposal() })
+  traced(conflict, trial, history.ledger, field, known)
 }
 
 // Follows a conflict back to the new link. As in the forest, the clash's left is the side of the
-// field's old target. In a trial, an equation's left is the target of its basis's first link.
-fn traced(conflict: Conflict, trial: Trial, ledger: Ledger, linked: Field) -> Clash {
+// field's `known` target. In a trial, that's an equation's right, as a tie's kept link is.
+fn traced(conflict: Conflict, trial: Trial, ledger: Ledger, linked: Field, known: Node) -> Clash {
   var path = List<Field>(), basis = conflict.equation.basis, sides = (conflict.left, conflict.right)
-  while basis.first != no_id {
-    :link(owner, field, _) = ledger.get(basis.first) else panic("a tie is made of links")
+  while basis.tie() is some(tie) {
+    Link { owner, field, .. } = ledger.link(tie.dropped)
     path.push(field)
-    cause = last_join(owner, ledger.get(basis.partner).subject(), node => trial.join_of(node))
+    cause = last_join(owner, ledger.link(tie.kept).owner, node => trial.join_of(node))
     basis = cause?.cause.basis else panic("a join brought the two links together")
-    right = ledger.get(basis.partner).target() else panic("a tie is made of links")
+    right = if basis.tie() is some(earlier) { ledger.link(earlier.kept).target } else { known }
     if last_join(owner, right, node => trial.join_of(node)) != cause { sides = (sides.1, sides.0) }
   }
 
@@ -79,7 +82,7 @@ fn without(forest: read Forest, history: read History, node: Node, links: [Id]) 
   }
 
   work.dissolve(node)
-  while work.doubts.pop(ranks_lower) is some(join) { work.settle(join) }
+  while work.doubts.pop(ranks_lower) is some(doubt) { work.settle(doubt) }
   for members in replace(edit work.groups, []) { work.reunite(members) }
   for id in replace(edit work.set_aside, []) { work.replay(id) }
   work.trial
@@ -89,14 +92,14 @@ fn Rehearsal.dissolve(edit self, node: Node) {
   members = @forest.members(node)
   @trial.dissolve(members)
   for member in members {
-    if @history.causes.join_of(@forest, member) is some(join) and join.cause.basis.is_tie() {
-      @doubts.push(join, ranks_lower)
+    if @history.causes.join_of(@forest, member) is some(join) and Doubt.of(join) is some(doubt) {
+      @doubts.push(doubt, ranks_lower)
     }
   }
 
   for id in @history.ledger.declared_of(members) {
     declaration = @history.ledger.get(id)
-    if declaration.target() is some(target) {
+    if declaration is :link(_, _, target) {
       @history.causes.doubt(@forest, id, target, edit @doubts)
     }
 
@@ -108,10 +111,10 @@ fn Rehearsal.dissolve(edit self, node: Node) {
 }
 
 // Keeps a join if its own tie still holds, or another between the same nodes does.
-fn Rehearsal.settle(edit self, join: Join) {
-  (own, rank) = (join.cause.basis, join.cause.rank)
+fn Rehearsal.settle(edit self, doubt: Doubt) {
+  (own, rank) = (doubt.tie, doubt.rank)
   (a, _) = @history.ledger.ends(own)
-  is_kept = @holds_at(own, rank) or @rebase(join)
+  is_kept = @holds_at(own, rank) or @rebase(doubt)
   if @trial.dissolved.has(a) {
     if is_kept { @rejoin(own) }
   } else if not is_kept {
@@ -120,23 +123,19 @@ fn Rehearsal.settle(edit self, join: Join) {
 }
 
 // Says whether a tie is known to hold, once all the joins below a rank have been settled.
-fn Rehearsal.holds_at(self, tie: Basis, rank: Rank) -> Bool {
+fn Rehearsal.holds_at(self, tie: Tie, rank: Rank) -> Bool {
   (a, b) = @history.ledger.owners(tie)
   if @trial.dissolved.has(a) { return not tie.has_any(@withdrawn) and @trial.same(a, b) }
   @history.holds_at(@forest, tie, rank)
 }
 
 // Has a join rest on another tie between the same nodes, and returns false if none will do.
-fn Rehearsal.rebase(edit self, join: Join) -> Bool {
-  if @rebased.has(join.absorbed) { return true }
-  (a, b) = @history.ledger.ends(join.cause.basis)
-  is_found = @survey.has_between(
-    a,
-    b,
-    @trial.dissolved,
-    tie => @history.holds_at(@forest, tie, join.cause.rank),
-  )
-  if is_found { @rebased.add(join.absorbed) }
+fn Rehearsal.rebase(edit self, doubt: Doubt) -> Bool {
+  if @rebased.has(doubt.absorbed) { return true }
+  (a, b) = @history.ledger.ends(doubt.tie)
+  is_found =
+    @survey.has_between(a, b, @trial.dissolved, tie => @history.holds_at(@forest, tie, doubt.rank))
+  if is_found { @rebased.add(doubt.absorbed) }
   is_found
 }
 
@@ -158,15 +157,19 @@ fn Rehearsal.reunite(edit self, members: [Node]) {
   }
 }
 
-fn Rehearsal.rejoin(edit self, basis: Basis) {
-  (left, right) = @history.ledger.ends(basis)
-  conflict = @trial.equate(Equation { left, right, basis })
+fn Rehearsal.rejoin(edit self, tie: Tie) {
+  (left, right) = @history.ledger.ends(tie)
+  @join(Equation { left, right, basis: Basis.of_tie(tie) })
+}
+
+fn Rehearsal.join(edit self, equation: Equation) {
+  conflict = @trial.equate(equation)
   if conflict is not none { panic("dissolved groups have no constants") }
 }
 
 fn Rehearsal.replay(edit self, id: Id) {
   match @history.ledger.get(id) {
-    :equal(_, _) => @rejoin(Basis { first: id, partner: id })
+    :equal(left, right) => @join(Equation { left, right, basis: Basis.of_equal(id) })
     :link(node, field, target) => {
       conflict = @trial.link(node, field, Target { node: target, link: id })
       if conflict is not none { panic("the declarations in force never clash") }

@@ -7,8 +7,10 @@
 // so a tie stays loose until taking back comes near it.
 
 import sorted { Iter, SortedMap }
+import ./basis { Tie }
 import ./causes { Causes, Rank }
-import ./forest { Basis, Forest, Node, Step }
+import ./declarations { Link }
+import ./forest { Forest, Node, Step }
 import ./ledger { Id, Ledger, no_id }
 import ./neighbors { Neighbors }
 
@@ -43,13 +45,13 @@ pub fn Ties.add_node(edit self) { @first_loose.push(no_id) }
 
 // Records a step's tie, if a field pointed at two different nodes.
 pub fn Ties.record(edit self, step: Step) {
-  if step.source is none or step.left == step.right { return }
-  link = step.basis.first
+  if step.left == step.right { return }
+  link = (step.basis.tie() else return).dropped
   @next_loose.grow_to(Int(link) + 1, no_id)
   @next_loose[link] = replace(edit @first_loose[step.left], link)
 }
 
-// Bundles a node's loose ties. Each gets the link that its group's table has now as its partner.
+// Bundles a node's loose ties. Each is paired with the link that its group's table has now.
 // Those from a group that's `dissolving` are just dropped.
 pub fn Ties.bundle(
   edit self,
@@ -59,14 +61,12 @@ pub fn Ties.bundle(
   causes: Causes,
   dissolving: Node? = none,
 ) {
-  var ties = List<Basis>(), link = replace(edit @first_loose[node], no_id)
+  var ties = List<Tie>(), link = replace(edit @first_loose[node], no_id)
   while link != no_id {
-    :link(owner, field, _) = ledger.get(link) else panic("a tie is made of links")
-    partner = forest.targets(owner)[field]
+    Link { owner, field, .. } = ledger.link(link)
+    kept = forest.targets(owner)[field]
     is_dropped = dissolving is some(member) and forest.same(owner, member)
-    if partner.node != node and not is_dropped {
-      ties.push(Basis { first: link, partner: partner.link })
-    }
+    if kept.node != node and not is_dropped { ties.push(Tie { dropped: link, kept: kept.link }) }
 
     link = @next_loose[link]
   }
@@ -76,25 +76,25 @@ pub fn Ties.bundle(
 
 // Gives the bundled ties their new ranks, once the joins have been renumbered.
 pub fn Ties.renumber(edit self, forest: Forest, ledger: Ledger, causes: Causes) {
-  ties = @bundles.iter().map((place, partner) => Basis { first: place.link, partner })
+  ties = @bundles.iter().map((place, kept) => Tie { dropped: place.link, kept })
   @bundles.clear()
   @add_all(ties, forest, ledger, causes)
 }
 
 // Each pass reads from all over memory, and those reads overlap better than they would in one loop.
-fn Ties.add_all(edit self, ties: [Basis], forest: Forest, ledger: Ledger, causes: Causes) {
+fn Ties.add_all(edit self, ties: [Tie], forest: Forest, ledger: Ledger, causes: Causes) {
   places = ties.map(tie => {
     ((a, b), (owner, other_owner)) = (ledger.ends(tie), ledger.owners(tie))
     Place {
       ends: ends_of(a, b),
       rank: causes.least_rank(forest, owner, other_owner),
-      link: tie.first,
+      link: tie.dropped,
     }
   })
 
   for place in places { @places[place.link] = place }
   for at, place in places {
-    _ = @bundles.put(place, ties[at].partner)
+    _ = @bundles.put(place, ties[at].kept)
     @neighbors.add(place.ends.0, place.ends.1)
   }
 }
@@ -109,9 +109,9 @@ pub fn Ties.remove(edit self, link: Id) {
 
 // Returns the bundled tie between two nodes that ranks lowest. If a join can't rest on this one, it
 // can't rest on any.
-pub fn Ties.between(self, a: Node, b: Node) -> Basis? {
+pub fn Ties.between(self, a: Node, b: Node) -> Tie? {
   lowest = try @bundle_of(a, b).first()
-  Basis { first: lowest.key.link, partner: lowest.value }
+  Tie { dropped: lowest.key.link, kept: lowest.value }
 }
 
 // Returns the least rank of a join that could rest on every bundled tie between two nodes.
@@ -121,7 +121,9 @@ pub fn Ties.rank_for_all(self, a: Node, b: Node) -> Rank {
 
 fn Ties.bundle_of(self, a: Node, b: Node) -> Iter<Place, Id> {
   start = Place { ends: ends_of(a, b), rank: 0, link: 0 }
-  @bundles.iter().at_least(start).at_most(Place { ..start, rank: Rank.max_value(), link: no_id })
+  @bundles.iter()
+    .at_least(start)
+    .at_most(Place { ..start, rank: Rank.max_value(), link: Id.max_value() })
 }
 
 // Finds ties without bundling or removing any, and passes over those that dissolved nodes made.
@@ -131,7 +133,7 @@ pub type Survey {
   ledger: read Ledger,
   // Where the search of each chain of loose ties has got to, and those that it has passed.
   unread: Map<Node, Id> = Map(),
-  passed: Map<Ends, List<Basis>> = Map(),
+  passed: Map<Ends, List<Tie>> = Map(),
 }
 
 pub fn Survey.new(ties: read Ties, forest: read Forest, ledger: read Ledger) -> Survey {
@@ -145,11 +147,11 @@ pub fn Survey.has_between(
   a: Node,
   b: Node,
   dissolved: Set<Node>,
-  is_low_enough: fn(Basis) -> Bool,
+  is_low_enough: fn(Tie) -> Bool,
 ) -> Bool {
   if @bundled(a, b, dissolved) is some(tie) and is_low_enough(tie) { return true }
   if @passed.get(ends_of(a, b)) is some(passed)
-      and passed.any(tie => @stands(tie.first, dissolved) and is_low_enough(tie)) {
+      and passed.any(tie => @stands(tie.dropped, dissolved) and is_low_enough(tie)) {
     return true
   }
 
@@ -172,8 +174,8 @@ pub fn Survey.has_between(
   false
 }
 
-pub fn Survey.loose_at(self, node: Node, dissolved: Set<Node>) -> List<Basis> {
-  var found = List<Basis>(), link = @ties.first_loose[node]
+pub fn Survey.loose_at(self, node: Node, dissolved: Set<Node>) -> List<Tie> {
+  var found = List<Tie>(), link = @ties.first_loose[node]
   while link != no_id {
     if @loose_tie(link, dissolved) is some(tie) { found.push(tie) }
     link = @ties.next_loose[link]
@@ -183,17 +185,17 @@ pub fn Survey.loose_at(self, node: Node, dissolved: Set<Node>) -> List<Basis> {
 }
 
 // Returns the bundled tie between two nodes that ranks lowest.
-pub fn Survey.bundled(self, a: Node, b: Node, dissolved: Set<Node>) -> Basis? {
+pub fn Survey.bundled(self, a: Node, b: Node, dissolved: Set<Node>) -> Tie? {
   lowest = try @ties.bundle_of(a, b).first_where(entry => @stands(entry.key.link, dissolved))
-  Basis { first: lowest.key.link, partner: lowest.value }
+  Tie { dropped: lowest.key.link, kept: lowest.value }
 }
 
 fn Survey.stands(self, link: Id, dissolved: Set<Node>) -> Bool {
-  not dissolved.has(@ledger.get(link).subject())
+  not dissolved.has(@ledger.link(link).owner)
 }
 
-fn Survey.loose_tie(self, link: Id, dissolved: Set<Node>) -> Basis? {
-  :link(owner, field, _) = @ledger.get(link) else panic("a tie is made of links")
+fn Survey.loose_tie(self, link: Id, dissolved: Set<Node>) -> Tie? {
+  Link { owner, field, .. } = @ledger.link(link)
   if dissolved.has(owner) { return none }
-  Basis { first: link, partner: @forest.targets(owner)[field].link }
+  Tie { dropped: link, kept: @forest.targets(owner)[field].link }
 }

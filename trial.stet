@@ -1,8 +1,9 @@
 // Merges that are tried on top of a forest, which is only read. Nothing is copied but the smaller
 // table of each join, so a trial costs what the declaration itself would.
 
+import ./basis { Basis, Tie }
 import ./causes { Cause, Causes, Join }
-import ./forest { Basis, Constant, Field, Forest, Node, Target }
+import ./forest { Constant, Field, Forest, Node, Target }
 
 // A group that the trial has touched. Its fields are those that the forest has for the root
 // `widest`, if any, and `gained`.
@@ -50,6 +51,13 @@ pub fn Trial.give(edit self, constant: Constant) {
   var group = @take_group(root)
   group.constant = group.constant else constant
   @groups[root] = group
+}
+
+// Returns where a field of a node's group points.
+pub fn Trial.target(self, node: Node, field: Field) -> Target? {
+  root = @root(node)
+  if @groups.get(root) is some(group) { return @target_in(group, field) }
+  if @dissolved.has(root) { none } else { @forest.targets(root).get(field) }
 }
 
 // Points a group's field at a target, and equates that with any that it had.
@@ -108,6 +116,10 @@ fn Trial.table_of(self, root: Node?) -> read Map<Field, Target> {
   @forest.targets(root else return no_fields)
 }
 
+fn Trial.target_in(self, group: Overlay, field: Field) -> Target? {
+  @table_of(group.widest).get(field) else group.gained.get(field)
+}
+
 fn Trial.field_count(self, group: Overlay) -> Int {
   @table_of(group.widest).size + group.gained.size
 }
@@ -136,8 +148,8 @@ fn Trial.add_field(
   target: Target,
   edit pending: Deque<Equation>,
 ) {
-  if (@table_of(group.widest).get(field) else group.gained.get(field)) is some(known) {
-    basis = Basis { first: target.link, partner: known.link }
+  if @target_in(group, field) is some(known) {
+    basis = Basis.of_tie(Tie { dropped: target.link, kept: known.link })
     pending.push_back(Equation { left: target.node, right: known.node, basis })
   } else {
     group.gained[field] = target

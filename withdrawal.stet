@@ -13,7 +13,7 @@ type Withdrawal {
   members: Set<Node> = Set(),
   // Their links and constants. Until these are put back, joining them causes nothing further.
   set_aside: List<Id> = [],
-  doubts: Heap<Join> = Heap(),
+  doubts: Heap<Doubt> = Heap(),
 }
 
 // Takes back one declaration, or several links of one node. Returns the leaders of the parts of
@@ -57,7 +57,7 @@ fn History.take_apart(edit self, edit forest: Forest, ids: [Id]) -> Withdrawal {
     @dissolve(edit forest, edit work, @ledger.get(id).subject())
   }
 
-  while work.doubts.pop(ranks_lower) is some(join) { @settle(edit forest, edit work, join) }
+  while work.doubts.pop(ranks_lower) is some(doubt) { @settle(edit forest, edit work, doubt) }
   work
 }
 
@@ -72,7 +72,8 @@ fn History.limit_ranks(edit self, forest: Forest, limit: Int) {
 
 // Says whether a declaration is an `equal` that made no join, so that nothing rests on it.
 fn History.is_idle_pair(self, forest: Forest, id: Id) -> Bool {
-  @ledger.get(id) is :equal(a, b) and @causes.between(forest, a, b)?.cause.basis.first != id
+  @ledger.get(id) is :equal(a, b)
+    and @causes.between(forest, a, b)?.cause.basis != Basis.of_equal(id)
 }
 
 // Breaks up a node's group, joins what was declared equal again, and puts in doubt the group's
@@ -83,7 +84,7 @@ fn History.dissolve(edit self, edit forest: Forest, edit work: Withdrawal, node:
 
   members = forest.members(node)
   declared = @ledger.declared_of(members)
-  links = declared.filter_map(id => (id, try @ledger.get(id).target()))
+  links = declared.filter_map(id => (id, (try @ledger.get(id).as_link()).target))
   for (_, target) in links {
     @ties.bundle(target, forest, @ledger, @causes, dissolving: node)
   }
@@ -91,8 +92,8 @@ fn History.dissolve(edit self, edit forest: Forest, edit work: Withdrawal, node:
   for (link, _) in links { @ties.remove(link) }
 
   for member in members {
-    if @causes.join_of(forest, member) is some(join) and join.cause.basis.is_tie() {
-      work.doubts.push(join, ranks_lower)
+    if @causes.join_of(forest, member) is some(join) and Doubt.of(join) is some(doubt) {
+      work.doubts.push(doubt, ranks_lower)
     }
 
     @causes.forget(member)
@@ -112,13 +113,13 @@ fn History.dissolve(edit self, edit forest: Forest, edit work: Withdrawal, node:
 }
 
 // Keeps a join if its own tie still holds, or another between the same nodes does.
-fn History.settle(edit self, edit forest: Forest, edit work: Withdrawal, join: Join) {
+fn History.settle(edit self, edit forest: Forest, edit work: Withdrawal, doubt: Doubt) {
   proved require forest.size() == @ledger.node_count()
   claim identical(@ledger, old @ledger) and @keeps_numbers(old forest, forest)
 
-  (own, rank) = (join.cause.basis, join.cause.rank)
+  (own, rank) = (doubt.tie, doubt.rank)
   (a, b) = @ledger.ends(own)
-  basis: Basis? = if not own.has_any(work.ids) and @holds_at(forest, own, rank) {
+  held: Tie? = if not own.has_any(work.ids) and @holds_at(forest, own, rank) {
     own
   } else if @ties.between(a, b) is some(other) and @holds_at(forest, other, rank) {
     other
@@ -127,15 +128,15 @@ fn History.settle(edit self, edit forest: Forest, edit work: Withdrawal, join: J
   }
 
   is_dissolved = work.members.has(a)
-  if basis is some(tie) {
-    if is_dissolved { @rejoin(edit forest, tie, rank) } else { @causes.rebase(join.absorbed, tie) }
+  if held is some(tie) {
+    if is_dissolved { @rejoin(edit forest, tie, rank) } else { @causes.rebase(doubt.absorbed, tie) }
   } else if not is_dissolved {
     @dissolve(edit forest, edit work, a)
   }
 }
 
 // Says whether a join of this rank could rest on a tie.
-pub fn History.holds_at(self, forest: Forest, tie: Basis, rank: Rank) -> Bool {
+pub fn History.holds_at(self, forest: Forest, tie: Tie, rank: Rank) -> Bool {
   (a, b) = @ledger.owners(tie)
   forest.same(a, b) and @causes.least_rank(forest, a, b) <= rank
 }
@@ -159,13 +160,16 @@ fn History.reunite(edit self, edit forest: Forest, members: [Node]) {
 }
 
 // Joins the ends of a tie that holds at this rank.
-fn History.rejoin(edit self, edit forest: Forest, tie: Basis, rank: Rank) {
+fn History.rejoin(edit self, edit forest: Forest, tie: Tie, rank: Rank) {
   proved require forest.size() == @ledger.node_count()
   claim identical(@ledger, old @ledger) and @keeps_numbers(old forest, forest)
 
   (a, b) = @ledger.ends(tie)
   var steps = List<Step>()
-  _ = forest.equate(a, b, tie, edit steps) catch _ { panic("dissolved groups have no constants") }
+  _ = forest.equate(a, b, Basis.of_tie(tie), edit steps) catch _ {
+    panic("dissolved groups have no constants")
+  }
+
   for step in steps { @causes.record(step, floor: rank) }
 }
 
