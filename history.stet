@@ -48,7 +48,10 @@ pub fn History.record(edit self, declaration: Declaration, steps: [Step]) {
   claim never panics except [ledger.out_of_room]
   claim terminates
 
-  if may_be_repeat(declaration, steps) and @ledger.is_repeat(declaration) { return }
+  if may_be_repeat(declaration, steps) and @ledger.find_and_index(declaration) is not none {
+    return
+  }
+
   @ledger.add(declaration)
   @record_steps(steps)
 }

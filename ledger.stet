@@ -1,6 +1,6 @@
 // The declarations in force, as they were given, and how old each is.
 
-part proofs/ledger
+part lookup, proofs/ledger
 
 import ./basis { Tie }
 import ./declarations { Declaration, Link, are_alike, has_nodes_below }
@@ -15,11 +15,6 @@ pub const no_id: Id = 0xffff_ffff
 // Older declarations have lower ages.
 pub type Age = (Size, Int)
 
-// A chain that's longer than this is searched through the index.
-const longest_scan = 16
-
-pub type Glance = found(Id) | missing | unsure
-
 type Entry { declaration: Declaration?, older: Id, newer: Id = no_id }
 
 // There's an entry for every field of every node, so this is laid out to be small, and recording a
@@ -32,7 +27,7 @@ pub type Ledger {
   // Entries are in order of age, apart from those that took a free id, whose ages are here.
   late_ages: Map<Id, Age> = Map(),
   reuse_count: Int = 0,
-  // The long chains that have been searched. If an entry is here, so are older ones.
+  // The long chains that have been searched (lookup.stet). If an entry is here, so are older ones.
   index: Map<Declaration, Id> = Map(),
   turns: ProofOnly<Turns> = proof_only(Turns { of_ids: [], count: 0 }),
 }
@@ -111,7 +106,17 @@ pub fn Ledger.remove_all(edit self, ids: [Id]) {
   for id in reverse ids { @remove(id) }
 }
 
-pub fn Ledger.remove(edit self, id: Id) {
+// Removes a declaration that nothing rests on. No group is rebuilt for it, so finding it was the
+// whole cost. If that took a long search, the next one near it won't.
+pub fn Ledger.remove_idle(edit self, id: Id) {
+  claim @at(id) is none and @differs_only_at(old self, id)
+
+  declaration = @get(id)
+  if @glance(declaration) is :unsure { @index_chain(declaration) }
+  @remove(id)
+}
+
+fn Ledger.remove(edit self, id: Id) {
   claim @at(id) is none and @differs_only_at(old self, id)
 
   declaration = @get(id)
@@ -151,26 +156,6 @@ pub fn Ledger.owners(self, tie: Tie) -> (Node, Node) {
 
 pub fn Ledger.age(self, id: Id) -> Age { @late_ages.get(id) else (Int(id), 0) }
 
-// Returns a declaration's id, if it's in force. Unless it's indexed, this may go through its chain.
-pub fn Ledger.find(self, declaration: Declaration) -> Id? {
-  claim (result is not none) == @has(declaration)
-  claim if result is some(id) { @at(id) is some(found) and are_alike(found, declaration) }
-
-  if @index.get(declaration.sorted()) is some(id) { return id }
-  var at = @newest[chain_of(declaration)]
-  while at != no_id {
-    invariant at == no_id or @is_in_chain(at, chain_of(declaration))
-    invariant every id in 0..@entries.size {
-      if @at(id) is some(found) and are_alike(found, declaration) { @comes_by(at, id) }
-    }
-
-    if @get(at).sorted() == declaration.sorted() { return at }
-    at = @entries[at].older
-  }
-
-  none
-}
-
 // Returns what a correction has to take back, oldest first. This goes through the whole chain.
 pub fn Ledger.rivals(self, declaration: Declaration) -> List<Id> {
   claim every id: Id { result.has(id) == @is_rival_at(id, declaration) }
@@ -188,62 +173,6 @@ pub fn Ledger.rivals(self, declaration: Declaration) -> List<Id> {
 
   ids.reverse()
   ids
-}
-
-// Looks for a declaration among the newest few of its chain, which is usually all of them.
-pub fn Ledger.glance(self, declaration: Declaration) -> Glance {
-  claim if result is :found(id) { @at(id) is some(found) and are_alike(found, declaration) }
-  claim terminates
-
-  var at = @newest[chain_of(declaration)]
-  for _ in 0..longest_scan {
-    invariant at == no_id or @at(at) is not none
-
-    if at == no_id { return :missing }
-    if @get(at).sorted() == declaration.sorted() { return :found(at) }
-    at = @entries[at].older
-  }
-
-  :unsure
-}
-
-// Says whether a declaration is in force.
-pub fn Ledger.is_repeat(edit self, declaration: Declaration) -> Bool {
-  proved require has_nodes_below(declaration, @node_count())
-  claim if result { @has(declaration) }
-  claim identical(self, Ledger { ..old self, index: @index })
-  claim never panics
-  claim terminates
-
-  glance = @glance(declaration)
-  if glance is not :unsure { return glance is :found(_) }
-  @index_chain(declaration)
-  @index.has(declaration.sorted())
-}
-
-// Makes the declarations near an entry quick to find, if that one wasn't.
-pub fn Ledger.index_around(edit self, id: Id) {
-  claim identical(self, Ledger { ..old self, index: @index })
-
-  declaration = @get(id)
-  if @glance(declaration) is :unsure { @index_chain(declaration) }
-}
-
-// Each entry is only indexed once, so this pays just for those that are new.
-fn Ledger.index_chain(edit self, declaration: Declaration) {
-  proved require has_nodes_below(declaration, @node_count())
-  claim identical(self, Ledger { ..old self, index: @index })
-  claim never panics
-  claim terminates
-
-  var at = @newest[chain_of(declaration)]
-  while at != no_id and @index.put(@get(at).sorted(), at) is none {
-    invariant at == no_id or @at(at) is not none
-    invariant every indexed, id in @index { @at(id)?.sorted() == indexed }
-    decreases if at == no_id { 0 } else { (@turns.of_ids.get(at) else 0) + 1 }
-
-    at = @entries[at].older
-  }
 }
 
 // Returns the declarations that are kept with some nodes, oldest first. For the members of a group,

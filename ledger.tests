@@ -24,7 +24,7 @@ test "a ledger agrees with a plain list of declarations, oldest first" (changes:
     match change {
       :declare(number) => {
         is_repeat = model.any(it => it.sorted() == sample(number).sorted())
-        expect ledger.is_repeat(sample(number)) == is_repeat
+        expect (ledger.find_and_index(sample(number)) is not none) == is_repeat
         if not is_repeat {
           ledger.add(sample(number))
           model.push(sample(number))
@@ -32,8 +32,7 @@ test "a ledger agrees with a plain list of declarations, oldest first" (changes:
       }
       :take_back(number) => {
         if ledger.find(sample(number)) is some(id) {
-          if number % 2 == 0 { ledger.index_around(id) }
-          ledger.remove(id)
+          if number % 2 == 0 { ledger.remove_idle(id) } else { ledger.remove(id) }
         }
 
         model.retain(it => it.sorted() != sample(number).sorted())

@@ -78,7 +78,7 @@ fn Evidence.judge(edit self, forest: Forest, edit trial: Trial) -> Verdict? {
 
 // A fact may have come about by a very long way, and have been declared outright as well.
 fn Evidence.cite_if_declared(edit self, fact: Declaration) -> Bool {
-  :found(id) = @ledger.glance(fact) else return false
+  id = @ledger.find_recent(fact) else return false
   @cited.add(id)
   true
 }

@@ -26,6 +26,24 @@ pub fn History.take_back(edit self, edit forest: Forest, ids: [Id]) -> List<List
   // Nothing else undoes a join, so this is what keeps ranks from growing with the number of calls.
   claim @causes.has_ranks_up_to(2 * @ledger.node_count() + @ledger.peak_size())
 
+  var dissolved = List<List<Node>>()
+  if ids is [id] and @is_idle_pair(forest, id) {
+    @ledger.remove_idle(id)
+  } else {
+    dissolved = @rebuild_without(edit forest, ids)
+    @ledger.remove_all(ids)
+  }
+
+  @limit_ranks(forest, @rank_limit())
+  splits_among(dissolved, forest)
+}
+
+// Makes the groups what they'd be without some declarations, and returns the members that each
+// dissolved group had.
+fn History.rebuild_without(edit self, edit forest: Forest, ids: [Id]) -> List<List<Node>> {
+  proved require forest.size() == @ledger.node_count()
+  claim identical(@ledger, old @ledger) and @keeps_numbers(old forest, forest)
+
   work = @take_apart(edit forest, ids)
 
   // The ties that are left all come from groups that stayed whole.
@@ -33,15 +51,15 @@ pub fn History.take_back(edit self, edit forest: Forest, ids: [Id]) -> List<List
   for members in work.groups { @reunite(edit forest, members) }
 
   for kept in work.set_aside { @replay(edit forest, kept) }
+  work.groups
+}
 
-  // With nothing to rebuild, finding the declaration was the whole cost.
-  if work.groups.is_empty() and ids.first() is some(id) { @ledger.index_around(id) }
-  @ledger.remove_all(ids)
+// The joins that reach this limit pay for renumbering, and half of all ranks are always left.
+fn History.rank_limit(self) -> Int { min(2 * @causes.node_count() + @ledger.peak_size(), 1 << 31) }
 
-  // The joins that reach this limit pay for renumbering, and half of all ranks are always left.
-  @limit_ranks(forest, min(2 * @causes.node_count() + @ledger.peak_size(), 1 << 31))
-
-  var splits = work.groups.map(members => members.filter(node => forest.oldest(node) == node))
+// Returns the leaders of the parts of each dissolved group that didn't come together again.
+fn splits_among(dissolved: [List<Node>], forest: Forest) -> List<List<Node>> {
+  var splits = dissolved.map(members => members.filter(node => forest.oldest(node) == node))
   splits.retain(leaders => leaders.size > 1)
   splits.sort_by(leaders => leaders[0])
   splits
@@ -53,9 +71,7 @@ fn History.take_apart(edit self, edit forest: Forest, ids: [Id]) -> Withdrawal {
   claim identical(@ledger, old @ledger) and @keeps_numbers(old forest, forest)
 
   var work = Withdrawal { ids: Set.of(ids) }
-  if ids.first() is some(id) and not @is_idle_pair(forest, id) {
-    @dissolve(edit forest, edit work, @ledger.get(id).subject())
-  }
+  if ids.first() is some(id) { @dissolve(edit forest, edit work, @ledger.get(id).subject()) }
 
   while work.doubts.pop(ranks_lower) is some(doubt) { @settle(edit forest, edit work, doubt) }
   work
