@@ -143,7 +143,8 @@ fn Rehearsal.rebase(edit self, doubt: Doubt) -> Bool {
 fn Rehearsal.reunite(edit self, members: [Node]) {
   for member in members {
     if @trial.is_reunited(member) { return }
-    for tie in @survey.loose_at(member, @trial.dissolved) { @rejoin(tie) }
+    loose = @history.ties.loose_at(member, @forest, @history.ledger, it => @trial.dissolved.has(it))
+    for tie in loose { @rejoin(tie) }
   }
 
   while not @trial.is_reunited(members[0]) {

@@ -51,8 +51,7 @@ pub fn Ties.record(edit self, step: Step) {
   @next_loose[link] = replace(edit @first_loose[step.left], link)
 }
 
-// Bundles a node's loose ties. Each is paired with the link that its group's table has now.
-// Those from a group that's `dissolving` are just dropped.
+// Bundles a node's loose ties. Those from a group that's `dissolving` are just forgotten.
 pub fn Ties.bundle(
   edit self,
   node: Node,
@@ -61,17 +60,35 @@ pub fn Ties.bundle(
   causes: Causes,
   dissolving: Node? = none,
 ) {
-  var ties = List<Tie>(), link = replace(edit @first_loose[node], no_id)
-  while link != no_id {
-    Link { owner, field, .. } = ledger.link(link)
-    kept = forest.targets(owner)[field]
-    is_dropped = dissolving is some(member) and forest.same(owner, member)
-    if kept.node != node and not is_dropped { ties.push(Tie { dropped: link, kept: kept.link }) }
+  ties = @loose_at(node, forest, ledger, owner => dissolving is some(it) and forest.same(owner, it))
+  @first_loose[node] = no_id
+  @add_all(ties, forest, ledger, causes)
+}
 
+// Returns a node's loose ties, apart from those whose owners' group is dissolved.
+pub fn Ties.loose_at(
+  self,
+  node: Node,
+  forest: Forest,
+  ledger: Ledger,
+  is_dissolved: fn(Node) -> Bool,
+) -> List<Tie> {
+  var ties = List<Tie>(), link = @first_loose[node]
+  while link != no_id {
+    if loose_tie(link, forest, ledger, is_dissolved) is some(tie) { ties.push(tie) }
     link = @next_loose[link]
   }
 
-  @add_all(ties, forest, ledger, causes)
+  ties
+}
+
+// Pairs a dropped link with the one that its group's table has now. Returns none if the group is
+// dissolved, or both links point at one node.
+fn loose_tie(dropped: Id, forest: Forest, ledger: Ledger, is_dissolved: fn(Node) -> Bool) -> Tie? {
+  Link { owner, field, target } = ledger.link(dropped)
+  if is_dissolved(owner) { return none }
+  kept = forest.targets(owner)[field]
+  if kept.node == target { none } else { Tie { dropped, kept: kept.link } }
 }
 
 // Gives the bundled ties their new ranks, once the joins have been renumbered.
@@ -109,9 +126,15 @@ pub fn Ties.remove(edit self, link: Id) {
 
 // Returns the bundled tie between two nodes that ranks lowest. If a join can't rest on this one, it
 // can't rest on any.
-pub fn Ties.between(self, a: Node, b: Node) -> Tie? {
-  lowest = try @bundle_of(a, b).first()
-  Tie { dropped: lowest.key.link, kept: lowest.value }
+pub fn Ties.between(self, a: Node, b: Node) -> Tie? { @lowest_where(a, b, _ => true) }
+
+fn Ties.lowest_where(self, a: Node, b: Node, stands: fn(Tie) -> Bool) -> Tie? {
+  for entry in @bundle_of(a, b) {
+    tie = Tie { dropped: entry.key.link, kept: entry.value }
+    if stands(tie) { return tie }
+  }
+
+  none
 }
 
 // Returns the least rank of a join that could rest on every bundled tie between two nodes.
@@ -126,7 +149,9 @@ fn Ties.bundle_of(self, a: Node, b: Node) -> Iter<Place, Id> {
     .at_most(Place { ..start, rank: Rank.max_value(), link: Id.max_value() })
 }
 
-// Finds ties without bundling or removing any, and passes over those that dissolved nodes made.
+// How a rehearsal looks for ties. Taking back bundles the loose ties near a dissolved group, and
+// removes the ties that the group made. A survey may change nothing, so it searches the loose ties
+// where they are, and passes over those that would have been removed.
 pub type Survey {
   ties: read Ties,
   forest: read Forest,
@@ -151,14 +176,14 @@ pub fn Survey.has_between(
 ) -> Bool {
   if @bundled(a, b, dissolved) is some(tie) and is_low_enough(tie) { return true }
   if @passed.get(ends_of(a, b)) is some(passed)
-      and passed.any(tie => @stands(tie.dropped, dissolved) and is_low_enough(tie)) {
+      and passed.any(tie => @stands(tie, dissolved) and is_low_enough(tie)) {
     return true
   }
 
   for node in [a, b] {
     var link = @unread.get(node) else @ties.first_loose[node]
     while link != no_id {
-      if @loose_tie(link, dissolved) is some(tie) {
+      if loose_tie(link, @forest, @ledger, owner => dissolved.has(owner)) is some(tie) {
         (one, other) = @ledger.ends(tie)
         if ends_of(one, other) == ends_of(a, b) and is_low_enough(tie) { break }
         @passed.get_or_insert(ends_of(one, other), []).push(tie)
@@ -174,28 +199,11 @@ pub fn Survey.has_between(
   false
 }
 
-pub fn Survey.loose_at(self, node: Node, dissolved: Set<Node>) -> List<Tie> {
-  var found = List<Tie>(), link = @ties.first_loose[node]
-  while link != no_id {
-    if @loose_tie(link, dissolved) is some(tie) { found.push(tie) }
-    link = @ties.next_loose[link]
-  }
-
-  found
-}
-
-// Returns the bundled tie between two nodes that ranks lowest.
+// Returns the bundled tie between two nodes that ranks lowest, of those that stand.
 pub fn Survey.bundled(self, a: Node, b: Node, dissolved: Set<Node>) -> Tie? {
-  lowest = try @ties.bundle_of(a, b).first_where(entry => @stands(entry.key.link, dissolved))
-  Tie { dropped: lowest.key.link, kept: lowest.value }
+  @ties.lowest_where(a, b, tie => @stands(tie, dissolved))
 }
 
-fn Survey.stands(self, link: Id, dissolved: Set<Node>) -> Bool {
-  not dissolved.has(@ledger.link(link).owner)
-}
-
-fn Survey.loose_tie(self, link: Id, dissolved: Set<Node>) -> Tie? {
-  Link { owner, field, .. } = @ledger.link(link)
-  if dissolved.has(owner) { return none }
-  Tie { dropped: link, kept: @forest.targets(owner)[field].link }
+fn Survey.stands(self, tie: Tie, dissolved: Set<Node>) -> Bool {
+  not dissolved.has(@ledger.link(tie.dropped).owner)
 }
