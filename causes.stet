@@ -6,7 +6,7 @@
 
 import ./basis { Basis, Tie }
 import ./forest { Forest, Node, Step }
-import ./ledger { Id, out_of_room }
+import ./ledger { out_of_room }
 
 pub type Rank = u32
 
@@ -14,14 +14,6 @@ pub type Rank = u32
 pub data Cause { basis: Basis, rank: Rank, weight: u32 }
 
 pub data Join { absorbed: Node, kept: Node, cause: Cause }
-
-// A join that rests on a tie which may no longer hold.
-pub data Doubt { absorbed: Node, tie: Tie, rank: Rank }
-
-// Returns none if the join doesn't rest on a tie.
-pub fn Doubt.of(join: Join) -> Doubt? {
-  Doubt { absorbed: join.absorbed, tie: try join.cause.basis.tie(), rank: join.cause.rank }
-}
 
 // A root has no join of its own, and just the highest rank in its group.
 pub type Causes { of_nodes: List<Cause> = [], pub readonly top_rank: Rank = 0 }
@@ -81,18 +73,6 @@ fn above(rank: Rank) -> Rank { rank.checked_add(1) else out_of_room() }
 pub fn Causes.join_of(self, forest: Forest, node: Node) -> Join? {
   Join { absorbed: node, kept: try forest.parent(node), cause: @of_nodes[node] }
 }
-
-// Puts in doubt the joins on the way up from a link's target that rest on it. One end of a join is
-// under the root that it absorbed, so one of its two links leads up to it.
-pub fn Causes.doubt(self, forest: Forest, link: Id, target: Node, edit doubts: Heap<Doubt>) {
-  var at = target
-  while @join_of(forest, at) is some(join) {
-    if Doubt.of(join) is some(doubt) and doubt.tie.has(link) { doubts.push(doubt, ranks_lower) }
-    at = join.kept
-  }
-}
-
-pub fn ranks_lower(a: Doubt, b: Doubt) -> Bool { a.rank < b.rank }
 
 pub fn Causes.between(self, forest: Forest, a: Node, b: Node) -> Join? {
   last_join(a, b, node => @join_of(forest, node))

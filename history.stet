@@ -1,13 +1,14 @@
 // How the forest came to be as it is.
 
-part withdrawal
+part rebuild
 
 import ./basis { Basis, Tie }
-import ./causes { Causes, Doubt, Rank, ranks_lower }
+import ./causes { Causes, Rank }
 import ./declarations { Declaration, declare, has_nodes_below }
 import ./forest { Field, Forest, Node, Step, Value, are_within }
 import ./ledger { Id, Ledger }
 import ./ties { Ties }
+import ./withdrawal { Doubt, Stage, withdraw }
 
 pub type History {
   pub readonly ledger: Ledger,
@@ -54,6 +55,12 @@ pub fn History.record(edit self, declaration: Declaration, steps: [Step]) {
 
   @ledger.add(declaration)
   @record_steps(steps)
+}
+
+// Says whether a join of this rank could rest on a tie.
+pub fn History.holds_at(self, forest: Forest, tie: Tie, rank: Rank) -> Bool {
+  (a, b) = @ledger.owners(tie)
+  forest.same(a, b) and @causes.least_rank(forest, a, b) <= rank
 }
 
 fn History.record_steps(edit self, steps: [Step]) {

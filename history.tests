@@ -82,5 +82,5 @@ test "making and taking back the same few links uses up no ranks" {
 
 // Returns the nodes that taking back would rebuild.
 pub fn rebuilt_by(take fixture: Fixture, ids: [Id]) -> Set<Node> {
-  fixture.history.take_apart(edit fixture.groups, ids).members
+  Set.of(fixture.history.rebuild_without(edit fixture.groups, ids).flat_map(members => members))
 }

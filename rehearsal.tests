@@ -7,7 +7,7 @@ test "a rehearsal comes to the groups that taking back does" (seed: u64) {
     links = fixture.history.ledger.rivals(:link(owner, random_field(edit rng), target))
     var after = copy fixture
     after.take_back(links)
-    rehearsed = without(fixture.groups, fixture.history, owner, links)
+    rehearsed = without(fixture.groups, fixture.history, links)
     nodes = List<Node>.filled_by(fixture.size, node => Node(node))
     expect nodes.map(node => nodes.first_where(other => rehearsed.same(node, other)) else node)
       == nodes.map(node => after.groups.oldest(node))
@@ -31,7 +31,7 @@ test "correcting an office leaves its city alone, while other offices are matche
   for pair in Set.of([first, second]) {
     office = Node(3 + 2 * pair)
     links = fixture.history.ledger.rivals(:link(office, 0, 0))
-    rehearsed = without(fixture.groups, fixture.history, office, links)
+    rehearsed = without(fixture.groups, fixture.history, links)
     expect rehearsed.dissolved == Set.of([office - 1, office])
     expect fixture.take_back(links).is_empty()
     fixture.declare(:link(office, 0, 0))
@@ -43,7 +43,7 @@ test "a rehearsal rebuilds nothing that taking back doesn't" (seed: u64) {
     owner = fixture.random_node(edit rng)
     links = fixture.history.ledger.rivals(:link(owner, random_field(edit rng), owner))
     if not links.is_empty() {
-      rehearsed = without(fixture.groups, fixture.history, owner, links)
+      rehearsed = without(fixture.groups, fixture.history, links)
       expect rehearsed.dissolved.difference(rebuilt_by(fixture, links)).is_empty()
     }
   })

@@ -3,7 +3,9 @@
 
 import ./basis { Basis, Tie }
 import ./causes { Cause, Causes, Join }
+import ./declarations { Declaration }
 import ./forest { Constant, Field, Forest, Node, Target }
+import ./ledger { Id }
 
 // A group that the trial has touched. Its fields are those that the forest has for the root
 // `widest`, if any, and `gained`.
@@ -40,13 +42,27 @@ pub fn Trial.same(self, a: Node, b: Node) -> Bool { @root(a) == @root(b) }
 // Breaks up a group that the trial hasn't touched yet, given all of its members.
 pub fn Trial.dissolve(edit self, members: [Node]) { @dissolved.extend(members) }
 
-// Says whether a dissolved node has all of its group back.
-pub fn Trial.is_reunited(self, node: Node) -> Bool {
-  (@groups.get(@root(node))?.weight else 1) == @forest.weight(node)
+// Returns the number of members in a node's group.
+pub fn Trial.weight(self, node: Node) -> Int {
+  root = @root(node)
+  if @groups.get(root) is some(group) { return group.weight }
+  if @dissolved.has(root) { 1 } else { @forest.weight(root) }
+}
+
+// Makes a declaration that's in force again, after its group was dissolved.
+pub fn Trial.declare(edit self, declaration: Declaration, id: Id) -> Conflict? {
+  match declaration {
+    :equal(left, right) => @equate(Equation { left, right, basis: Basis.of_equal(id) })
+    :link(node, field, target) => @link(node, field, Target { node: target, link: id })
+    :constant(holder, value) => {
+      @give(Constant { holder, value })
+      none
+    }
+  }
 }
 
 // Gives a node's group a constant, unless it has one.
-pub fn Trial.give(edit self, constant: Constant) {
+fn Trial.give(edit self, constant: Constant) {
   root = @root(constant.holder)
   var group = @take_group(root)
   group.constant = group.constant else constant
@@ -61,7 +77,7 @@ pub fn Trial.target(self, node: Node, field: Field) -> Target? {
 }
 
 // Points a group's field at a target, and equates that with any that it had.
-pub fn Trial.link(edit self, node: Node, field: Field, target: Target) -> Conflict? {
+fn Trial.link(edit self, node: Node, field: Field, target: Target) -> Conflict? {
   root = @root(node)
   var group = @take_group(root), pending = Deque<Equation>()
   @add_field(edit group, field, target, edit pending)

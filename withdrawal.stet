@@ -1,213 +1,145 @@
-// Takes declarations back, by dissolving just the groups that have a join which rested on them.
+// Works out the groups without some declarations, by dissolving just those that have a join which
+// rested on them. Taking back and rehearsing a correction both run these steps, each on its
+// `Stage`.
 //
 // The joins in doubt are settled lowest rank first, and each may only rest on lower ones, so a loop
 // can't hold itself together. That can lose merges which still follow by a longer way. Those come
 // back at the end, when the dissolved groups get their ties and their fields again.
 
-part of history
+import ./basis { Tie }
+import ./causes { Join, Rank }
+import ./forest { Forest, Node }
+import ./history { History }
+import ./ledger { Id }
+
+// What a withdrawal works on. There are two, which differ for one reason. A `Rebuild` changes the
+// forest, and has to leave a history that later calls can rely on, with true ranks and ties. A
+// `Rehearsal` may change nothing, so it makes its joins in a trial, and then forgets them.
+pub trait Stage {
+  // A rebuild's are as it has changed them so far. A rehearsal's are as they were at the start, so
+  // they're only good for what hasn't been dissolved.
+  forest(self) -> read Forest
+  history(self) -> read History
+
+  // These three describe the groups as they are on this stage.
+  is_dissolved(self, node: Node) -> Bool
+  root(self, node: Node) -> Node
+  weight(self, node: Node) -> Int
+
+  // Leaves each of a group's members on its own, with no fields and no constant. A rebuild removes
+  // the ties that its declarations made. A rehearsal passes over them from now on.
+  scatter(edit self, members: [Node], declared: [Id])
+
+  // Says whether a join of this rank can rest on a tie. A rebuild always compares ranks, which it
+  // has to keep true. A rehearsal needn't in a dissolved group, where every join has been settled.
+  holds_at(self, tie: Tie, rank: Rank) -> Bool
+
+  // If another tie between the same nodes can hold a join, notes that, and returns a tie with those
+  // ends. A rebuild has bundled them, and tries the lowest. A rehearsal also searches the loose
+  // ones.
+  substitute(edit self, doubt: Doubt) -> Tie?
+
+  // Sees that a dissolved group's loose ties aren't missed. A rebuild bundles them. A rehearsal
+  // can't, so it joins their ends at once.
+  use_loose_ties(edit self, members: [Node])
+
+  // Returns the lowest bundled tie between two nodes, of those that no dissolved group made.
+  bundled_tie(self, a: Node, b: Node) -> Tie?
+
+  // These make a tie's join, and a declaration, in dissolved groups. Only a rebuild records why.
+  // `rank` is the one that the join had before, or none if it's new.
+  rejoin(edit self, tie: Tie, rank: Rank?)
+  replay(edit self, id: Id)
+}
+
+// A join whose tie may no longer hold.
+pub data Doubt { absorbed: Node, tie: Tie, rank: Rank }
 
 type Withdrawal {
   ids: Set<Id>,
-  // The members that each dissolved group had, oldest first, and all of those together.
+  // The members that each dissolved group had, oldest first.
   groups: List<List<Node>> = [],
-  members: Set<Node> = Set(),
   // Their links and constants. Until these are put back, joining them causes nothing further.
   set_aside: List<Id> = [],
   doubts: Heap<Doubt> = Heap(),
 }
 
-// Takes back one declaration, or several links of one node. Returns the leaders of the parts of
-// each group that came apart.
-pub fn History.take_back(edit self, edit forest: Forest, ids: [Id]) -> List<List<Node>> {
-  proved require forest.size() == @ledger.node_count()
-  claim (old self).keeps_numbers(old forest, forest)
-  claim @ledger.has_lost(old @ledger, ids)
-
-  // Nothing else undoes a join, so this is what keeps ranks from growing with the number of calls.
-  claim @causes.has_ranks_up_to(2 * @ledger.node_count() + @ledger.peak_size())
-
-  var dissolved = List<List<Node>>()
-  if ids is [id] and @is_idle_pair(forest, id) {
-    @ledger.remove_idle(id)
-  } else {
-    dissolved = @rebuild_without(edit forest, ids)
-    @ledger.remove_all(ids)
+// Withdraws one declaration, or several links of one node. Returns the members that each dissolved
+// group had.
+pub fn withdraw<S: Stage>(edit stage: S, ids: [Id]) -> List<List<Node>> {
+  var work = Withdrawal { ids: Set.of(ids) }
+  if ids.first() is some(id) {
+    work.dissolve(edit stage, stage.history().ledger.get(id).subject())
   }
 
-  @limit_ranks(forest, @rank_limit())
-  splits_among(dissolved, forest)
-}
-
-// Makes the groups what they'd be without some declarations, and returns the members that each
-// dissolved group had.
-fn History.rebuild_without(edit self, edit forest: Forest, ids: [Id]) -> List<List<Node>> {
-  proved require forest.size() == @ledger.node_count()
-  claim identical(@ledger, old @ledger) and @keeps_numbers(old forest, forest)
-
-  work = @take_apart(edit forest, ids)
-
-  // The ties that are left all come from groups that stayed whole.
-  for node in work.members { @ties.bundle(node, forest, @ledger, @causes) }
-  for members in work.groups { @reunite(edit forest, members) }
-
-  for kept in work.set_aside { @replay(edit forest, kept) }
+  while work.doubts.pop(ranks_lower) is some(doubt) { work.settle(edit stage, doubt) }
+  for members in work.groups { reunite(edit stage, members) }
+  for id in work.set_aside { stage.replay(id) }
   work.groups
-}
-
-// The joins that reach this limit pay for renumbering, and half of all ranks are always left.
-fn History.rank_limit(self) -> Int { min(2 * @causes.node_count() + @ledger.peak_size(), 1 << 31) }
-
-// Returns the leaders of the parts of each dissolved group that didn't come together again.
-fn splits_among(dissolved: [List<Node>], forest: Forest) -> List<List<Node>> {
-  var splits = dissolved.map(members => members.filter(node => forest.oldest(node) == node))
-  splits.retain(leaders => leaders.size > 1)
-  splits.sort_by(leaders => leaders[0])
-  splits
-}
-
-// Dissolves the declarations' group, and then each group with a join that no longer holds.
-fn History.take_apart(edit self, edit forest: Forest, ids: [Id]) -> Withdrawal {
-  proved require forest.size() == @ledger.node_count()
-  claim identical(@ledger, old @ledger) and @keeps_numbers(old forest, forest)
-
-  var work = Withdrawal { ids: Set.of(ids) }
-  if ids.first() is some(id) { @dissolve(edit forest, edit work, @ledger.get(id).subject()) }
-
-  while work.doubts.pop(ranks_lower) is some(doubt) { @settle(edit forest, edit work, doubt) }
-  work
-}
-
-// A join that's made again can rank above one that rested on it before, and so on without end.
-fn History.limit_ranks(edit self, forest: Forest, limit: Int) {
-  claim identical(@ledger, old @ledger) and @causes.top_rank <= max(limit, @ledger.node_count())
-
-  if @causes.top_rank <= limit { return }
-  @causes.renumber()
-  @ties.renumber(forest, @ledger, @causes)
-}
-
-// Says whether a declaration is an `equal` that made no join, so that nothing rests on it.
-fn History.is_idle_pair(self, forest: Forest, id: Id) -> Bool {
-  @ledger.get(id) is :equal(a, b)
-    and @causes.between(forest, a, b)?.cause.basis != Basis.of_equal(id)
 }
 
 // Breaks up a node's group, joins what was declared equal again, and puts in doubt the group's
 // other joins and those that rest on its links.
-fn History.dissolve(edit self, edit forest: Forest, edit work: Withdrawal, node: Node) {
-  proved require forest.size() == @ledger.node_count() and node < forest.size()
-  claim identical(@ledger, old @ledger) and @keeps_numbers(old forest, forest)
-
-  members = forest.members(node)
-  declared = @ledger.declared_of(members)
-  links = declared.filter_map(id => (id, (try @ledger.get(id).as_link()).target))
-  for (_, target) in links {
-    @ties.bundle(target, forest, @ledger, @causes, dissolving: node)
-  }
-
-  for (link, _) in links { @ties.remove(link) }
-
+fn Withdrawal.dissolve<S: Stage>(edit self, edit stage: S, node: Node) {
+  members = stage.forest().members(node)
+  declared = stage.history().ledger.declared_of(members)
   for member in members {
-    if @causes.join_of(forest, member) is some(join) and Doubt.of(join) is some(doubt) {
-      work.doubts.push(doubt, ranks_lower)
+    if join_of(stage, member) is some(join) and doubt_of(join) is some(doubt) {
+      @doubts.push(doubt, ranks_lower)
     }
-
-    @causes.forget(member)
   }
 
-  forest.dissolve(node)
-
-  for (link, target) in links { @causes.doubt(forest, link, target, edit work.doubts) }
-
+  stage.scatter(members, declared)
   for id in declared {
-    if work.ids.has(id) { continue }
-    if @ledger.get(id) is :equal(_, _) { @replay(edit forest, id) } else { work.set_aside.push(id) }
+    declaration = stage.history().ledger.get(id)
+    if declaration is :link(_, _, target) { @doubt_joins_on(stage, id, target) }
+    if @ids.has(id) { continue }
+    if declaration is :equal(_, _) { stage.replay(id) } else { @set_aside.push(id) }
   }
 
-  work.members.extend(members)
-  work.groups.push(members)
+  @groups.push(members)
+}
+
+// Puts in doubt the joins on the way up from a link's target that rest on it. One end of a join is
+// under the root that it absorbed, so one of its two links leads up to it.
+fn Withdrawal.doubt_joins_on<S: Stage>(edit self, stage: S, link: Id, target: Node) {
+  var at = target
+  while join_of(stage, at) is some(join) {
+    if doubt_of(join) is some(doubt) and doubt.tie.has(link) { @doubts.push(doubt, ranks_lower) }
+    at = join.kept
+  }
 }
 
 // Keeps a join if its own tie still holds, or another between the same nodes does.
-fn History.settle(edit self, edit forest: Forest, edit work: Withdrawal, doubt: Doubt) {
-  proved require forest.size() == @ledger.node_count()
-  claim identical(@ledger, old @ledger) and @keeps_numbers(old forest, forest)
-
-  (own, rank) = (doubt.tie, doubt.rank)
-  (a, b) = @ledger.ends(own)
-  held: Tie? = if not own.has_any(work.ids) and @holds_at(forest, own, rank) {
-    own
-  } else if @ties.between(a, b) is some(other) and @holds_at(forest, other, rank) {
-    other
-  } else {
-    none
+fn Withdrawal.settle<S: Stage>(edit self, edit stage: S, doubt: Doubt) {
+  is_own_held = not doubt.tie.has_any(@ids) and stage.holds_at(doubt.tie, doubt.rank)
+  held: Tie? = if is_own_held { doubt.tie } else { stage.substitute(doubt) }
+  (end, _) = stage.history().ledger.ends(doubt.tie)
+  if stage.is_dissolved(end) {
+    if held is some(tie) { stage.rejoin(tie, doubt.rank) }
+  } else if held is none {
+    @dissolve(edit stage, end)
   }
-
-  is_dissolved = work.members.has(a)
-  if held is some(tie) {
-    if is_dissolved { @rejoin(edit forest, tie, rank) } else { @causes.rebase(doubt.absorbed, tie) }
-  } else if not is_dissolved {
-    @dissolve(edit forest, edit work, a)
-  }
-}
-
-// Says whether a join of this rank could rest on a tie.
-pub fn History.holds_at(self, forest: Forest, tie: Tie, rank: Rank) -> Bool {
-  (a, b) = @ledger.owners(tie)
-  forest.same(a, b) and @causes.least_rank(forest, a, b) <= rank
 }
 
 // Joins the parts of a dissolved group that ties still hold together.
-fn History.reunite(edit self, edit forest: Forest, members: [Node]) {
-  proved require forest.size() == @ledger.node_count()
-  claim identical(@ledger, old @ledger) and @keeps_numbers(old forest, forest)
-
-  while forest.weight(members[0]) < members.size {
-    crossings =
-      @ties.neighbors.crossings(members, node => forest.root(node), (a, b) => @ties.between(a, b))
+fn reunite<S: Stage>(edit stage: S, members: [Node]) {
+  stage.use_loose_ties(members)
+  while stage.weight(members[0]) < members.size {
+    crossings = stage.history().ties.neighbors
+      .crossings(members, node => stage.root(node), (a, b) => stage.bundled_tie(a, b))
     if crossings.is_empty() { return }
-
-    // With this rank, any other tie between the same nodes can take over, without another rebuild.
-    for tie in crossings {
-      (a, b) = @ledger.ends(tie)
-      @rejoin(edit forest, tie, @ties.rank_for_all(a, b))
-    }
+    for tie in crossings { stage.rejoin(tie, none) }
   }
 }
 
-// Joins the ends of a tie that holds at this rank.
-fn History.rejoin(edit self, edit forest: Forest, tie: Tie, rank: Rank) {
-  proved require forest.size() == @ledger.node_count()
-  claim identical(@ledger, old @ledger) and @keeps_numbers(old forest, forest)
-
-  (a, b) = @ledger.ends(tie)
-  var steps = List<Step>()
-  _ = forest.equate(a, b, Basis.of_tie(tie), edit steps) catch _ {
-    panic("dissolved groups have no constants")
-  }
-
-  for step in steps { @causes.record(step, floor: rank) }
+fn join_of<S: Stage>(stage: S, node: Node) -> Join? {
+  stage.history().causes.join_of(stage.forest(), node)
 }
 
-fn History.replay(edit self, edit forest: Forest, id: Id) {
-  proved require forest.size() == @ledger.node_count()
-  claim identical(@ledger, old @ledger) and @keeps_numbers(old forest, forest)
-
-  steps = declare(edit forest, @ledger.get(id), id) catch _ {
-    panic("the declarations in force never clash")
-  }
-
-  @record_steps(steps)
+// Only a join that rests on a tie can be in doubt.
+fn doubt_of(join: Join) -> Doubt? {
+  Doubt { absorbed: join.absorbed, tie: try join.cause.basis.tie(), rank: join.cause.rank }
 }
 
-// Whether a forest has the nodes that it had, and no field or value but its own and the ledger's.
-pub spec fn History.keeps_numbers(self, before: Forest, after: Forest) -> Bool {
-  after.size() == before.size() and every field_count: Size {
-    every value_count: Size {
-      if before.has_numbers_below(field_count, value_count)
-          and @ledger.has_numbers_below(field_count, value_count) {
-        after.has_numbers_below(field_count, value_count)
-      }
-    }
-  }
-}
+fn ranks_lower(a: Doubt, b: Doubt) -> Bool { a.rank < b.rank }
