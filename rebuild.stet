@@ -82,6 +82,8 @@ type Rebuild {
 spec data Start { forest: Forest, ledger: Ledger }
 
 Rebuild is Stage {
+  lists_groups = true
+
   fn forest(self) -> read Forest { @forest }
 
   fn history(self) -> read History { @history }

@@ -78,6 +78,8 @@ fn without(forest: read Forest, history: read History, links: [Id]) -> Trial {
 }
 
 Rehearsal is Stage {
+  lists_groups = false
+
   fn forest(self) -> read Forest { @forest }
 
   fn history(self) -> read History { @history }

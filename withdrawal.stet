@@ -16,6 +16,10 @@ import ./ledger { Id }
 // forest, and has to leave a history that later calls can rely on, with true ranks and ties. A
 // `Rehearsal` may change nothing, so it makes its joins in a trial, and then forgets them.
 pub trait Stage {
+  // A rebuild needs the dissolved groups afterward, to list the splits. A rehearsal doesn't, so
+  // they're freed before its trial takes in their fields.
+  const lists_groups: Bool
+
   // A rebuild's are as it has changed them so far. A rehearsal's are as they were at the start, so
   // they're only good for what hasn't been dissolved.
   forest(self) -> read Forest
@@ -65,7 +69,7 @@ type Withdrawal {
 }
 
 // Withdraws one declaration, or several links of one node. Returns the members that each dissolved
-// group had.
+// group had, if the stage lists them.
 pub fn withdraw<S: Stage>(edit stage: S, ids: [Id]) -> List<List<Node>> {
   var work = Withdrawal { ids: Set.of(ids) }
   if ids.first() is some(id) {
@@ -74,6 +78,7 @@ pub fn withdraw<S: Stage>(edit stage: S, ids: [Id]) -> List<List<Node>> {
 
   while work.doubts.pop(ranks_lower) is some(doubt) { work.settle(edit stage, doubt) }
   for members in work.groups { reunite(edit stage, members) }
+  if not S.lists_groups { work.groups = [] }
   for id in work.set_aside { stage.replay(id) }
   work.groups
 }
