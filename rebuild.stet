@@ -97,12 +97,15 @@ Rebuild is Stage {
   // The group's own ties go, and the other ties at its targets are bundled on the way.
   fn scatter(edit self, members: [Node], declared: [Id]) {
     root = @forest.root(members[0])
-    links = declared.filter_map(id => (id, (try @history.ledger.get(id).as_link()).target))
-    for (_, target) in links {
+    for id in declared {
+      :link(_, _, target) = @history.ledger.get(id) else continue
       @history.ties.bundle(target, @forest, @history.ledger, @history.causes, dissolving: root)
     }
 
-    for (link, _) in links { @history.ties.remove(link) }
+    for id in declared {
+      if @history.ledger.get(id) is :link(_, _, _) { @history.ties.remove(id) }
+    }
+
     for member in members { @history.causes.forget(member) }
     @forest.dissolve(root)
     @dissolved.extend(members)

@@ -60,6 +60,7 @@ pub fn Ties.bundle(
   causes: Causes,
   dissolving: Node? = none,
 ) {
+  if @first_loose[node] == no_id { return }
   ties = @loose_at(node, forest, ledger, owner => dissolving is some(it) and forest.same(owner, it))
   @first_loose[node] = no_id
   @add_all(ties, forest, ledger, causes)
