@@ -164,6 +164,6 @@ terms.stet, meaning.stet and proofs/ledger.stet define the claims' terms, and pr
 - **The groups after `take_back`.** That they're as if only the declarations in force had been made, that the right parts are listed, and that the declaration is then no longer in force. tests/model.tests compares random histories with a plain model, which works everything out from the declarations in force, and history.tests checks that no merge comes to rest on itself, even when ranks are renumbered.
 - **The rest of a correction.** That every lookup is then as if only the declarations in force had been made, that it's refused only if it would clash without the old ones, its clash, splits and merges, and the ages and order of declarations. The model checks those, and rehearsal.tests checks that trying a correction out gives the groups that taking back does, and rebuilds no others. If a correction passed that trial and then clashed, it would panic.
 - **The rest of `why`.** That it answers `:neither` only for what would be accepted, that reasons come as you gave them and oldest first, and that a repeat adds nothing to them. The model checks those, and that each list is enough and has none to spare.
-- **The costs.** No bound on total time or memory is proved. test/scale.stet and test/revisions.stet run costly shapes, most at a million nodes, and test/drawn.stet draws many more. Most fail at 15 s of CPU time or 600 MB, and those about memory at a few megabytes. That catches a quadratic step or a leak, but not a call that gets a few times slower. They don't check the times that the worst cases above give, and leave out answers with over 1,000 reasons. slow/ has two longer runs, of four billion merges and of forty million corrections, to build and run by hand.
+- **The costs.** No bound on total time or memory is proved. The scripts in test/ run costly shapes, most at a million nodes or more. Most fail at 15 s of CPU time or 600 MB, and those about memory at a few megabytes. That catches a quadratic step or a leak, but not a call that gets a few times slower. They don't check the times that the worst cases above give, and leave out answers with over 1,000 reasons. slow/ has two longer runs, of four billion merges and of forty million corrections, to build and run by hand.
 - **Order, through the public calls,** where it also changes the numbers that names and values get. tests/model.tests shuffles random histories, and compares them with a plain model.
 - **Some details of a result.** A clash's keys are the very nodes that were given its constants. Between two trees, its path is a shortest one and can be followed from both. A merge's cause had already happened, and made its field point at both keys. The model checks those, and examples check the messages.

@@ -1,7 +1,7 @@
 // Makes forty million corrections among 200,000 records. It takes about two minutes, so the gate
 // only runs it with fewer.
 import ../test/limits { timed }
-import ../test/revisions { move_offices }
+import ../test/memory { move_offices }
 
 fn main() {
   // This is under twice the memory that it takes with no pairs left behind.
