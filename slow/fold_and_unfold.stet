@@ -23,11 +23,17 @@ fn main() {
       (s, "g", q, "f")
     }
 
-    verify(groups.link(this, "to", b).size == 2000)
+    verify("the loops fold into one group", groups.link(this, "to", b).size == 2000)
     groups.link(a, other_field, other)
-    verify(groups.take_back(:link(this, "to", b)).map(parts => parts.size) == [2001])
+    verify(
+      "the loops come apart again",
+      groups.take_back(:link(this, "to", b)).map(parts => parts.size) == [2001],
+    )
     groups.take_back(:link(a, field, this))
-    verify(groups.group_count() == 2004 and groups.same(p, q) == (round % 2 == 1))
+    verify(
+      "p and q are the same in every second round",
+      groups.group_count() == 2004 and groups.same(p, q) == (round % 2 == 1),
+    )
   }
 
   Console.print("ran 2,300,000 rounds")

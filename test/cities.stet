@@ -3,32 +3,45 @@
 import congruence { Declaration }
 import random
 import ./limits { Numbered, timed, verify }
-import ./samples { declare, matched_records, reason_count, size }
+import ./samples { city_field, count_reasons, declare, leeds, matched_records, size, york }
 
-// Two pairs of cities come apart again and again, each with half a million offices.
+// Two cities come apart again and again, each with half a million offices.
 fn split_two_cities() {
   var groups = matched_records(has_cities: true)
   for _ in 0..10_000 {
-    groups.equate(-2, -4)
-    verify(reason_count(groups.why(:equal(-1, -4))) == 6)
-    verify(groups.take_back(:equal(-2, -4)) == [[-1, -3]])
+    groups.equate(leeds[1], york[1])
+    verify(
+      "the reasons are two matches and four links",
+      count_reasons(groups.why(:equal(leeds[0], york[1]))) == :follows(6),
+    )
+    verify(
+      "just the two cities come apart",
+      groups.take_back(:equal(leeds[1], york[1])) == [[leeds[0], york[0]]],
+    )
   }
 }
+
+// A spelled city has 1,000 spellings, numbered down from this one, and may have one more.
+const first_spelling = -1
+const unused_spelling = -1001
 
 // The ways to hold the spellings of a city together, besides the matches that tie them.
 type Spellings = undeclared | with_constant | with_unused
 
-// A million records are matched in pairs, and each points at one of the spellings -1 to -1000.
+// A million records are matched in pairs, and each points at one of the 1,000 spellings.
 fn spelled_city(spellings: Spellings) -> Numbered {
   var groups = Numbered.new(), rng = random.new(1)
   count = if spellings is :with_unused { 1001 } else { 1000 }
   for spelling in 1..=count { groups.add(-spelling) }
   if spellings is not :undeclared {
-    for spelling in 2..=count { groups.equate(-1, -spelling) }
+    for spelling in 2..=count { groups.equate(first_spelling, -spelling) }
   }
 
-  if spellings is :with_constant { groups.set_constant(-1, 0) }
-  for record in 0..size { groups.add(record, fields: [(0, -1 - rng.below(1000))]) }
+  if spellings is :with_constant { groups.set_constant(first_spelling, 0) }
+  for record in 0..size {
+    groups.add(record, fields: [(city_field, first_spelling - rng.below(1000))])
+  }
+
   for record in 0..size by 2 { groups.equate(record, record + 1) }
   groups
 }
@@ -36,27 +49,49 @@ fn spelled_city(spellings: Spellings) -> Numbered {
 fn correct_a_spelled_city() {
   var groups = spelled_city(:with_constant)
   for round in 0..=1000 {
-    verify(groups.correct_constant(-1, 1 - round % 2) == [:constant(-1, round % 2)])
+    verify(
+      "the old constant is taken back",
+      groups.correct_constant(first_spelling, 1 - round % 2)
+        == [:constant(first_spelling, round % 2)],
+    )
   }
 
-  for spelling in 2..=1000 { verify(groups.take_back(:equal(-1, -spelling)).is_empty()) }
+  for spelling in 2..=1000 {
+    verify(
+      "the records hold the spellings together",
+      groups.take_back(:equal(first_spelling, -spelling)).is_empty(),
+    )
+  }
 }
 
 fn split_off_an_unused_spelling() {
   var groups = spelled_city(:with_unused)
   for _ in 0..1000 {
-    verify(groups.take_back(:equal(-1, -1001)) == [[-1, -1001]])
-    verify(groups.equate(-1, -1001).is_empty())
+    verify(
+      "just the unused spelling comes off",
+      groups.take_back(:equal(first_spelling, unused_spelling))
+        == [[first_spelling, unused_spelling]],
+    )
+    verify(
+      "it goes back with no further merge",
+      groups.equate(first_spelling, unused_spelling).is_empty(),
+    )
   }
 }
 
 fn unmatch_under_a_spelled_city() {
   var groups = spelled_city(:undeclared)
   for record in 0..20_000 by 2 {
-    verify(groups.take_back(:equal(record, record + 1)) == [[record, record + 1]])
+    verify(
+      "just the two records come apart",
+      groups.take_back(:equal(record, record + 1)) == [[record, record + 1]],
+    )
   }
 
-  verify(groups.members(-1).size == 1000)
+  verify(
+    "the other matches hold the spellings together",
+    groups.members(first_spelling).size == 1000,
+  )
 }
 
 // The ways to declare that some nodes are the same.
@@ -86,8 +121,9 @@ fn equate_all(
 // more or fewer. No call pays for those records, whether or not it splits the rare ones off.
 fn revise_a_city(layout: Layout, seed: u64) {
   var groups = Numbered.new(), rng = random.new(seed)
-  var spellings = List.filled_by(700 + rng.below(1300), at => -2 - at)
-  for node in [-1] + spellings { groups.add(node) }
+  holder = -1
+  var spellings = List.filled_by(700 + rng.below(1300), at => holder - 1 - at)
+  for node in [holder] + spellings { groups.add(node) }
   rng.shuffle(edit spellings)
   (common, rare) = (spellings[..600], spellings[600..])
   var revisable = equate_all(common, layout, edit rng) + equate_all(rare, :tree, edit rng)
@@ -96,7 +132,8 @@ fn revise_a_city(layout: Layout, seed: u64) {
   (records, copies) = (600_000, 2 + rng.below(2))
   for record in 0..records {
     is_rare = record >= records - 600
-    groups.add(record, fields: [(0, rng.choice(if is_rare { rare } else { common }) else -1)])
+    spelling = rng.choice(if is_rare { rare } else { common }) else panic("there are both kinds")
+    groups.add(record, fields: [(city_field, spelling)])
     if record % copies > 0 {
       groups.equate(record - 1, record)
       if record < 1000 { revisable.push(:equal(record - 1, record)) }
@@ -104,9 +141,9 @@ fn revise_a_city(layout: Layout, seed: u64) {
   }
 
   // The rare spellings are held on by a field, so a correction can split them off too.
-  groups.link(-1, 0, common[0])
+  groups.link(holder, city_field, common[0])
   for round in 0..1000 {
-    groups.link(-1, 0, rare[0])
+    groups.link(holder, city_field, rare[0])
     declaration = revisable.swap_remove(rng.below(revisable.size))
     groups.take_back(declaration)
     if rng.below(2) == 0 or revisable.size < 100 {
@@ -115,8 +152,11 @@ fn revise_a_city(layout: Layout, seed: u64) {
     }
 
     groups.correct_constant(common[0], round)
-    groups.correct_field(rng.below(1000), 0, common[rng.below(common.size)])
-    verify(groups.correct_field(-1, 0, common[0]).splits.size == 1)
+    groups.correct_field(rng.below(1000), city_field, common[rng.below(common.size)])
+    verify(
+      "the rare spellings come off",
+      groups.correct_field(holder, city_field, common[0]).splits.size == 1,
+    )
   }
 }
 

@@ -9,8 +9,11 @@ pub type Numbered = Groups<Int, Int, Int>
 const most_time = 15s
 const most_memory = 600 << 20
 
-pub fn verify(is_right: Bool) {
-  if not is_right { panic("a wrong answer") }
+// A built program doesn't print the values in a panic's message, so these two log what went wrong.
+pub fn verify(expectation: Str, is_met: Bool) {
+  if is_met { return }
+  Log.line("expected that {expectation}")
+  panic("an answer was wrong")
 }
 
 pub fn timed<E>(
@@ -22,7 +25,10 @@ pub fn timed<E>(
   start = Clock.monotonic()
   tasks.isolated(tasks.Limits { cpu: :total(time), memory }, () => {
     run() catch _ { panic("a call was refused") }
-  })
+  }) catch stop {
+    Log.line("stopped {name}")
+    fail stop
+  }
 
   Console.print("{name}: {(Clock.monotonic() - start).ms()} ms")
 }

@@ -2,22 +2,17 @@
 import congruence { Groups }
 import random
 import ./limits { Numbered, timed, verify }
-import ./samples { add_chain, size }
+import ./samples { next_field, size, two_loops }
 
-// The loops' lengths have no common factor, so every node ends up in one group.
 fn fold_two_loops() {
-  half = size / 2
-  var groups = Numbered.new()
-  add_chain(edit groups, 0, half, none)
-  add_chain(edit groups, half, half + 1, none)
-  groups.link(0, 0, half - 1)
-  groups.link(half, 0, size)
-  verify(groups.equate(0, half).size == size - 1)
-  verify(groups.members(size).size == size + 1)
-  verify(groups.follow(size, List.filled(size, 0)) == 0)
+  var groups = two_loops()
+  verify("all but the declared merge are listed", groups.equate(0, size / 2).size == size - 1)
+  verify("one group has every node", groups.members(size).size == size + 1)
+  verify("a long path stays in that group", groups.follow(size, List.filled(size, next_field)) == 0)
 }
 
-// One group gains a member and a field with each declaration, from either side in turn.
+// One group gains a member and a field with each declaration, from either side in turn. Here
+// and below, the field that a node has to itself is numbered as the node is.
 fn grow_one_group() {
   var groups = Numbered.new()
   for node in 0..size {
@@ -25,7 +20,7 @@ fn grow_one_group() {
     if node % 2 == 0 { groups.equate(0, node) } else { groups.equate(node, 0) }
   }
 
-  verify(groups.fields(size - 1).size == size)
+  verify("the group has every field", groups.fields(size - 1).size == size)
 }
 
 // Groups of equal size are merged, which makes the deepest trees and copies the most fields.
@@ -42,7 +37,9 @@ fn merge_in_rounds() {
     width *= 2
   }
 
-  for node in 0..size { verify(groups.follow(node, [node]) == 0) }
+  for node in 0..size {
+    verify("every field leads to the one group", groups.follow(node, [node]) == 0)
+  }
 }
 
 // Two copies of one random graph, with names as keys.
@@ -57,22 +54,23 @@ fn merge_duplicate_records() {
   }
 
   for at in reverse 0..half { merged += groups.equate("a{at}", "b{at}").size }
-  verify(merged > 0 and groups.group_count() == half)
+  verify("each record is merged with just its copy", merged > 0 and groups.group_count() == half)
 }
 
 // Each declaration is about one node with a million of them, and mustn't go through the others.
 fn repeat_declarations() {
   var groups = Numbered.new()
+  hub = -1
   for node in 0..size { groups.add(node) }
-  groups.add(-1)
+  groups.add(hub)
   for _ in 0..2 {
     for node in 0..size {
-      groups.link(-1, 0, node)
-      groups.equate(-1, node)
+      groups.link(hub, next_field, node)
+      groups.equate(hub, node)
     }
   }
 
-  verify(groups.group_count() == 1)
+  verify("every node is in one group", groups.group_count() == 1)
 }
 
 // Each of a million lookups is about a group of two, and mustn't pay for the other groups.
@@ -86,9 +84,15 @@ fn look_up_small_groups() {
 
   for node in 0..size {
     first = node - node % 2
-    verify(groups.members(node) == [first, first + 1] and groups.leader(node) == first)
-    verify(groups.fields(node).size == 2 and groups.constant(node) == node / 2)
-    verify(groups.same(node, first) and groups.group_count() == size / 2)
+    verify(
+      "a group is its pair, led by the first",
+      groups.members(node) == [first, first + 1] and groups.leader(node) == first,
+    )
+    verify(
+      "a group has its pair's fields and constant",
+      groups.fields(node).size == 2 and groups.constant(node) == node / 2,
+    )
+    verify("each pair is one group", groups.same(node, first) and groups.group_count() == size / 2)
   }
 }
 

@@ -2,21 +2,33 @@
 import congruence { Declaration, NotInForce }
 import random
 import ./limits { Numbered, timed, verify }
-import ./samples { add_chain, declare, matched_records, reason_count, size }
+import ./samples {
+  add_chain, count_reasons, declare, leeds, matched_records, next_field, office_of, size, two_loops,
+}
 
 // None of these calls may pay for the other records, even if they all tie the same two cities.
 fn revise_matches(has_cities: Bool) {
   var groups = matched_records(has_cities)
   for record in 0..20_000 by 2 {
-    office = size + record
-    verify(reason_count(groups.why(:equal(office, office + 1))) == 3)
-    verify(reason_count(groups.why(:equal(record, record + 2))) == -4)
+    office = office_of(record)
     verify(
-      groups.take_back(:equal(record, record + 1)) == [[office, office + 1], [record, record + 1]]
+      "the reasons are the match and two links",
+      count_reasons(groups.why(:equal(office, office + 1))) == :follows(3),
+    )
+    verify(
+      "the reasons are two links and two constants",
+      count_reasons(groups.why(:equal(record, record + 2))) == :refused(4),
+    )
+    verify(
+      "just the records and their offices come apart",
+      groups.take_back(:equal(record, record + 1)) == [[office, office + 1], [record, record + 1]],
     )
   }
 
-  verify(groups.same(-1, -2) == has_cities)
+  verify(
+    "the other matches still tie a city's spellings",
+    groups.same(leeds[0], leeds[1]) == has_cities,
+  )
 }
 
 // Two matches each merge the same two long chains, so neither can be taken back at their expense.
@@ -25,43 +37,49 @@ fn keep_merged_chains() {
   var groups = Numbered.new()
   add_chain(edit groups, 0, half, none)
   add_chain(edit groups, half, half, none)
-  for owner in size..size + 4 {
-    groups.add(owner, fields: [(0, half - 1 + owner % 2 * half)])
-  }
 
+  // Each pair of owners has one that points at the head of each chain.
+  heads = [half - 1, size - 1]
+  for owner in size..size + 4 { groups.add(owner, fields: [(next_field, heads[owner % 2])]) }
   for owner in [size, size + 2] { groups.equate(owner, owner + 1) }
   for round in 0..10_000 {
     owner = size + round % 2 * 2
-    verify(groups.take_back(:equal(owner, owner + 1)) == [[owner, owner + 1]])
+    verify(
+      "just the owners come apart",
+      groups.take_back(:equal(owner, owner + 1)) == [[owner, owner + 1]],
+    )
     groups.equate(owner, owner + 1)
   }
 
   groups.take_back(:equal(size, size + 1))
-  verify(groups.take_back(:equal(size + 2, size + 3)).size == half + 1)
+  verify(
+    "the last match splits both chains",
+    groups.take_back(:equal(size + 2, size + 3)).size == half + 1,
+  )
 }
 
 fn unfold_two_loops() {
   half = size / 2
-  var groups = Numbered.new()
-  add_chain(edit groups, 0, half, none)
-  add_chain(edit groups, half, half + 1, none)
-  groups.link(0, 0, half - 1)
-  groups.link(half, 0, size)
+  var groups = two_loops()
   groups.equate(0, half)
-  verify(groups.take_back(:equal(0, half))[0].size == size + 1)
+  verify("every node is on its own again", groups.take_back(:equal(0, half))[0].size == size + 1)
 }
 
-// The node -1 is matched with a million records that are one group already.
+// A hub is matched with a million records that are one group already.
 fn take_back_idle_matches(is_added_first: Bool) {
   var groups = Numbered.new()
-  if is_added_first { groups.add(-1) }
+  hub = -1
+  if is_added_first { groups.add(hub) }
   for record in 0..size { groups.add(record) }
-  if not is_added_first { groups.add(-1) }
+  if not is_added_first { groups.add(hub) }
   for record in 1..size { groups.equate(0, record) }
-  for record in 0..size { groups.equate(record, -1) }
-  for record in 1..=10_000 { verify(groups.take_back(:equal(record, -1)).is_empty()) }
-  verify(groups.group_count() == 1)
-  _ = groups.take_back(:equal(1, -1)) catch NotInForce(_) { return }
+  for record in 0..size { groups.equate(record, hub) }
+  for record in 1..=10_000 {
+    verify("nothing comes apart", groups.take_back(:equal(record, hub)).is_empty())
+  }
+
+  verify("every node is still in one group", groups.group_count() == 1)
+  _ = groups.take_back(:equal(1, hub)) catch NotInForce(_) { return }
   panic("it was taken back twice")
 }
 
@@ -102,7 +120,7 @@ fn take_back_buried_matches(cover: Cover, seed: u64) {
 
   rng.shuffle(edit matches)
   for declaration in matches {
-    verify(groups.take_back(declaration).is_empty())
+    verify("nothing comes apart", groups.take_back(declaration).is_empty())
     if rng.below(2) == 0 { declare(edit groups, declaration) }
   }
 }
