@@ -1,4 +1,4 @@
-// What makes two nodes the same.
+// What a join can rest on. DESIGN.md explains these words.
 
 import ./ledger { Id }
 

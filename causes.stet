@@ -1,8 +1,4 @@
-// Why each join was made. A join is known by the root that it absorbed.
-//
-// Each join has a rank, which says how far it is from the declarations. It's at least the rank of
-// the earlier joins in its group. If it rests on two links, it's also higher than that of the joins
-// which put their owners in one group. So no join ever rests on itself, even around a loop.
+// The basis and the rank of each join. DESIGN.md has the rules that ranks keep.
 
 import ./basis { Basis, Tie }
 import ./forest { Forest, Node, Step }

@@ -644,6 +644,8 @@ fn Groups.constant_clash(self, held: forest.Constant, key: K, take value: V) -> 
 }
 
 fn Groups.named_clash(self, clash: forest.Clash) -> Clash<K, F, V> {
+  // This is checked as the program runs, since nothing is proved of a rehearsal's clash. It's
+  // proved to pass for `equate` and `link`, whose clashes come from the forest.
   require @can_name_clash(clash)
   claim @numbered_clash(result) == clash
   claim never panics
@@ -669,6 +671,7 @@ fn Groups.named_splits(self, splits: [List<Node>]) -> List<List<K>> {
 }
 
 fn Groups.named_merges(self, pairs: [Pair]) -> List<Merge<K, F>> {
+  // Unlike a clash, merges only ever come from the forest, so every caller can prove this.
   proved require @can_name_merges(pairs)
   claim result.map(merge => @numbered_merge(merge)) == pairs
   claim never panics

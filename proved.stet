@@ -67,6 +67,8 @@ spec fn agree(one: Forest, other: Forest) -> Bool {
 // or on the terms that those calls' own claims are written in.
 pub type Records = Groups<Text, Text, Int>
 
+// The calls that only add to what's in force. `take_back`, `correct_constant` and `correct_field`
+// are left out, since they're meant to change answers that were given before.
 pub type Call =
   | add(Text, Int?, List<(Text, Text)>)
   | equate(Text, Text)
@@ -88,7 +90,7 @@ pub fn lookups_agree(groups: Records, a: Text, b: Text, field: Text) -> Bool {
     and (not is_same or groups.follow(b, [field]) == target)
 }
 
-// Whatever a call has said, a lookup then finds.
+// Whatever a Call has said, a lookup then finds.
 pub fn what_is_said_is_found(edit groups: Records, call: Call) {
   claim if succeeds and call is :add(key, constant, _) {
     groups.leader(key) == key and groups.constant(key) == constant
@@ -108,7 +110,8 @@ pub fn what_is_said_is_found(edit groups: Records, call: Call) {
   make(edit groups, call)
 }
 
-// No call takes a key away, splits a group, changes a constant or moves a field.
+// No Call takes a key away, splits a group, changes a constant or moves a field. Taking back and
+// correcting can do the last three.
 pub fn no_answer_is_lost(edit groups: Records, call: Call, a: Text, b: Text, field: Text) {
   proved require groups.has(a) and groups.has(b)
   claim groups.has(a)

@@ -1,10 +1,5 @@
-// Two links of one field from one group tie their targets together, whether or not that made a
-// join. When a group is rebuilt, its ties say what still holds it together, with no search through
-// all that points at it.
-//
-// A tie is known by the link that its group's table dropped. A million records can tie the same two
-// cities, so ties are bundled by their ends. That takes sorting, which declarations can't afford,
-// so a tie stays loose until taking back comes near it.
+// Keeps every tie, loose or in a bundle, by the link that its group's table dropped. DESIGN.md says
+// why there are both.
 
 import sorted { Iter, SortedMap }
 import ./basis { Tie }

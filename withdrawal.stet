@@ -35,7 +35,7 @@ pub trait Stage {
   scatter(edit self, members: [Node], declared: [Id])
 
   // Says whether a join of this rank can rest on a tie. A rebuild always compares ranks, which it
-  // has to keep true. A rehearsal needn't in a dissolved group, where every join has been settled.
+  // has to keep true. A rehearsal needn't in a dissolved group, whose joins so far are all true.
   holds_at(self, tie: Tie, rank: Rank) -> Bool
 
   // If another tie between the same nodes can hold a join, notes that, and returns a tie with those
