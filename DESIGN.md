@@ -36,4 +36,4 @@ Take two records, with `A.office -> p`, `B.office -> q` and `A = B`.
 | congruence.tests, tests/ | Examples of the public calls, by subject, which share tests/helpers.tests. tests/model.tests compares random histories with a plain model. |
 | The other .tests files | Tests of the inner module of the same name, which share fixture.tests. |
 | test/ | Scripts that run costly shapes within limits of time and memory, by subject. They share limits.stet and samples.stet. |
-| slow/ | Two longer runs, to build and run by hand. |
+| slow/ | Two longer runs, of four billion merges and of forty million corrections, to build and run by hand. |

@@ -1,7 +1,17 @@
 # congruence
-Disjoint sets whose members have named fields that point at other members. Declaring two nodes the same also merges whatever their matching fields point at, even around loops, and tells you which merges followed. If two records are one company, their head offices are one place. You can ask why a match would be refused, take a wrong one back, and correct a constant or a field.
+This Stet package keeps track of which things are the same, and works out what follows from that. If two records turn out to be one company, then their head offices must be one place, and so must those offices' cities. It suits matching records from several sources, or analyzing a program's pointers.
 
-Add it to a project with `stet add PATH_TO_THIS_FOLDER local/congruence`.
+You add *nodes*, each with a key. A node may have *fields* that point at other nodes, and a *constant*, such as a dialing code. When you declare two nodes the same, they become one *group*, and whatever their matching fields point at is merged too, even around loops. A declaration that would give a group two different constants is refused.
+
+## What you can rely on
+It's proved that a declaration makes every merge that follows from it and no others, and that it's refused only if two different constants would meet. It's also proved that lookups report the groups truly, and that a call that fails changes nothing.
+
+You can also ask why a match would be refused, take a wrong one back, and correct a constant or a field. Only parts of those calls are proved. In particular, it's only tested that the groups are right after you take back or correct something. The last two sections give the exact scope.
+
+Speed and memory are only tested too. Loading and matching a million records takes about a second and under 350 MB, but some calls are slow on very large groups. [COSTS.md](COSTS.md) has the limits and the worst cases.
+
+## Matching records
+Add the package to your project with `stet add PATH_TO_THIS_FOLDER local/congruence`. Then run this with `stet run`. The comments show what it prints.
 
 ```stet
 import local/congruence { Clash, Groups }
@@ -29,7 +39,7 @@ fn main() {
   }
 }
 ```
-demo/main.stet is a longer program, with a loop, and a variant for its fields. Keys, field names and constants can be of any type that owns its data and can be a Map's key, which leaves out floats, and borrows such as Str.
+demo/main.stet is a longer example. Keys, field names and constants can be of any type that owns its data and can be a Map's key, so they can't be floats, or borrows such as Str.
 
 | Call | What it does |
 |-|-|
@@ -47,12 +57,14 @@ demo/main.stet is a longer program, with a loop, and a variant for its fields. K
 | `constant(key)`, `fields(key)`, `members(key)` | Return a group's constant, its fields with their targets' leaders, and its keys. |
 | `leaders()`, `group_count()`, `node_count()`, `has(key)` | Describe the whole container. |
 
-Merges are listed nearest first. A `Merge` has two keys, the `field` that had come to point at both, and its `cause`: the position of the merge that brought that about, or none if the declaration did.
+**Merges** are listed nearest first. A `Merge` has two keys, and the `field` that had come to point at both. Its `cause` is the position of the merge that brought that about, or none if the declaration did.
 
-A declaration that would equate two different constants fails with a `Clash`. It has both constants, the keys that hold them, and the `path` that would have led from the declaration's first key to the group with both. Between two separate trees, you can `follow` that path from each to its constant. A `link`'s path begins with the linked field, so leave that off to follow it from the new target. Where nodes are shared, it may rest on merges that were undone. The other failures are `UnknownKey`, `DuplicateKey`, `DuplicateField` and `NotInForce`. A call that fails changes nothing.
+**A `Clash`** has both constants, the keys that hold them, and the `path` that would have led from the declaration's first key to the group with both. Between two separate trees, you can `follow` that path from each to its constant. Where nodes are shared, it may rest on merges that were undone. A `link`'s path begins with the linked field, so leave that off to follow it from the new target.
+
+**Other failures.** A key that was never added fails with `UnknownKey`, in every call but `has`. `add` fails with `DuplicateKey` or `DuplicateField` if the key is taken or a field is listed twice. Nodes are never removed.
 
 ## Finding a wrong match
-A `Declaration` is `:equal(a, b)`, `:link(key, field, target)` or `:constant(key, value)`, and prints as `a = b`, `a.f -> b` or `a is 1`. A new node's constant and fields count as declarations too. Each is known by the very keys that you gave, and a pair is the same either way round. It's in force from when it's accepted until you take it back, even if it already followed from others.
+A `Declaration` is `:equal(a, b)`, `:link(key, field, target)` or `:constant(key, value)`, and prints as `a = b`, `a.f -> b` or `a is 1`. A new node's constant and fields count as declarations too. Each is known by the very keys that you gave, and a pair is the same either way round. It's *in force* from when it's accepted until you take it back, even if it already followed from others.
 
 ```stet
 import local/congruence { Groups }
@@ -84,10 +96,10 @@ fn main() {
 ```
 `why` changes nothing, and answers `:follows(reasons)`, `:refused(reasons)` or `:neither`. The reasons are declarations in force, as you gave them and oldest first. They're enough by themselves, and wouldn't be without any one of them. Another list may qualify too, so a match can still be refused after you take one of its reasons back.
 
-After `take_back`, every lookup and every later declaration goes as if you had made only those still in force. Nodes stay, and refused declarations aren't tried again. Groups and their parts are listed in the order that their leaders were added. A declaration that isn't in force fails with `NotInForce`, even if it follows from others.
+After `take_back`, every lookup and every later declaration goes as if you had made only those still in force. Declarations that were refused aren't tried again. The groups that came apart, and their parts, are listed in the order that their leaders were added. A declaration that isn't in force fails with `NotInForce`, even if it follows from others.
 
 ## Correcting a constant or a field
-A correction takes back what you declared for that very key, and then declares the new value or target. You don't need to know the old one.
+A correction takes back what you declared for that very key, if anything, and then declares the new value or target. You don't need to know the old one.
 
 ```stet
 import local/congruence { Groups }
@@ -109,61 +121,45 @@ fn main() {
   for merge in moved.merges { Console.print("{merge.left} = {merge.right}") }  // Mill St = somewhere
 }
 ```
-What was taken back is listed as you gave it, oldest first. `splits` has the groups that came apart once all the old targets were gone, as `take_back` lists them, and `merges` has what the new target then caused, as `link` lists it. So a group can be in both. If there's nothing to take back, a correction just declares. If the new declaration is in force already, it keeps its age and isn't listed.
+What was taken back is listed as you gave it, oldest first. If the new declaration is in force already, it stays as it is and isn't listed. `splits` has the groups that came apart once all the old targets were gone, as `take_back` lists them. `merges` has what the new target then caused, so a group can be in both.
 
-What you declared for other members of the group stays. If the new declaration would clash with that, even without the old ones, the correction fails with a `Clash` and takes nothing back. So if two matched records were given the same wrong constant, take one back before you correct the other. The clash describes the groups as they'd be without the old declarations. If there are several, it may not be the one that `take_back` and then `link` would meet first.
-
-## Costs
-A lookup takes logarithmic time for each step or each item that it lists, and `leaders` for each node. With n nodes and declarations, all the accepted declarations together take O(n log n). A refused one pays for the merges that it tried, every time, and a merge's cost goes by whichever of its two groups has fewer fields. Until it returns, a declaration holds what it would take to undo it, which can be O(n log n) too. Nothing recurses deeply. Loading a million records with text keys, and merging them in pairs, takes about a second and under 350 MB.
-
-`why` pays for the merges that the declaration would try, and then for its reasons. `take_back` rebuilds the declaration's own group, and each group with a merge that rested on it. It pays for their members and their declarations, but not for all that points at them. So a city with 1,000 spellings takes about 0.1 ms, even if a million matched records point at it. An `equal` that holds no merge is just forgotten, however many others its nodes have. Among a million records matched in pairs, each with its own office, 10,000 of each call take under 0.1 s together.
-
-A correction pays for taking back and for declaring, and for a look through the key's own declarations. Several old targets go together, at the cost of one. So that a refusal has nothing to undo, a correction is first tried out without changing anything, which makes `correct_field` take two to three times as long as the two calls would. Among those million records, 10,000 of each correction take under 0.1 s together.
-
-However often you declare, take back and correct, memory and room go by the most declarations that have been in force at once, and by the nodes, field names and values. Refusals don't pile up memory either. Each declaration in force takes some tens of bytes, even one that already followed. A field name or a value is kept once it's been accepted, even if it's taken back. There's room for about four billion declarations in force. Taking back and correcting are sure to have room in a container of up to a billion nodes.
-
-These are the worst cases.
-- **Many reasons.** `why` collects the k declarations behind the merges that were really made, and tries leaving each out, in O(k² log k). 1,000 take 0.03 s and 10,000 take about 5 s, so 100,000 would take over ten minutes.
-- **Taking back from a large group.** It's rebuilt even if it stays whole, unless the declaration is an `equal` that holds no merge. In a group of a million, each call takes about 0.1 s if the members were matched in the order that they were added, 0.5 s if they were matched in shuffled order, and 1.6 s if each also has its own office. An `equal` that merged nothing when you declared it can come to hold a merge, once another declaration in its group is taken back.
-- **A large group that matching alone made.** If one register has a single node for the country, and the other has one for each record, then all those countries are one group. Among a million records, each match then takes 0.16 s to take back. Giving every record its own country node, with a constant, avoids that.
-- **A node with very many declarations.** Looking for one that isn't in force can go through all of them, and so can a correction that has nothing to take back. A million take about 5 ms. Taking back an `equal` from among them may also index them, but each only once.
-- **A long run of merges that rested on the declaration.** Those groups are rebuilt even if they come together again by a longer way, so the whole container can be, in O(n log n). Splitting a million nodes takes about 0.5 s.
-- **The first `take_back` near a much-used target.** Matching two records ties their cities together, say. The first call that comes near those cities sorts their ties, in one or two microseconds each. Later calls don't sort them again.
-- **Splitting a group into parts that are each much used.** To learn whether a tie still holds the parts together, a call may read each different pair of tied nodes in every part but the busiest, and do so a few times if there are many parts. If two cities each have 1,000 spellings and half a million matched records, taking back a match between the cities takes 2 ms each time. With 10,000 spellings each, it takes about 10 ms.
-- **A refused `correct_field` near a much-used target.** It can't keep those ties sorted, since it changes nothing. So until a call that's accepted has sorted them, each refusal that would undo one of the target's merges may read them all. Half a million take 0.02 s if they tie the same two nodes, and 0.2 s if they tie many different pairs.
-- **Very many merges that were undone and made again.** Once they outnumber the container's nodes and declarations, one `take_back` or correction may go through the whole container, to free the room that they used. That costs no more than those merges did.
-- **Refusals between two groups that both have many fields.** They're compared afresh each time, so 20,000 refusals with 20,000 fields on each side take about 5 s.
-- **One very large declaration.** One that merges 260,000 nodes with a million fields, in pairs of equal size, takes the container to about 850 MB until it returns.
+What you declared for other members of the group stays. If the new declaration would clash even without the old ones, the correction fails with a `Clash` and takes nothing back. So if two matched records were given the same wrong constant, take one back before you correct the other. The clash describes the groups as they'd be without the old declarations. If there are several, it may not be the one that `take_back` and then `link` would meet first.
 
 ## What's proved
-These are proved of the public calls. Each is about one call, and takes the groups as it finds them. That the groups are still right after you take back or correct something is only tested.
+Each proof is about one call, and takes the groups as it finds them. It covers the types that this package's own programs use, which for `why`, `take_back` and the corrections means `Groups<Int, Int, Int>`. To have it proved for your types, make a claim of your own that relies on it.
+
+**Adding and declaring**
 - `add` is accepted exactly when its key is new, no field is listed twice and its targets exist. The node is then in a group of its own, with just the constant and fields that it was given, and no other node changes.
-- `equate`, `link` and `set_constant` make every merge that they force and no others. No field or constant is lost or made up, and the matching fields of a group's members point at one group.
-- `equate`, `link` or `set_constant` on known keys is refused exactly when it would equate two different constants. A call that's refused changes nothing.
-- The merges that `equate` and `link` list all happened, none is missing or repeated, and they come nearest first. Each one's field and cause are true of the result.
-- A clash from `equate` or `link` has two different constants, each with a key whose group has it. Had the declaration been accepted, the path would have led to the group with both. One from `set_constant` has the group's constant, the refused one and an empty path.
-- Every lookup, from `same` to the end of the table, gives the answer that's described there, and `members` and `leaders` list each key once, in the order that they were added. Those that take a key, apart from `has`, fail exactly when it's unknown.
-- An accepted `add`, `equate`, `link` or `set_constant` puts in force just what it declared, and all that was in force stays so.
-- `why` changes nothing, and fails exactly when a key is unknown. It answers `:follows` exactly when the lookups already show the declaration to be true. Every reason that it gives is in force.
-- `take_back` is accepted exactly when the declaration is in force. Otherwise it changes nothing, and names the declaration or an unknown key. The nodes stay in their order, no other declaration goes, and none is made. That the declaration itself goes is only tested.
-- After an accepted correction, the only constant, or the only target of that field, in force for that very key is the one that you gave, and its group has it. No other declaration goes or is made, and just those that went are listed as taken back. That the others keep their field names and values is only tested.
-- A correction that fails changes nothing, and it fails with `UnknownKey` exactly when a key is unknown. When it clashes is only tested.
-- An `UnknownKey` names a key that you passed and no node has. A `DuplicateKey` names the new key, which a node has already, and a `DuplicateField` names a field that's listed twice.
-- `add`, `equate`, `link`, `set_constant`, `leaders` and the lookups that can fail always end, and only panic if memory or room runs out. There's room for about four billion keys, names, values or declarations. `why`, `take_back` and the corrections aren't proved to end, or never to panic.
+- `equate`, `link` and `set_constant` make every merge that they force and no others. No field or constant is lost or made up, and the matching fields of a group's members point at one group. On known keys, they're refused exactly when they would equate two different constants.
+- All four put in force just what they declared, and what was in force stays so.
+- The listed merges all happened, none is missing or repeated, and they come nearest first. Each one's field and cause are true of the result.
+- A clash has two different constants. From `equate` or `link`, each comes with a key whose group has it, and the path would have led to the group with both. From `set_constant`, they're the group's constant and the refused one, and the path is empty.
 
-These are proved only of the core, forest.stet, pruning.stet and withdrawal.stet, which knows keys, field names and constants by number.
-- `why` collects reasons and then cuts them down. Those that are left are enough, and have none to spare. That it collected enough is checked on every call. Passing the question and the reasons to that step, and its answer back to you, is only tested.
-- Order doesn't matter. If a list of declarations about existing nodes is accepted in full, so is any reordering of it, with the same groups, fields and constants.
-- A group's weight is the number of its members, and the lighter of two groups is the one that's absorbed. Weights at least double with each step toward a group's root, so the way there is logarithmic in the group's size.
-- The step that copies one group's fields into another's is only ever given the smaller table to copy.
-- Merges use room too, since each is ranked above those that it rests on. The step that takes declarations back leaves no rank above twice the nodes plus the most declarations that have been in force. That the merges made after it add at most one rank each is only tested.
+**Looking up**
+- Every call from `same` to the end of the table gives the answer that's described there. `members` and `leaders` list each key once, in the order that they were added.
 
-terms.stet, meaning.stet and proofs/ledger.stet define the claims' terms, and proved.stet has the laws about several calls. Each public claim is proved for the types that this package's programs call it with, which for `why`, `take_back` and the corrections is just `Groups<Int, Int, Int>`. To have one proved for your own types, make a claim of your own that relies on it.
+**Asking why, taking back and correcting**
+- `why` answers `:follows` exactly when the lookups already show the declaration to be true, and every reason that it gives is in force.
+- `take_back` is accepted exactly when the declaration is in force. The nodes stay in their order, no other declaration goes, and none is made.
+- After a correction, what you gave is the only constant, or the only target of that field, in force for that very key, and its group has it. No other declaration goes or is made, and just those that went are listed.
+
+**Failing**
+- A call that fails changes nothing. Apart from `add` and `has`, a call fails with `UnknownKey` exactly when a key is unknown. That failure, `DuplicateKey`, `DuplicateField` and `NotInForce` each name something that's really at fault.
+- `add`, `equate`, `link`, `set_constant`, `leaders` and the lookups that can fail always end, and only panic if memory or room runs out. That isn't proved of `why`, `take_back` or the corrections.
+
+**Inner steps.** These are proved of steps inside the package, and not of the public calls that use them.
+- Once `why` has dropped its spare reasons, those left are enough, and none is spare. That it had collected enough is checked on every call.
+- If a list of declarations about existing nodes is accepted in full, so is any reordering of it, with the same groups, fields and constants.
+- Finding a node's group takes a number of steps that's logarithmic in the group's size, and a merge only copies the fields of the group that has fewer.
+- After taking back, the counter that orders merges is at most twice the nodes plus the most declarations that have been in force.
 
 ## What's only tested
-- **The groups after `take_back`.** That they're as if only the declarations in force had been made, that the right parts are listed, and that the declaration is then no longer in force. tests/model.tests compares random histories with a plain model, which works everything out from the declarations in force, and history.tests checks that no merge comes to rest on itself, even when ranks are renumbered.
-- **The rest of a correction.** That every lookup is then as if only the declarations in force had been made, that it's refused only if it would clash without the old ones, its clash, splits and merges, and the ages and order of declarations. The model checks those, and rehearsal.tests checks that trying a correction out gives the groups that taking back does, and rebuilds no others. If a correction passed that trial and then clashed, it would panic.
-- **The rest of `why`.** That it answers `:neither` only for what would be accepted, that reasons come as you gave them and oldest first, and that a repeat adds nothing to them. The model checks those, and that each list is enough and has none to spare.
-- **The costs.** No bound on total time or memory is proved. The scripts in test/ run costly shapes, most at a million nodes or more. Most fail at 15 s of CPU time or 600 MB, and those about memory at a few megabytes. That catches a quadratic step or a leak, but not a call that gets a few times slower. They don't check the times that the worst cases above give, and leave out answers with over 1,000 reasons. slow/ has two longer runs, of four billion merges and of forty million corrections, to build and run by hand.
-- **Order, through the public calls,** where it also changes the numbers that names and values get. tests/model.tests shuffles random histories, and compares them with a plain model.
-- **Some details of a result.** A clash's keys are the very nodes that were given its constants. Between two trees, its path is a shortest one and can be followed from both. A merge's cause had already happened, and made its field point at both keys. The model checks those, and examples check the messages.
+Most of this is tested by comparing random histories with a plain model, in tests/model.tests.
+- **Taking back.** It's only tested that the declaration itself goes, that the groups are then right, and that the right parts are listed. The same goes for each later merge adding at most one to that counter.
+- **Corrections.** It's only tested that the groups are then right, when a correction clashes, and which clash, splits and merges it reports. So is the fact that other declarations keep their ages, field names and values. A correction is tried out before it's made, and if it passed that trial and then clashed, it would panic.
+- **Asking why.** It's only tested that `:neither` means that the declaration would be accepted, and that the reasons that reach you are enough, have none to spare, and come as you first gave them, oldest first.
+- **Order.** Through the public calls, it's only tested that the order of declarations doesn't matter.
+- **Details of a report.** It's only tested that a clash's keys are the very nodes that were given its constants, and that between two trees its path is a shortest one and can be followed from both. So are the messages, and that a merge's cause had already made its field point at both keys.
+- **Costs.** The scripts in test/ run costly shapes, most with a million nodes or more. Most fail at 15 s of CPU time or 600 MB, and those about memory at a few megabytes. That catches a quadratic step or a leak, but not a call that gets a few times slower. They don't check the times in COSTS.md, or answers with over 1,000 reasons.
+
+To work on the package itself, start with [DESIGN.md](DESIGN.md).

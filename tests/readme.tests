@@ -1,6 +1,24 @@
 // The examples that README.md shows.
-import congruence { Correction, Merge }
+import congruence { Clash, Constant, Correction, Merge }
 import ./helpers { Records }
+
+test "the README's example matches two records, and is refused a third" {
+  var records = Records.new()
+  records.add("Mill St", constant: 113)
+  records.add("somewhere")
+  records.add("Minster Yard", constant: 1904)
+  records.add("Acme", fields: [("office", "Mill St")])
+  records.add("ACME Ltd", fields: [("office", "somewhere")])
+  records.add("Bakery", fields: [("office", "Minster Yard")])
+  expect records.equate("Acme", "ACME Ltd")
+    == [Merge { left: "Mill St", right: "somewhere", field: "office" }]
+  expect records.follow("ACME Ltd", ["office"]) == "Mill St"
+  expect records.equate("Acme", "Bakery") fails Clash {
+    path: ["office"],
+    left: Constant { key: "Mill St", value: 113 },
+    right: Constant { key: "Minster Yard", value: 1904 },
+  }
+}
 
 test "the README's example finds the wrong match, and takes it back" {
   var records = Records.new()
